@@ -2,6 +2,7 @@
 // disagree, and an item can't have two statuses.
 import json { Json }
 import time { Date }
+import ./tag { Tag }
 
 pub type Pounds = Int where 1 <= it <= 1_000_000
 
@@ -22,6 +23,9 @@ pub data Item {
   due_with: Delivery? = none,   // The delivery that should have included it.
   came_with: Delivery? = none,  // The delivery that did.
 }
+
+// All of one move's items, whichever shipments they're on.
+pub type Items = Map<Tag, Item>
 
 pub type Status = awaiting_pickup | in_care | delivered | missing
 pub Status is Json
