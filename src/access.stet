@@ -1,11 +1,13 @@
 // Who is calling, and which rows they may reach. A statement takes each table from one of these
 // functions, so a handler can't forget whose the rows are.
 
+import error
 import json { Json }
 import keys
 import sql { Row }
 import server/auth
-import server/http { Staff }
+import server/db { Tx }
+import server/http { SignedIn, Staff }
 import server/tables
 import server/verbs
 
@@ -25,6 +27,36 @@ pub const admin_rank = officer_rank + 1
 
 pub type Admin = Staff<Text>
 pub type OfficerOrAdmin = verbs.HasRole<Text, officer_rank>
+
+// Someone with an account.
+pub check User { pub id: Int, role: Role }
+
+// A user who has one of R's roles. A handler takes one of the names below.
+pub check Caller<R> { pub user: User }
+
+pub type Officer = Caller<Officers>
+pub type FamilyOrOfficer = Caller<FamiliesAndOfficers>
+pub type AnyParty = Caller<AllParties>
+
+pub trait Roles { const allowed: List<Role> }
+
+pub type Officers {}
+pub Officers is Roles { allowed = [:officer] }
+
+pub type FamiliesAndOfficers {}
+pub FamiliesAndOfficers is Roles { allowed = [:family, :officer] }
+
+pub type AllParties {}
+pub AllParties is Roles { allowed = [:family, :mover, :officer] }
+
+pub Caller<R: Roles> is verbs.Caller<Text> {
+  checks = Role.all.filter(role => not R.allowed.has(role)).map(role => role.name)
+
+  fn admit(take by: SignedIn<Text>, _given: (), edit _tx: verbs.NoDatabase) -> Caller<R> {
+    role = R.allowed.first_where(role => Int(role) == by.role) else fail error.forbidden()
+    Caller { user: User { id: by.id.to_int() else panic("an account's id is a number"), role } }
+  }
+}
 
 data TokenOwner is Row { id: Int, role: Role }
 
@@ -59,4 +91,42 @@ pub fn accounts(_: Admin) -> sql.Writable<Accounts, sql.Everyone> { Accounts.row
 
 pub fn directory(_: OfficerOrAdmin) -> sql.Rows<Account> {
   "select id, name, role from {Accounts.rows()}"
+}
+
+// Fails with 400 unless the account that an officer named has this role.
+pub fn check_role(edit tx: Tx, _: Officer, id: Int, role: Role) {
+  found = tx.one<Int>("select id from {Accounts.rows()} where id = {id} and role = {role}")
+  error.check(found is not none, "No {role} has that id.", code: "unknown_{role}")
+}
+
+// ## Moves and shipments
+
+pub type Moves {}
+
+Moves is tables.Shared {
+  name = "move"
+  fixed = ["family_id"]
+}
+
+pub type Shipments {}
+
+Shipments is tables.Shared {
+  name = "shipment"
+  fixed = ["move_id", "kind"]
+}
+
+pub fn moves(user: User) -> sql.Writable<Moves, sql.Everyone> {
+  Moves.rows().where(match user.role {
+    :family => "family_id = {user.id}"
+    :mover => "false"
+    :officer => "true"
+  })
+}
+
+pub fn shipments(user: User) -> sql.Writable<Shipments, sql.Everyone> {
+  Shipments.rows().where(match user.role {
+    :family => "move_id in (select move.id from {moves(user)})"
+    :mover => "mover_id = {user.id}"
+    :officer => "true"
+  })
 }

@@ -21,5 +21,23 @@ pub Migrations is db.Schema {
           token_hash bytea unique)
         """,
     ),
+    db.step(
+      "create_move_and_shipment",
+      """
+        create table move (
+          id bigserial primary key,
+          family_id bigint not null references account,
+          allowance_lb integer not null check (allowance_lb > 0),
+          claim_days integer not null check (claim_days > 0));
+        create index move_by_family on move (family_id, id);
+        create table shipment (
+          id bigserial primary key,
+          move_id bigint not null references move,
+          kind text not null,
+          mover_id bigint not null references account,
+          unique (move_id, id));
+        create index shipment_by_mover on shipment (mover_id, id)
+        """,
+    ),
   ]
 }

@@ -12,9 +12,13 @@ import server/http
 import ./access
 import ./database
 import ./routes/accounts
+import ./routes/moves
+import ./routes/shipments
 
 fn add_routes(edit router: http.Router<Text>) {
   accounts.add_routes(edit router)
+  moves.add_routes(edit router)
+  shipments.add_routes(edit router)
   router.health("/healthz", () => true)
 }
 

@@ -30,3 +30,31 @@ pub fn add_party(name: Str, role: Str) -> Party {
   id = admin().post("/accounts", body).int_at("id")
   Party { id, client: with_token(name, admin().post("/accounts/{id}/token", "").text_at("token")) }
 }
+
+pub data TestMove { id: Int, officer: TestClient, family: TestClient }
+pub data TestShipment { id: Int, mover: TestClient }
+
+// Opens a move for a new family, with an allowance of 1,000 lb.
+pub fn new_move(name: Str) -> TestMove {
+  (officer, family) = (add_party("Officer", "officer").client, add_party(name, "family"))
+  body = json.object().put("family_id", family.id).put("allowance_lb", 1000).finish()
+  TestMove { id: officer.post("/moves", body).int_at("id"), officer, family: family.client }
+}
+
+// Books a shipment with a new mover.
+pub fn TestMove.book(self, kind: Str, mover_name: Str) -> TestShipment {
+  mover = add_party(mover_name, "mover")
+  body = json.object().put("kind", kind).put("mover_id", mover.id).finish()
+  TestShipment {
+    id: @officer.post("/moves/{@id}/shipments", body).int_at("id"),
+    mover: mover.client,
+  }
+}
+
+// Assigns a shipment to a new mover.
+pub fn TestMove.hand_over(self, shipment: TestShipment, mover_name: Str) -> TestShipment {
+  mover = add_party(mover_name, "mover")
+  body = json.object().put("mover_id", mover.id).finish()
+  expect @officer.put("/shipments/{shipment.id}/mover", body).status() == 200
+  TestShipment { id: shipment.id, mover: mover.client }
+}

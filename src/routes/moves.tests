@@ -1,0 +1,38 @@
+import keys
+import server/scenarios
+import /src/scene { admin, new_move, with_server }
+
+with scenarios
+with keys.Keys, keys.KeyChecks = scene.fake_keys()
+
+test "a family sees its own move, and an officer sees them all" {
+  with_server(() => {
+    (ours, theirs) = (new_move("Ito"), new_move("Diaz"))
+    expect ours.officer.get("/moves").int_at("items.size") == 2
+    listed = theirs.family.get("/moves")
+    expect listed.int_at("items.size") == 1 and listed.int_at("items.0.id") == theirs.id
+    expect listed.int_at("items.0.claim_days") == 180
+    expect admin().get("/moves").status() == 403
+  })
+}
+
+test "only an officer amends the allowance" {
+  with_server(() => {
+    move = new_move("Ito")
+    path = "/moves/{move.id}"
+    expect move.family.patch(path, `{"allowance_lb":9000}`).status() == 403
+    expect move.officer.patch(path, `{"allowance_lb":0}`).status() == 400
+    expect move.officer.patch(path, `{"allowance_lb":9000}`).status() == 200
+    expect move.family.get("/moves").int_at("items.0.allowance_lb") == 9000
+  })
+}
+
+test "a move has to be a family's" {
+  with_server(() => {
+    officer = scene.add_party("Reyes", "officer")
+    for id in [officer.id, 99] {
+      body = json.object().put("family_id", id).put("allowance_lb", 1000).finish()
+      expect officer.client.post("/moves", body).text_at("code") == "unknown_family"
+    }
+  })
+}
