@@ -10,6 +10,8 @@ import server/db { Tx }
 import server/http { SignedIn, Staff }
 import server/tables
 import server/verbs
+import ./core/item { Status }
+import ./records { ItemDetail, Move, Shipment }
 
 // ## Callers
 
@@ -35,6 +37,8 @@ pub check User { pub id: Int, role: Role }
 pub check Caller<R> { pub user: User }
 
 pub type Officer = Caller<Officers>
+pub type Mover = Caller<Movers>
+pub type MoverOrOfficer = Caller<MoversAndOfficers>
 pub type FamilyOrOfficer = Caller<FamiliesAndOfficers>
 pub type AnyParty = Caller<AllParties>
 
@@ -42,6 +46,12 @@ pub trait Roles { const allowed: List<Role> }
 
 pub type Officers {}
 pub Officers is Roles { allowed = [:officer] }
+
+pub type Movers {}
+pub Movers is Roles { allowed = [:mover] }
+
+pub type MoversAndOfficers {}
+pub MoversAndOfficers is Roles { allowed = [:mover, :officer] }
 
 pub type FamiliesAndOfficers {}
 pub FamiliesAndOfficers is Roles { allowed = [:family, :officer] }
@@ -129,4 +139,52 @@ pub fn shipments(user: User) -> sql.Writable<Shipments, sql.Everyone> {
     :mover => "mover_id = {user.id}"
     :officer => "true"
   })
+}
+
+// A move that the caller has a part in. A mover gets one too, since tags are matched across the
+// whole move, so a route that movers may call has to show them only their own shipment.
+pub check OpenMove { pub id: Int }
+
+// Fails with 404 unless the user may see the move.
+pub fn open_move(edit tx: Tx, user: User, id: Int) -> (OpenMove, Move) {
+  move = error.found(tx.find<Move>(moves(user), id))
+  (OpenMove { id }, move)
+}
+
+// Fails with 404 unless the user may see the shipment.
+pub fn open_shipment(edit tx: Tx, user: User, id: Int) -> (OpenMove, Shipment) {
+  shipment = error.found(tx.find<Shipment>(shipments(user), id))
+  (OpenMove { id: shipment.move_id }, shipment)
+}
+
+// ## Items
+
+pub type ItemRows {}
+
+ItemRows is tables.Shared {
+  name = "item"
+  fixed = ["move_id", "tag"]
+}
+
+pub fn items_of(move: OpenMove) -> sql.Writable<ItemRows, sql.Everyone> {
+  ItemRows.rows().where("item.move_id = {move.id}")
+}
+
+pub fn item_details_of(move: OpenMove) -> sql.Rows<ItemDetail> {
+  item_details_in(Moves.rows().where("id = {move.id}"))
+}
+
+fn item_details_in(some_moves: sql.Writable<Moves, sql.Everyone>) -> sql.Rows<ItemDetail> {
+  """
+    select item.*
+    from {ItemRows.rows()}
+    join {some_moves} on move.id = item.move_id
+    """
+}
+
+// A mover may correct its inventory until pickup. After that, only an officer may.
+pub fn check_may_correct(caller: MoverOrOfficer, status: Status) {
+  if caller.user.role != :officer and status != :awaiting_pickup {
+    fail error.forbidden("Only an officer can change this item now.", code: "officer_only")
+  }
 }

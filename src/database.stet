@@ -39,5 +39,21 @@ pub Migrations is db.Schema {
         create index shipment_by_mover on shipment (mover_id, id)
         """,
     ),
+    db.step(
+      "create_item",
+      """
+        create table item (
+          id bigserial primary key,
+          move_id bigint not null,
+          tag text not null,
+          shipment_id bigint not null,
+          description text not null,
+          weight_lb integer not null check (weight_lb > 0),
+          is_work_equipment boolean not null,
+          constraint listed_once unique (move_id, tag),
+          foreign key (move_id, shipment_id) references shipment (move_id, id));
+        create index item_by_shipment on item (shipment_id, id)
+        """,
+    ),
   ]
 }

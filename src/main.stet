@@ -14,11 +14,15 @@ import ./database
 import ./routes/accounts
 import ./routes/moves
 import ./routes/shipments
+import ./routes/inventory
+import ./routes/reports
 
 fn add_routes(edit router: http.Router<Text>) {
   accounts.add_routes(edit router)
   moves.add_routes(edit router)
   shipments.add_routes(edit router)
+  inventory.add_routes(edit router)
+  reports.add_routes(edit router)
   router.health("/healthz", () => true)
 }
 

@@ -3,7 +3,7 @@
 import json
 import keys { FakeKeys }
 import server/db { Schema }
-import server/scenarios { TestClient, as_user }
+import server/scenarios { Reply, TestClient, as_user }
 import server/test_db
 import ./database
 import ./main
@@ -57,4 +57,14 @@ pub fn TestMove.hand_over(self, shipment: TestShipment, mover_name: Str) -> Test
   body = json.object().put("mover_id", mover.id).finish()
   expect @officer.put("/shipments/{shipment.id}/mover", body).status() == 200
   TestShipment { id: shipment.id, mover: mover.client }
+}
+
+pub fn TestMove.summary(self) -> Reply { @family.get("/moves/{@id}") }
+
+data Line is json.Json { tag: Text, description: Text, weight_lb: Int }
+
+// Has the mover put these tags on the inventory.
+pub fn TestShipment.list(self, tags: [Str], weight_lb: Int = 100) -> Reply {
+  lines = tags.map(tag => Line { tag, description: "Carton {tag}", weight_lb })
+  @mover.post("/shipments/{@id}/items", json.object().put("items", lines).finish())
 }

@@ -17,6 +17,7 @@ pub data Delivery { id: Int, signed_on: Date }
 
 pub data Item {
   shipment_id: Int,
+  description: Text = "",
   weight_lb: Pounds,
   is_work_equipment: Bool = false,
   last_receipt: Receipt? = none,

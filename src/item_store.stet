@@ -1,0 +1,66 @@
+// Loads a move's items for the rules in core/, and saves what those change. Every write to an item
+// goes through `update`.
+import error
+import sql { Row }
+import server/db { Tx }
+import ./access { OpenMove }
+import ./core/item { Item, Items, Pounds }
+import ./core/refusal { Refusal }
+import ./core/tag { Tag }
+import ./records { ItemDetail }
+
+pub fn load(edit tx: Tx, move: OpenMove) -> Items {
+  rows = tx.all<ItemDetail>("select * from {access.item_details_of(move)} order by id")
+  Map.of(rows, row => (row.tag, row.item()))
+}
+
+// Applies `change` to the move's items. If it's refused, this fails with 409 and saves nothing.
+pub fn update(edit tx: Tx, move: OpenMove, change: fn(edit Items) fails Refusal) {
+  before = load(edit tx, move)
+  var after = copy before
+  change(edit after) catch refusal { fail conflict(refusal) }
+
+  removed = before.filter_map((tag, _) => if after.has(tag) { none } else { some(copy tag) })
+  if not removed.is_empty() {
+    tx.execute("delete from {access.items_of(move)} where tag = any({removed})")
+  }
+
+  var changed = List<ItemRow>()
+  for tag, item in after {
+    if before.get(tag) != item { changed.push(row_of(move.id, tag, item)) }
+  }
+
+  _ = tx.insert_all(access.items_of(move), changed, on_conflict: """
+    (move_id, tag) do update set
+      shipment_id = excluded.shipment_id,
+      description = excluded.description,
+      weight_lb = excluded.weight_lb,
+      is_work_equipment = excluded.is_work_equipment
+    """)
+}
+
+// The reply's `field` names the tag at fault.
+fn conflict(refusal: Refusal) -> error.Error {
+  failure = error.conflict("{refusal.reason.message}", code: "{refusal.reason}")
+  if refusal.tag is some(tag) { error.with_field(failure, "{tag}") } else { failure }
+}
+
+data ItemRow is Row {
+  move_id: Int,
+  tag: Tag,
+  shipment_id: Int,
+  description: Text,
+  weight_lb: Pounds,
+  is_work_equipment: Bool,
+}
+
+fn row_of(move_id: Int, tag: Tag, item: Item) -> ItemRow {
+  ItemRow {
+    move_id,
+    tag,
+    shipment_id: item.shipment_id,
+    description: item.description,
+    weight_lb: item.weight_lb,
+    is_work_equipment: item.is_work_equipment,
+  }
+}

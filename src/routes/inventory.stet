@@ -1,0 +1,89 @@
+// Movers enter each shipment's numbered inventory, with its weights.
+import error
+import json { Json }
+import server/db { Page, Tx }
+import server/http { Created }
+import server/verbs { Verbs }
+import /src/access { AnyParty, Mover, MoverOrOfficer, OpenMove }
+import /src/core/item { Item, Pounds }
+import /src/core/listing
+import /src/core/tag { Tag }
+import /src/item_store
+import /src/records { ItemDetail }
+import /src/wire { ItemView, Name, Paging }
+
+pub fn add_routes(edit router: http.Router<Text>) {
+  router.query("GET /shipments/:id/items", list_items)
+  router.with(wire.whole_inventory, group => group.change("POST /shipments/:id/items", add_items))
+  router.change("PATCH /shipments/:id/items/:tag", correct_item)
+  router.change("DELETE /shipments/:id/items/:tag", strike_item)
+}
+
+fn list_items(caller: AnyParty, edit tx: Tx, id: Int, paging: Paging) -> Page<ItemView> {
+  (move, _) = access.open_shipment(edit tx, caller.user, id)
+  rows = access.item_details_of(move).where("shipment_id = {id}")
+  wire.item_page(tx.page<ItemDetail>(rows, "id", paging.page()))
+}
+
+data Line { tag: Tag, description: Name, weight_lb: Pounds, is_work_equipment: Bool = false }
+type Lines = List<Line> where not it.is_empty()
+data NewItems is Json { items: Lines }
+data Added is Json { added: Int }
+
+fn add_items(mover: Mover, edit tx: Tx, id: Int, new: NewItems) -> Created<Added> {
+  (move, shipment) = access.open_shipment(edit tx, mover.user, id)
+
+  // Listing stored goods again under new tags would count their weight twice.
+  if shipment.kind == :from_storage {
+    fail error.conflict("Goods from storage keep the tags that they have.", code: "already_weighed")
+  }
+
+  item_store.update(edit tx, move, items => {
+    for line in new.items {
+      listing.add(edit items, line.tag, Item {
+        shipment_id: id,
+        description: line.description,
+        weight_lb: line.weight_lb,
+        is_work_equipment: line.is_work_equipment,
+      })
+    }
+  })
+
+  Created(Added { added: new.items.size })
+}
+
+data Entry is Json { description: Name, weight_lb: Pounds, is_work_equipment: Bool }
+
+// A new weight replaces the last one, so weighing stored goods again adds nothing.
+fn correct_item(caller: MoverOrOfficer, edit tx: Tx, id: Int, tag: Tag, patch: http.Patch<Entry>) {
+  (move, item) = find_correctable(edit tx, caller, id, tag)
+  Entry { description, weight_lb, is_work_equipment } = patch.applied_to(Entry {
+    description: item.description,
+    weight_lb: item.weight_lb,
+    is_work_equipment: item.is_work_equipment,
+  })
+
+  item_store.update(edit tx, move, items => {
+    items[tag] = Item { ..copy item, description, weight_lb, is_work_equipment }
+  })
+}
+
+fn strike_item(caller: MoverOrOfficer, edit tx: Tx, id: Int, tag: Tag) {
+  (move, _) = find_correctable(edit tx, caller, id, tag)
+  item_store.update(edit tx, move, items => listing.strike(edit items, tag))
+}
+
+fn find_correctable(
+  edit tx: Tx,
+  caller: MoverOrOfficer,
+  shipment_id: Int,
+  tag: Tag,
+) -> (OpenMove, Item) {
+  (move, _) = access.open_shipment(edit tx, caller.user, shipment_id)
+  item = error.found(tx.one<ItemDetail>("""
+    select * from {access.item_details_of(move)} where shipment_id = {shipment_id} and tag = {tag}
+    """))
+    .item()
+  access.check_may_correct(caller, item.status())
+  (move, item)
+}

@@ -1,0 +1,67 @@
+import keys
+import server/scenarios
+import /src/scene { new_move, with_server }
+
+with scenarios
+with keys.Keys, keys.KeyChecks = scene.fake_keys()
+
+test "three shipments share one allowance, and work equipment is left out" {
+  with_server(() => {
+    move = new_move("Ito")
+    expect move.book("urgent", "Airlift").list(["AIR-1", "AIR-2"]).status() == 201
+    expect move.book("storage", "Vault").list(["NTS-1"], weight_lb: 700).status() == 201
+    load = move.book("main", "Atlas")
+    expect load.list(["RED-1", "RED-2"], weight_lb: 250).status() == 201
+    expect move.summary().int_at("weight.excess_lb") == 400
+
+    marked = load.mover.patch("/shipments/{load.id}/items/red-02", `{"is_work_equipment":true}`)
+    expect marked.status() == 204
+    expect move.summary().json_at("weight")
+      == `{"total_lb":1400,"exempt_lb":250,"counted_lb":1150,"excess_lb":150}`
+    expect move.summary().int_at("items.awaiting_pickup") == 5
+  })
+}
+
+test "a tag is listed once in a move, however it's spelled, and a refused list saves nothing" {
+  with_server(() => {
+    move = new_move("Ito")
+    (stored, load) = (move.book("storage", "Vault"), move.book("main", "Atlas"))
+    expect stored.list(["NTS-1"]).status() == 201
+    again = load.list(["RED-1", "nts-001"])
+    expect again.text_at("code") == "tag_taken" and again.text_at("field") == "NTS-1"
+    expect load.list(["RED-1", "RED-1"]).text_at("code") == "tag_taken"
+    expect move.summary().int_at("weight.total_lb") == 100
+    expect new_move("Diaz").book("storage", "Vault").list(["NTS-1"]).status() == 201
+  })
+}
+
+test "a shipment from storage takes no new inventory" {
+  with_server(() => {
+    release = new_move("Ito").book("from_storage", "Local")
+    expect release.list(["NEW-1"]).text_at("code") == "already_weighed"
+  })
+}
+
+test "an inventory needs real tags and weights" {
+  with_server(() => {
+    load = new_move("Ito").book("main", "Atlas")
+    for weight_lb in [-1, 0, 1_000_001] { expect load.list(["RED-1"], weight_lb).status() == 400 }
+    expect load.list(["sofa"]).status() == 400 and load.list([]).status() == 400
+  })
+}
+
+test "a mover strikes its own lines, and can't reach another mover's" {
+  with_server(() => {
+    move = new_move("Ito")
+    (stored, load) = (move.book("storage", "Vault"), move.book("main", "Atlas"))
+    expect stored.list(["NTS-1"]).status() == 201 and load.list(["RED-1", "RED-2"]).status() == 201
+    for id in [stored.id, load.id] {
+      expect load.mover.delete("/shipments/{id}/items/NTS-1").status() == 404
+      expect load.mover.patch("/shipments/{id}/items/NTS-1", `{"weight_lb":1}`).status() == 404
+    }
+
+    expect load.mover.delete("/shipments/{load.id}/items/RED-1").status() == 204
+    listed = load.mover.get("/shipments/{load.id}/items")
+    expect listed.int_at("items.size") == 1 and listed.text_at("items.0.tag") == "RED-2"
+  })
+}

@@ -1,0 +1,32 @@
+// What a relocation officer, or the family, sees of a whole move.
+import json { Json }
+import server/db { Tx }
+import server/http
+import server/verbs { Verbs }
+import /src/access { FamilyOrOfficer }
+import /src/core/item { Items, Status }
+import /src/core/weight { Weights }
+import /src/item_store
+import /src/records { Move }
+
+pub fn add_routes(edit router: http.Router<Text>) { router.query("GET /moves/:id", summarize_move) }
+
+data Counts { awaiting_pickup: Int, in_care: Int, delivered: Int, missing: Int }
+data Summary is Json { move: Move, weight: Weights, items: Counts }
+
+fn summarize_move(caller: FamilyOrOfficer, edit tx: Tx, id: Int) -> Summary {
+  (opened, move) = access.open_move(edit tx, caller.user, id)
+  items = item_store.load(edit tx, opened)
+  Summary {
+    move,
+    weight: weight.pool(items, move.allowance_lb),
+    items: Counts {
+      awaiting_pickup: count(items, :awaiting_pickup),
+      in_care: count(items, :in_care),
+      delivered: count(items, :delivered),
+      missing: count(items, :missing),
+    },
+  }
+}
+
+fn count(items: Items, status: Status) -> Int { items.count((_, item) => item.status() == status) }
