@@ -8,6 +8,7 @@ import sql { Row }
 import server/auth
 import server/db { Tx }
 import server/http { SignedIn, Staff }
+import server/row_ids
 import server/tables
 import server/verbs
 import ./core/item { Status }
@@ -157,6 +158,24 @@ pub fn open_shipment(edit tx: Tx, user: User, id: Int) -> (OpenMove, Shipment) {
   (OpenMove { id: shipment.move_id }, shipment)
 }
 
+// ## Signatures
+
+pub type Receipts {}
+
+Receipts is tables.Shared {
+  name = "receipt"
+  fixed = ["move_id", "shipment_id", "mover_id", "signed_by", "signed_on", "tags"]
+}
+
+pub Receipts is row_ids.Table {
+  Key = Int
+  fn column() -> row_ids.Column { Receipts.whole().ids_in("id") }
+}
+
+pub fn receipts_of(move: OpenMove) -> sql.Writable<Receipts, sql.Everyone> {
+  Receipts.rows().where("move_id = {move.id}")
+}
+
 // ## Items
 
 pub type ItemRows {}
@@ -176,9 +195,13 @@ pub fn item_details_of(move: OpenMove) -> sql.Rows<ItemDetail> {
 
 fn item_details_in(some_moves: sql.Writable<Moves, sql.Everyone>) -> sql.Rows<ItemDetail> {
   """
-    select item.*
+    select item.*,
+      receipt.mover_id as last_mover_id, account.name as last_mover_name,
+      receipt.signed_on as last_signed_on
     from {ItemRows.rows()}
     join {some_moves} on move.id = item.move_id
+    left join {Receipts.rows()} on receipt.id = item.last_receipt_id
+    left join {Accounts.rows()} on account.id = receipt.mover_id
     """
 }
 

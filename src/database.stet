@@ -55,5 +55,24 @@ pub Migrations is db.Schema {
         create index item_by_shipment on item (shipment_id, id)
         """,
     ),
+    db.step(
+      "create_receipt",
+      """
+        create table receipt (
+          id bigserial primary key,
+          move_id bigint not null,
+          shipment_id bigint not null,
+          mover_id bigint not null references account,
+          signed_by text not null,
+          signed_on date not null,
+          tags text[] not null,
+          recorded_at timestamptz not null default now(),
+          unique (move_id, id),
+          foreign key (move_id, shipment_id) references shipment (move_id, id));
+        alter table item
+          add last_receipt_id bigint,
+          add foreign key (move_id, last_receipt_id) references receipt (move_id, id)
+        """,
+    ),
   ]
 }

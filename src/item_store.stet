@@ -35,7 +35,8 @@ pub fn update(edit tx: Tx, move: OpenMove, change: fn(edit Items) fails Refusal)
       shipment_id = excluded.shipment_id,
       description = excluded.description,
       weight_lb = excluded.weight_lb,
-      is_work_equipment = excluded.is_work_equipment
+      is_work_equipment = excluded.is_work_equipment,
+      last_receipt_id = excluded.last_receipt_id
     """)
 }
 
@@ -52,6 +53,7 @@ data ItemRow is Row {
   description: Text,
   weight_lb: Pounds,
   is_work_equipment: Bool,
+  last_receipt_id: Int?,
 }
 
 fn row_of(move_id: Int, tag: Tag, item: Item) -> ItemRow {
@@ -62,5 +64,6 @@ fn row_of(move_id: Int, tag: Tag, item: Item) -> ItemRow {
     description: item.description,
     weight_lb: item.weight_lb,
     is_work_equipment: item.is_work_equipment,
+    last_receipt_id: item.last_receipt?.id,
   }
 }

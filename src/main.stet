@@ -16,6 +16,7 @@ import ./routes/moves
 import ./routes/shipments
 import ./routes/inventory
 import ./routes/reports
+import ./routes/receipts
 
 fn add_routes(edit router: http.Router<Text>) {
   accounts.add_routes(edit router)
@@ -23,6 +24,7 @@ fn add_routes(edit router: http.Router<Text>) {
   shipments.add_routes(edit router)
   inventory.add_routes(edit router)
   reports.add_routes(edit router)
+  receipts.add_routes(edit router)
   router.health("/healthz", () => true)
 }
 

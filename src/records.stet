@@ -1,7 +1,8 @@
 // The rows of moves, shipments and items, which several modules read.
 import json { Json }
 import sql { Row }
-import ./core/item { ClaimDays, Item, Pounds }
+import time { Date }
+import ./core/item { ClaimDays, Item, Pounds, Receipt }
 import ./core/tag { Tag }
 
 pub data Move is Json, Row { id: Int, family_id: Int, allowance_lb: Pounds, claim_days: ClaimDays }
@@ -13,6 +14,7 @@ pub ShipmentKind is Row
 
 pub data Shipment is Json, Row { id: Int, move_id: Int, kind: ShipmentKind, mover_id: Int }
 
+// An item's row, joined to the signatures that it refers to.
 pub data ItemDetail is Row {
   id: Int,
   move_id: Int,
@@ -21,6 +23,10 @@ pub data ItemDetail is Row {
   description: Text,
   weight_lb: Pounds,
   is_work_equipment: Bool,
+  last_receipt_id: Int?,
+  last_mover_id: Int?,
+  last_mover_name: Text?,
+  last_signed_on: Date?,
 }
 
 pub fn ItemDetail.item(self) -> Item {
@@ -29,5 +35,12 @@ pub fn ItemDetail.item(self) -> Item {
     description: @description,
     weight_lb: @weight_lb,
     is_work_equipment: @is_work_equipment,
+    last_receipt: @last_receipt_id.map(id => Receipt {
+      id,
+      mover_id: joined(@last_mover_id),
+      signed_on: joined(@last_signed_on),
+    }),
   }
 }
+
+fn joined<T>(take column: T?) -> T { column else panic("a foreign key keeps the joined row") }

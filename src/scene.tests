@@ -68,3 +68,30 @@ pub fn TestShipment.list(self, tags: [Str], weight_lb: Int = 100) -> Reply {
   lines = tags.map(tag => Line { tag, description: "Carton {tag}", weight_lb })
   @mover.post("/shipments/{@id}/items", json.object().put("items", lines).finish())
 }
+
+fn signature(tags: [Str], signed_on: Str) -> Text {
+  json.object().put("signed_by", "Sam").put("signed_on", signed_on).put("tags", tags).finish()
+}
+
+pub fn TestShipment.sign(self, tags: [Str], signed_on: Str) -> Reply {
+  @mover.post("/shipments/{@id}/receipts", signature(tags, signed_on))
+}
+
+// Books a shipment, whose mover lists these tags at 100 lb each and picks them up on 2023-06-01.
+pub fn TestMove.ship(self, kind: Str, mover_name: Str, tags: [Str]) -> TestShipment {
+  shipment = @book(kind, mover_name)
+  expect shipment.list(tags).status() == 201 and shipment.sign(tags, "2023-06-01").status() == 201
+  shipment
+}
+
+pub data SeenItem is json.Json { tag: Text, shipment_id: Int, status: Text, last_mover_name: Text? }
+
+data Listed is json.Json { items: List<SeenItem> }
+
+pub fn items_in(reply: Reply) -> List<SeenItem> { json.decode<Listed>(reply.body).items }
+
+pub fn TestMove.items(self) -> List<SeenItem> { items_in(@family.get("/moves/{@id}/items")) }
+
+pub fn TestMove.item(self, tag: Str) -> SeenItem {
+  @items().first_where(item => item.tag == tag) else panic("no item has that tag")
+}

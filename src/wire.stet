@@ -1,5 +1,7 @@
 // What the routes' requests and replies have in common.
+import error
 import json { Json }
+import time { Date }
 import server/db { Page }
 import server/http
 import server/owned
@@ -15,6 +17,25 @@ pub type Paging = owned.Wanted<200>
 // The limits for a route whose body may name every item of a move.
 pub const whole_inventory = http.Options { max_body: 4 << 20 }
 
+// A repeated tag is refused, since it's likely to be a slip for another.
+pub type Tags = List<Tag> where Set.of(it).size == it.size, "can't repeat a tag"
+
+// What a mover or a family sends to sign for some items. The date is the local one on the paper,
+// which may be entered later.
+pub data Signature is Json { signed_by: Name, signed_on: Date, tags: Tags }
+
+// How far ahead of UTC the earliest time zone is.
+const max_utc_offset = 14h
+
+pub fn Signature.check_date(self) {
+  latest = time.date(Clock.now() + max_utc_offset)
+  error.check(
+    @signed_on <= latest,
+    "A signature can't be dated in the future.",
+    code: "future_date",
+  )
+}
+
 pub data ItemView {
   move_id: Int,
   shipment_id: Int,
@@ -23,6 +44,9 @@ pub data ItemView {
   weight_lb: Int,
   is_work_equipment: Bool,
   status: Status,
+  last_mover_id: Int?,
+  last_mover_name: Text?,
+  last_signed_on: Date?,
 }
 
 pub ItemView is Json { writes_null = true }
@@ -41,5 +65,8 @@ fn item_view(detail: ItemDetail) -> ItemView {
     weight_lb: detail.weight_lb,
     is_work_equipment: detail.is_work_equipment,
     status: item.status(),
+    last_mover_id: detail.last_mover_id,
+    last_mover_name: detail.last_mover_name,
+    last_signed_on: detail.last_signed_on,
   }
 }

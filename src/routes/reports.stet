@@ -1,15 +1,19 @@
 // What a relocation officer, or the family, sees of a whole move.
 import json { Json }
-import server/db { Tx }
+import server/db { Page, Tx }
 import server/http
 import server/verbs { Verbs }
 import /src/access { FamilyOrOfficer }
 import /src/core/item { Items, Status }
 import /src/core/weight { Weights }
 import /src/item_store
-import /src/records { Move }
+import /src/records { ItemDetail, Move }
+import /src/wire { ItemView, Paging }
 
-pub fn add_routes(edit router: http.Router<Text>) { router.query("GET /moves/:id", summarize_move) }
+pub fn add_routes(edit router: http.Router<Text>) {
+  router.query("GET /moves/:id", summarize_move)
+  router.query("GET /moves/:id/items", list_items)
+}
 
 data Counts { awaiting_pickup: Int, in_care: Int, delivered: Int, missing: Int }
 data Summary is Json { move: Move, weight: Weights, items: Counts }
@@ -30,3 +34,8 @@ fn summarize_move(caller: FamilyOrOfficer, edit tx: Tx, id: Int) -> Summary {
 }
 
 fn count(items: Items, status: Status) -> Int { items.count((_, item) => item.status() == status) }
+
+fn list_items(caller: FamilyOrOfficer, edit tx: Tx, id: Int, paging: Paging) -> Page<ItemView> {
+  (move, _) = access.open_move(edit tx, caller.user, id)
+  wire.item_page(tx.page<ItemDetail>(access.item_details_of(move), "id", paging.page()))
+}

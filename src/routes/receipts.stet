@@ -1,0 +1,65 @@
+// A mover signs for the items that it picks up, or takes over from another mover.
+import error
+import json { Json }
+import sql { Row }
+import time { Date }
+import server/db { Page, Tx }
+import server/http { Created }
+import server/row
+import server/row_ids { Id }
+import server/verbs { Verbs }
+import /src/access { FamilyOrOfficer, Mover, Receipts }
+import /src/core/custody
+import /src/core/item { Receipt }
+import /src/core/tag { Tag }
+import /src/item_store
+import /src/wire { Paging, Signature }
+
+pub fn add_routes(edit router: http.Router<Text>) {
+  router.query("GET /moves/:id/receipts", list_receipts)
+  router.with(wire.whole_inventory, group => group.change("POST /shipments/:id/receipts", sign))
+}
+
+data SignedReceipt is Json, Row {
+  id: Id<Receipts>,
+  shipment_id: Int,
+  mover_id: Int,
+  signed_by: Text,
+  signed_on: Date,
+  tags: List<Tag>,
+}
+
+data Filter is http.Query { tag: Tag? = none }
+
+// With a tag, this is that item's chain of custody.
+fn list_receipts(
+  caller: FamilyOrOfficer,
+  edit tx: Tx,
+  id: Int,
+  filter: Filter,
+  paging: Paging,
+) -> Page<SignedReceipt> {
+  (move, _) = access.open_move(edit tx, caller.user, id)
+  var rows = access.receipts_of(move)
+  if filter.tag is some(tag) { rows = rows.where("{tag} = any(tags)") }
+  tx.page<SignedReceipt>(rows, "id", paging.page())
+}
+
+fn sign(mover: Mover, edit tx: Tx, id: Int, new: Signature) -> Created<SignedReceipt> {
+  (move, _) = access.open_shipment(edit tx, mover.user, id)
+  new.check_date()
+  error.check(not new.tags.is_empty(), "A receipt needs at least one tag.", code: "no_tags")
+
+  signed = row.required(tx.execute_one<SignedReceipt>("""
+    insert into {access.receipts_of(move)} (move_id, shipment_id, mover_id, signed_by, signed_on, tags)
+    values ({move.id}, {id}, {mover.user.id}, {new.signed_by}, {new.signed_on}, {new.tags}::text[])
+    returning *
+    """))
+  receipt = Receipt { id: signed.id.value, mover_id: signed.mover_id, signed_on: signed.signed_on }
+  item_store.update(
+    edit tx,
+    move,
+    items => custody.sign_for(edit items, id, Set.of(new.tags), receipt),
+  )
+  Created(signed)
+}
