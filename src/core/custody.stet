@@ -1,6 +1,6 @@
 // How a move's items change hands.
 import time { Date }
-import ./item { Item, Items, Receipt }
+import ./item { Delivery, Item, Items, Receipt, Status }
 import ./refusal { Refusal }
 import ./tag { Tag }
 import ./weight
@@ -44,6 +44,76 @@ pub fn sign_for(edit items: Items, shipment_id: Int, tags: Set<Tag>, receipt: Re
 
     items[tag].last_receipt = receipt
   }
+}
+
+// The family signs for the tags that came with a shipment. Any of the move's tags will match, since
+// a carton may be put on the wrong truck. The rest of the shipment is then missing.
+pub fn deliver(edit items: Items, shipment_id: Int, tags: Set<Tag>, delivery: Delivery) {
+  claim weight.counted(items) == weight.counted(old items)
+  claim if succeeds {
+    every tag, was in old items {
+      items.get(tag) == after_delivery(was, shipment_id, tags.has(tag), delivery)
+    }
+  }
+
+  // Nothing on the shipment goes unaccounted for.
+  claim if succeeds {
+    every tag, was in old items {
+      if was.shipment_id == shipment_id and was.status() != :delivered {
+        items[tag].status() == if tags.has(tag) { Status.delivered } else { Status.missing }
+      }
+    }
+  }
+
+  // It doesn't use up the claim period of goods that are elsewhere, or move one that has begun.
+  claim if succeeds {
+    every tag, was in old items {
+      if was.shipment_id != shipment_id or was.status() == :missing {
+        items[tag].due_with == was.due_with
+      }
+    }
+  }
+
+  check_delivery(items, shipment_id, tags, delivery.signed_on)
+  for tag, edit item in items {
+    if tags.has(tag) { item.came_with = delivery }
+    if item.shipment_id == shipment_id and item.due_with is none { item.due_with = delivery }
+  }
+}
+
+spec fn after_delivery(was: Item, shipment_id: Int, has_come: Bool, delivery: Delivery) -> Item {
+  Item {
+    ..was,
+    due_with: if was.shipment_id == shipment_id {
+      some(was.due_with else delivery)
+    } else {
+      was.due_with
+    },
+    came_with: if has_come { some(delivery) } else { was.came_with },
+  }
+}
+
+fn check_delivery(items: Items, shipment_id: Int, tags: Set<Tag>, signed_on: Date) {
+  for tag in tags {
+    item = items.get(tag) else fail Refusal { reason: :unknown_tag, tag }
+    if item.status() == :delivered { fail Refusal { reason: :already_delivered, tag } }
+    check_date(tag, item, signed_on)
+  }
+
+  // Without this test, signing under the wrong shipment would declare all of that one missing.
+  var is_this_shipment = false
+  for tag, item in items {
+    if item.shipment_id != shipment_id { continue }
+    check_date(tag, item, signed_on)
+    if item.due_with is some(first) and signed_on < first.signed_on {
+      fail Refusal { reason: :out_of_order, tag }
+    }
+
+    is_total_loss = tags.is_empty() and item.status() == :in_care
+    if tags.has(tag) or is_total_loss { is_this_shipment = true }
+  }
+
+  if not is_this_shipment { fail Refusal { reason: :nothing_to_deliver } }
 }
 
 fn check_under_way(tag: Tag, item: Item) {

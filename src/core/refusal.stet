@@ -1,15 +1,16 @@
 // Why a change to a move's items is refused.
 import ./tag { Tag }
 
-pub table Reason    | message: Literal {
-  unknown_tag       | "This tag isn't on the inventory."
-  tag_taken         | "This tag is already on the move's inventory."
-  too_many_items    | "The move has as many items as it can hold."
-  signed_for        | "An item that someone has signed for stays on the inventory."
-  already_signed    | "This item is already in your care."
-  already_delivered | "The family has already signed for this item."
-  declared_missing  | "This item stays missing until the family signs for it."
-  out_of_order      | "The date is before the last signature that concerns this item."
+pub table Reason     | message: Literal {
+  unknown_tag        | "This tag isn't on the inventory."
+  tag_taken          | "This tag is already on the move's inventory."
+  too_many_items     | "The move has as many items as it can hold."
+  signed_for         | "An item that someone has signed for stays on the inventory."
+  already_signed     | "This item is already in your care."
+  already_delivered  | "The family has already signed for this item."
+  declared_missing   | "This item stays missing until the family signs for it."
+  out_of_order       | "The date is before the last signature that concerns this item."
+  nothing_to_deliver | "The delivery has none of this shipment's items."
 }
 
 pub data Refusal { reason: Reason, tag: Tag? = none }
