@@ -38,6 +38,7 @@ pub check User { pub id: Int, role: Role }
 pub check Caller<R> { pub user: User }
 
 pub type Officer = Caller<Officers>
+pub type Family = Caller<Families>
 pub type Mover = Caller<Movers>
 pub type MoverOrOfficer = Caller<MoversAndOfficers>
 pub type FamilyOrOfficer = Caller<FamiliesAndOfficers>
@@ -47,6 +48,9 @@ pub trait Roles { const allowed: List<Role> }
 
 pub type Officers {}
 pub Officers is Roles { allowed = [:officer] }
+
+pub type Families {}
+pub Families is Roles { allowed = [:family] }
 
 pub type Movers {}
 pub Movers is Roles { allowed = [:mover] }
@@ -176,6 +180,22 @@ pub fn receipts_of(move: OpenMove) -> sql.Writable<Receipts, sql.Everyone> {
   Receipts.rows().where("move_id = {move.id}")
 }
 
+pub type Deliveries {}
+
+Deliveries is tables.Shared {
+  name = "delivery"
+  fixed = ["move_id", "shipment_id", "signed_by", "signed_on", "tags"]
+}
+
+pub Deliveries is row_ids.Table {
+  Key = Int
+  fn column() -> row_ids.Column { Deliveries.whole().ids_in("id") }
+}
+
+pub fn deliveries_of(move: OpenMove) -> sql.Writable<Deliveries, sql.Everyone> {
+  Deliveries.rows().where("move_id = {move.id}")
+}
+
 // ## Items
 
 pub type ItemRows {}
@@ -195,13 +215,16 @@ pub fn item_details_of(move: OpenMove) -> sql.Rows<ItemDetail> {
 
 fn item_details_in(some_moves: sql.Writable<Moves, sql.Everyone>) -> sql.Rows<ItemDetail> {
   """
-    select item.*,
+    select item.*, move.claim_days,
       receipt.mover_id as last_mover_id, account.name as last_mover_name,
-      receipt.signed_on as last_signed_on
+      receipt.signed_on as last_signed_on,
+      due.signed_on as expected_on, came.signed_on as delivered_on
     from {ItemRows.rows()}
     join {some_moves} on move.id = item.move_id
     left join {Receipts.rows()} on receipt.id = item.last_receipt_id
     left join {Accounts.rows()} on account.id = receipt.mover_id
+    left join {Deliveries.rows()} due on due.id = item.due_with_id
+    left join {Deliveries.rows()} came on came.id = item.came_with_id
     """
 }
 

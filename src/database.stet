@@ -74,5 +74,26 @@ pub Migrations is db.Schema {
           add foreign key (move_id, last_receipt_id) references receipt (move_id, id)
         """,
     ),
+    db.step(
+      "create_delivery",
+      """
+        create table delivery (
+          id bigserial primary key,
+          move_id bigint not null,
+          shipment_id bigint not null,
+          signed_by text not null,
+          signed_on date not null,
+          tags text[] not null,
+          recorded_at timestamptz not null default now(),
+          unique (move_id, id),
+          foreign key (move_id, shipment_id) references shipment (move_id, id));
+        create index delivery_by_shipment on delivery (shipment_id, id);
+        alter table item
+          add due_with_id bigint,
+          add came_with_id bigint,
+          add foreign key (move_id, due_with_id) references delivery (move_id, id),
+          add foreign key (move_id, came_with_id) references delivery (move_id, id)
+        """,
+    ),
   ]
 }

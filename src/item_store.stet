@@ -36,7 +36,9 @@ pub fn update(edit tx: Tx, move: OpenMove, change: fn(edit Items) fails Refusal)
       description = excluded.description,
       weight_lb = excluded.weight_lb,
       is_work_equipment = excluded.is_work_equipment,
-      last_receipt_id = excluded.last_receipt_id
+      last_receipt_id = excluded.last_receipt_id,
+      due_with_id = excluded.due_with_id,
+      came_with_id = excluded.came_with_id
     """)
 }
 
@@ -54,6 +56,8 @@ data ItemRow is Row {
   weight_lb: Pounds,
   is_work_equipment: Bool,
   last_receipt_id: Int?,
+  due_with_id: Int?,
+  came_with_id: Int?,
 }
 
 fn row_of(move_id: Int, tag: Tag, item: Item) -> ItemRow {
@@ -65,5 +69,7 @@ fn row_of(move_id: Int, tag: Tag, item: Item) -> ItemRow {
     weight_lb: item.weight_lb,
     is_work_equipment: item.is_work_equipment,
     last_receipt_id: item.last_receipt?.id,
+    due_with_id: item.due_with?.id,
+    came_with_id: item.came_with?.id,
   }
 }

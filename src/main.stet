@@ -17,6 +17,7 @@ import ./routes/shipments
 import ./routes/inventory
 import ./routes/reports
 import ./routes/receipts
+import ./routes/deliveries
 
 fn add_routes(edit router: http.Router<Text>) {
   accounts.add_routes(edit router)
@@ -25,6 +26,7 @@ fn add_routes(edit router: http.Router<Text>) {
   inventory.add_routes(edit router)
   reports.add_routes(edit router)
   receipts.add_routes(edit router)
+  deliveries.add_routes(edit router)
   router.health("/healthz", () => true)
 }
 

@@ -2,7 +2,7 @@
 import json { Json }
 import sql { Row }
 import time { Date }
-import ./core/item { ClaimDays, Item, Pounds, Receipt }
+import ./core/item { ClaimDays, Delivery, Item, Pounds, Receipt }
 import ./core/tag { Tag }
 
 pub data Move is Json, Row { id: Int, family_id: Int, allowance_lb: Pounds, claim_days: ClaimDays }
@@ -14,7 +14,7 @@ pub ShipmentKind is Row
 
 pub data Shipment is Json, Row { id: Int, move_id: Int, kind: ShipmentKind, mover_id: Int }
 
-// An item's row, joined to the signatures that it refers to.
+// An item's row, joined to its move and the signatures that it refers to.
 pub data ItemDetail is Row {
   id: Int,
   move_id: Int,
@@ -27,6 +27,11 @@ pub data ItemDetail is Row {
   last_mover_id: Int?,
   last_mover_name: Text?,
   last_signed_on: Date?,
+  due_with_id: Int?,
+  expected_on: Date?,
+  came_with_id: Int?,
+  delivered_on: Date?,
+  claim_days: ClaimDays,
 }
 
 pub fn ItemDetail.item(self) -> Item {
@@ -40,6 +45,8 @@ pub fn ItemDetail.item(self) -> Item {
       mover_id: joined(@last_mover_id),
       signed_on: joined(@last_signed_on),
     }),
+    due_with: @due_with_id.map(id => Delivery { id, signed_on: joined(@expected_on) }),
+    came_with: @came_with_id.map(id => Delivery { id, signed_on: joined(@delivered_on) }),
   }
 }
 

@@ -77,6 +77,10 @@ pub fn TestShipment.sign(self, tags: [Str], signed_on: Str) -> Reply {
   @mover.post("/shipments/{@id}/receipts", signature(tags, signed_on))
 }
 
+pub fn TestMove.deliver(self, shipment: TestShipment, tags: [Str], signed_on: Str) -> Reply {
+  @family.post("/shipments/{shipment.id}/deliveries", signature(tags, signed_on))
+}
+
 // Books a shipment, whose mover lists these tags at 100 lb each and picks them up on 2023-06-01.
 pub fn TestMove.ship(self, kind: Str, mover_name: Str, tags: [Str]) -> TestShipment {
   shipment = @book(kind, mover_name)
@@ -84,7 +88,13 @@ pub fn TestMove.ship(self, kind: Str, mover_name: Str, tags: [Str]) -> TestShipm
   shipment
 }
 
-pub data SeenItem is json.Json { tag: Text, shipment_id: Int, status: Text, last_mover_name: Text? }
+pub data SeenItem is json.Json {
+  tag: Text,
+  shipment_id: Int,
+  status: Text,
+  last_mover_name: Text?,
+  claim_due_on: Text?,
+}
 
 data Listed is json.Json { items: List<SeenItem> }
 

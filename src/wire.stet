@@ -47,6 +47,9 @@ pub data ItemView {
   last_mover_id: Int?,
   last_mover_name: Text?,
   last_signed_on: Date?,
+  expected_on: Date?,
+  delivered_on: Date?,
+  claim_due_on: Date?,
 }
 
 pub ItemView is Json { writes_null = true }
@@ -68,5 +71,8 @@ fn item_view(detail: ItemDetail) -> ItemView {
     last_mover_id: detail.last_mover_id,
     last_mover_name: detail.last_mover_name,
     last_signed_on: detail.last_signed_on,
+    expected_on: detail.expected_on,
+    delivered_on: detail.delivered_on,
+    claim_due_on: item.claim_due_on(detail.claim_days),
   }
 }

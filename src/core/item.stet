@@ -47,8 +47,19 @@ pub fn Item.status(self) -> Status {
   status_of(@came_with is not none, @due_with is not none, @last_receipt is not none)
 }
 
+pub fn Item.claim_due_on(self, period: ClaimDays) -> Date? {
+  // Every missing item has a deadline, and the family gets the whole period.
+  claim (result is not none) == (@status() == :missing)
+  claim if result is some(last_day) {
+    @due_with is some(delivery) and time.days_between(delivery.signed_on, last_day) == period
+  }
+
+  if @status() != :missing { return none }
+  @due_with.map(delivery => claim_deadline(delivery.signed_on, period))
+}
+
 // Returns the last day to claim for an item that should have come on `expected_on`.
-pub fn claim_deadline(expected_on: Date, period: ClaimDays) -> Date {
+fn claim_deadline(expected_on: Date, period: ClaimDays) -> Date {
   claim time.days_between(expected_on, result) == period
 
   expected_on.plus_days(period) else panic("a delivery isn't dated in the future")

@@ -32,6 +32,7 @@ data Added is Json { added: Int }
 
 fn add_items(mover: Mover, edit tx: Tx, id: Int, new: NewItems) -> Created<Added> {
   (move, shipment) = access.open_shipment(edit tx, mover.user, id)
+  check_undelivered(edit tx, move, id)
 
   // Listing stored goods again under new tags would count their weight twice.
   if shipment.kind == :from_storage {
@@ -50,6 +51,16 @@ fn add_items(mover: Mover, edit tx: Tx, id: Int, new: NewItems) -> Created<Added
   })
 
   Created(Added { added: new.items.size })
+}
+
+// An item that joined a shipment after its delivery would never be checked off.
+fn check_undelivered(edit tx: Tx, move: OpenMove, shipment_id: Int) {
+  delivery_id = tx.one<Int>(
+    "select id from {access.deliveries_of(move)} where shipment_id = {shipment_id} limit 1"
+  )
+  if delivery_id is not none {
+    fail error.conflict("This shipment has been delivered.", code: "shipment_delivered")
+  }
 }
 
 data Entry is Json { description: Name, weight_lb: Pounds, is_work_equipment: Bool }

@@ -1,0 +1,80 @@
+import keys
+import tasks
+import server/scenarios
+import /src/scene { TestMove, new_move, with_server }
+
+with scenarios
+with keys.Keys, keys.KeyChecks = scene.fake_keys()
+
+test "a second delivery finds an item, and leaves the others' deadline alone" {
+  with_server(() => {
+    move = new_move("Ito")
+    load = move.ship("main", "Atlas", ["RED-1", "RED-2", "RED-3"])
+    expect move.deliver(load, ["red-001"], "2027-01-01").status() == 201
+    expect move.item("RED-2").claim_due_on == "2027-06-30"
+
+    expect move.deliver(load, ["RED-2"], "2027-02-01").status() == 201
+    expect move.item("RED-2").status == "delivered" and move.item("RED-2").claim_due_on is none
+    expect move.item("RED-3").status == "missing"
+      and move.item("RED-3").claim_due_on == "2027-06-30"
+    expect move.officer.get("/moves/{move.id}/deliveries").text_at("items.1.tags.0") == "RED-2"
+  })
+}
+
+test "a refused delivery declares nothing missing" {
+  with_server(() => {
+    move = new_move("Ito")
+    (load, stored) =
+      (move.ship("main", "Atlas", ["RED-1", "RED-2"]), move.ship("storage", "Vault", ["NTS-1"]))
+    mistyped = move.deliver(load, ["RED-1", "RED-22"], "2027-01-01")
+    expect mistyped.text_at("code") == "unknown_tag" and mistyped.text_at("field") == "RED-22"
+    expect move.deliver(load, ["RED-1"], "9999-12-31").text_at("code") == "future_date"
+    expect move.deliver(stored, [], "2027-01-01").text_at("code") == "in_storage"
+    expect move.summary().int_at("items.in_care") == 3
+    expect move.family.get("/moves/{move.id}/deliveries").int_at("items.size") == 0
+  })
+}
+
+test "a mover can't add to a delivered shipment, or sign a loss away" {
+  with_server(() => {
+    move = new_move("Ito")
+    load = move.ship("main", "Atlas", ["RED-1", "RED-2"])
+    expect move.deliver(load, ["RED-1"], "2027-01-01").status() == 201
+    onward = move.hand_over(load, "Local")
+    expect onward.list(["RED-3"]).text_at("code") == "shipment_delivered"
+    expect onward.sign(["RED-1"], "2027-01-02").text_at("code") == "already_delivered"
+    expect onward.sign(["RED-2"], "2027-01-02").text_at("code") == "declared_missing"
+  })
+}
+
+test "when several parties act on a shipment at once, each item is accounted for once" {
+  with_server(() => {
+    move = new_move("Ito")
+    load = move.hand_over(move.ship("main", "Atlas", ["RED-1", "RED-2"]), "Local")
+    first = each(0..4)
+    replies = tasks.map_index(4, i => match (i + first) % 4 {
+      0 | 1 => ("deliver", move.deliver(load, ["RED-1"], "2027-01-01").status())
+      2 => ("list", load.list(["RED-3"]).status())
+      else => ("sign", load.sign(["RED-2"], "2027-01-01").status())
+    })
+
+    expect replies.all(((_, status)) => status is 201 | 409)
+    expect replies.count(reply => reply == ("deliver", 201)) == 1
+    expect move.summary().int_at("items.missing") == if replies.has(("list", 201)) { 2 } else { 1 }
+    last_mover = if replies.has(("sign", 201)) { "Local" } else { "Atlas" }
+    expect move.item("RED-2").last_mover_name == last_mover
+  })
+}
+
+test "a retry doesn't sign twice, even if a reply is lost" {
+  set_time_limit(120s)
+  with_server(() => {
+    opened = new_move("Ito")
+    load = opened.ship("main", "Atlas", ["RED-1", "RED-2"])
+    move = TestMove { ..copy opened, family: opened.family.with_header("idempotency-key", "k") }
+    _ = simulate(only: [:lost_reply], () => move.deliver(load, ["RED-1"], "2027-01-01"))
+    expect move.deliver(load, ["RED-1"], "2027-01-01").status() == 201
+    expect move.officer.get("/moves/{move.id}/deliveries").int_at("items.size") == 1
+    expect move.items().map(item => item.status) == ["delivered", "missing"]
+  })
+}
