@@ -209,6 +209,11 @@ pub fn items_of(move: OpenMove) -> sql.Writable<ItemRows, sql.Everyone> {
   ItemRows.rows().where("item.move_id = {move.id}")
 }
 
+// The items of every move that the caller may see.
+pub fn item_details(caller: FamilyOrOfficer) -> sql.Rows<ItemDetail> {
+  item_details_in(moves(caller.user))
+}
+
 pub fn item_details_of(move: OpenMove) -> sql.Rows<ItemDetail> {
   item_details_in(Moves.rows().where("id = {move.id}"))
 }

@@ -95,5 +95,12 @@ pub Migrations is db.Schema {
           add foreign key (move_id, came_with_id) references delivery (move_id, id)
         """,
     ),
+    db.step(
+      "index_missing_items",
+      """
+        create index item_missing on item (move_id)
+        where due_with_id is not null and came_with_id is null
+        """,
+    ),
   ]
 }

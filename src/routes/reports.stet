@@ -1,5 +1,7 @@
 // What a relocation officer, or the family, sees of a whole move.
 import json { Json }
+import sql { Row }
+import time { Date }
 import server/db { Page, Tx }
 import server/http
 import server/verbs { Verbs }
@@ -13,6 +15,7 @@ import /src/wire { ItemView, Paging }
 pub fn add_routes(edit router: http.Router<Text>) {
   router.query("GET /moves/:id", summarize_move)
   router.query("GET /moves/:id/items", list_items)
+  router.read("GET /missing-items", list_missing)
 }
 
 data Counts { awaiting_pickup: Int, in_care: Int, delivered: Int, missing: Int }
@@ -38,4 +41,22 @@ fn count(items: Items, status: Status) -> Int { items.count((_, item) => item.st
 fn list_items(caller: FamilyOrOfficer, edit tx: Tx, id: Int, paging: Paging) -> Page<ItemView> {
   (move, _) = access.open_move(edit tx, caller.user, id)
   wire.item_page(tx.page<ItemDetail>(access.item_details_of(move), "id", paging.page()))
+}
+
+data MissingFilter is http.Query { move_id: Int? = none, due_from: Date? = none }
+
+// The database works the deadline out too, but only to sort and filter by it.
+data Missing is Row { detail: ItemDetail, deadline: Date? }
+
+// The earliest deadline comes first.
+fn list_missing(caller: FamilyOrOfficer, filter: MissingFilter, paging: Paging) -> Page<ItemView> {
+  var rows: sql.Rows<Missing> = """
+    select detail.*, expected_on + claim_days as deadline
+    from {access.item_details(caller)} detail
+    where due_with_id is not null and came_with_id is null
+    """
+  if filter.move_id is some(move_id) { rows = rows.where("move_id = {move_id}") }
+  if filter.due_from is some(day) { rows = rows.where("deadline >= {day}") }
+  page = db.page<Missing>(rows, "deadline, id", paging.page())
+  wire.item_page(Page { items: page.items.map(missing => missing.detail), next: page.next })
 }
