@@ -81,6 +81,10 @@ pub fn TestMove.deliver(self, shipment: TestShipment, tags: [Str], signed_on: St
   @family.post("/shipments/{shipment.id}/deliveries", signature(tags, signed_on))
 }
 
+pub fn TestMove.transfer(self, onto: TestShipment, tags: [Str]) -> Reply {
+  @officer.post("/shipments/{onto.id}/transfers", json.object().put("tags", tags).finish())
+}
+
 // Books a shipment, whose mover lists these tags at 100 lb each and picks them up on 2023-06-01.
 pub fn TestMove.ship(self, kind: Str, mover_name: Str, tags: [Str]) -> TestShipment {
   shipment = @book(kind, mover_name)

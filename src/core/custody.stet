@@ -46,6 +46,26 @@ pub fn sign_for(edit items: Items, shipment_id: Int, tags: Set<Tag>, receipt: Re
   }
 }
 
+// Puts items on another shipment, as when they leave storage. Whoever has them still answers for
+// them until the next mover signs.
+pub fn transfer(edit items: Items, shipment_id: Int, tags: Set<Tag>) {
+  // Goods moved out of storage never count against the allowance twice.
+  claim weight.counted(items) == weight.counted(old items)
+  claim if succeeds {
+    every tag, was in old items {
+      items.get(tag) == if tags.has(tag) { Item { ..was, shipment_id } } else { was }
+    }
+  }
+
+  for tag in tags {
+    check_under_way(tag, items.get(tag) else fail Refusal { reason: :unknown_tag, tag })
+  }
+
+  for tag, edit item in items {
+    if tags.has(tag) { item.shipment_id = shipment_id }
+  }
+}
+
 // The family signs for the tags that came with a shipment. Any of the move's tags will match, since
 // a carton may be put on the wrong truck. The rest of the shipment is then missing.
 pub fn deliver(edit items: Items, shipment_id: Int, tags: Set<Tag>, delivery: Delivery) {

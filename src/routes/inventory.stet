@@ -1,20 +1,26 @@
-// Movers enter each shipment's numbered inventory, with its weights.
+// Movers enter each shipment's numbered inventory, with its weights. An officer can put items on
+// another shipment.
 import error
 import json { Json }
 import server/db { Page, Tx }
 import server/http { Created }
 import server/verbs { Verbs }
-import /src/access { AnyParty, Mover, MoverOrOfficer, OpenMove }
+import /src/access { AnyParty, Mover, MoverOrOfficer, Officer, OpenMove }
+import /src/core/custody
 import /src/core/item { Item, Pounds }
 import /src/core/listing
 import /src/core/tag { Tag }
 import /src/item_store
 import /src/records { ItemDetail }
-import /src/wire { ItemView, Name, Paging }
+import /src/wire { ItemView, Name, Paging, Tags }
 
 pub fn add_routes(edit router: http.Router<Text>) {
   router.query("GET /shipments/:id/items", list_items)
-  router.with(wire.whole_inventory, group => group.change("POST /shipments/:id/items", add_items))
+  router.with(wire.whole_inventory, group => {
+    group.change("POST /shipments/:id/items", add_items)
+    group.change("POST /shipments/:id/transfers", transfer_items)
+  })
+
   router.change("PATCH /shipments/:id/items/:tag", correct_item)
   router.change("DELETE /shipments/:id/items/:tag", strike_item)
 }
@@ -51,6 +57,14 @@ fn add_items(mover: Mover, edit tx: Tx, id: Int, new: NewItems) -> Created<Added
   })
 
   Created(Added { added: new.items.size })
+}
+
+data Transfer is Json { tags: Tags }
+
+fn transfer_items(officer: Officer, edit tx: Tx, id: Int, transfer: Transfer) {
+  (move, _) = access.open_shipment(edit tx, officer.user, id)
+  check_undelivered(edit tx, move, id)
+  item_store.update(edit tx, move, items => custody.transfer(edit items, id, Set.of(transfer.tags)))
 }
 
 // An item that joined a shipment after its delivery would never be checked off.

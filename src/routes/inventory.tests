@@ -65,3 +65,43 @@ test "a mover strikes its own lines, and can't reach another mover's" {
     expect listed.int_at("items.size") == 1 and listed.text_at("items.0.tag") == "RED-2"
   })
 }
+
+test "goods leave storage years apart, with one weight and each delivery's own deadline" {
+  with_server(() => {
+    move = new_move("Ito")
+    load = move.ship("main", "Atlas", ["RED-1"])
+    _ = move.ship("storage", "Vault", ["NTS-1", "NTS-2", "NTS-3"])
+    expect move.deliver(load, ["RED-1"], "2023-07-01").status() == 201
+
+    first = move.book("from_storage", "Local")
+    expect move.transfer(first, ["NTS-1", "NTS-2"]).status() == 204
+    expect first.sign(["NTS-1"], "2024-12-30").status() == 201
+    expect move.summary().int_at("weight.counted_lb") == 400
+    expect move.deliver(first, ["NTS-1"], "2025-01-01").status() == 201
+    expect move.item("NTS-3").status == "in_care"
+
+    second = move.book("from_storage", "Coastal")
+    expect move.transfer(second, ["NTS-3"]).status() == 204
+    expect second.sign(["NTS-3"], "2026-12-30").status() == 201
+    expect move.deliver(second, [], "2027-01-01").status() == 201
+
+    expect move.summary().int_at("weight.counted_lb") == 400
+    (lost_in_storage, lost_on_road) = (move.item("NTS-2"), move.item("NTS-3"))
+    expect lost_in_storage.last_mover_name == "Vault"
+      and lost_in_storage.claim_due_on == "2025-06-30"
+    expect lost_on_road.last_mover_name == "Coastal" and lost_on_road.claim_due_on == "2027-06-30"
+  })
+}
+
+test "a transfer can't restart a claim period, or join a shipment that has been delivered" {
+  with_server(() => {
+    move = new_move("Ito")
+    load = move.ship("main", "Atlas", ["RED-1", "RED-2"])
+    stored = move.ship("storage", "Vault", ["NTS-1"])
+    expect move.deliver(load, ["RED-1"], "2027-01-01").status() == 201
+    expect move.transfer(stored, ["RED-1"]).text_at("code") == "already_delivered"
+    expect move.transfer(stored, ["RED-2"]).text_at("code") == "declared_missing"
+    expect move.transfer(stored, ["RED-3"]).text_at("code") == "unknown_tag"
+    expect move.transfer(load, ["NTS-1"]).text_at("code") == "shipment_delivered"
+  })
+}
