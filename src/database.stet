@@ -102,5 +102,6 @@ pub Migrations is db.Schema {
         where due_with_id is not null and came_with_id is null
         """,
     ),
+    db.step("void_deliveries", "alter table delivery add voided_by bigint references account"),
   ]
 }

@@ -136,6 +136,29 @@ fn check_delivery(items: Items, shipment_id: Int, tags: Set<Tag>, signed_on: Dat
   if not is_this_shipment { fail Refusal { reason: :nothing_to_deliver } }
 }
 
+// Undoes a delivery that was entered by mistake.
+pub fn void(edit items: Items, delivery_id: Int) {
+  claim weight.counted(items) == weight.counted(old items)
+  claim every tag, was in old items { items.get(tag) == without_delivery(was, delivery_id) }
+
+  for _, edit item in items {
+    invariant every tag, was in old items {
+      items.get(tag) == if _rest.has(tag) { was } else { without_delivery(was, delivery_id) }
+    }
+
+    if item.due_with?.id == delivery_id { item.due_with = none }
+    if item.came_with?.id == delivery_id { item.came_with = none }
+  }
+}
+
+spec fn without_delivery(was: Item, delivery_id: Int) -> Item {
+  Item {
+    ..was,
+    due_with: if was.due_with?.id == delivery_id { none } else { was.due_with },
+    came_with: if was.came_with?.id == delivery_id { none } else { was.came_with },
+  }
+}
+
 fn check_under_way(tag: Tag, item: Item) {
   match item.status() {
     :awaiting_pickup | :in_care => {}

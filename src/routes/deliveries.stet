@@ -1,4 +1,4 @@
-// The family signs for each delivery.
+// The family signs for each delivery. An officer can void one that was entered by mistake.
 import error
 import json { Json }
 import sql { Row }
@@ -8,7 +8,7 @@ import server/http { Created }
 import server/row
 import server/row_ids { Id }
 import server/verbs { Verbs }
-import /src/access { Deliveries, Family, FamilyOrOfficer }
+import /src/access { Deliveries, Family, FamilyOrOfficer, Officer, OpenMove }
 import /src/core/custody
 import /src/core/item { Delivery }
 import /src/core/tag { Tag }
@@ -18,6 +18,7 @@ import /src/wire { Paging, Signature }
 pub fn add_routes(edit router: http.Router<Text>) {
   router.query("GET /moves/:id/deliveries", list_deliveries)
   router.with(wire.whole_inventory, group => group.change("POST /shipments/:id/deliveries", sign))
+  router.change("POST /moves/:move_id/deliveries/:id/void", void)
 }
 
 data SignedDelivery is Json, Row {
@@ -26,6 +27,7 @@ data SignedDelivery is Json, Row {
   signed_by: Text,
   signed_on: Date,
   tags: List<Tag>,
+  voided_by: Int?,
 }
 
 fn list_deliveries(
@@ -60,4 +62,26 @@ fn sign(family: Family, edit tx: Tx, id: Int, new: Signature) -> Created<SignedD
   })
 
   Created(signed)
+}
+
+// A voided delivery stays on record. Only a shipment's latest can be voided, since its first is the
+// one that starts the claim period.
+fn void(officer: Officer, edit tx: Tx, move_id: Int, id: Int) {
+  (move, _) = access.open_move(edit tx, officer.user, move_id)
+  deliveries = access.deliveries_of(move)
+  shipment_id = error.found(tx.one<Int>("select shipment_id from {deliveries} where id = {id}"))
+  if latest_id(edit tx, move, shipment_id) != id {
+    fail error.conflict("Only a shipment's latest delivery can be voided.", code: "not_latest")
+  }
+
+  tx.must_change("update {deliveries} set voided_by = {officer.user.id} where id = {id}")
+  item_store.update(edit tx, move, items => custody.void(edit items, id))
+}
+
+// Returns the id of the shipment's latest delivery that hasn't been voided.
+pub fn latest_id(edit tx: Tx, move: OpenMove, shipment_id: Int) -> Int? {
+  tx.one<Int>("""
+    select id from {access.deliveries_of(move)}
+    where shipment_id = {shipment_id} and voided_by is null order by id desc limit 1
+    """)
 }

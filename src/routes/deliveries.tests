@@ -78,3 +78,33 @@ test "a retry doesn't sign twice, even if a reply is lost" {
     expect move.items().map(item => item.status) == ["delivered", "missing"]
   })
 }
+
+test "an officer voids a mistaken delivery, and the family signs again" {
+  with_server(() => {
+    move = new_move("Ito")
+    load = move.ship("main", "Atlas", ["RED-1", "RED-2"])
+    wrong_id = move.deliver(load, ["RED-2"], "2026-01-01").int_at("id")
+    expect move.family.post("/moves/{move.id}/deliveries/{wrong_id}/void", "").status() == 403
+    expect move.void(wrong_id).status() == 204
+    expect move.summary().int_at("items.in_care") == 2
+    expect load.list(["RED-3"]).status() == 201
+
+    expect move.deliver(load, ["RED-1"], "2027-01-01").status() == 201
+    expect move.void(wrong_id).text_at("code") == "not_latest"
+    expect move.item("RED-2").claim_due_on == "2027-06-30"
+    record = move.family.get("/moves/{move.id}/deliveries")
+    expect record.int_at("items.size") == 2 and record.int_at("items.0.voided_by") == 1
+  })
+}
+
+test "voiding a later delivery leaves its items missing since the first" {
+  with_server(() => {
+    move = new_move("Ito")
+    load = move.ship("main", "Atlas", ["RED-1", "RED-2"])
+    first_id = move.deliver(load, ["RED-1"], "2027-01-01").int_at("id")
+    second_id = move.deliver(load, ["RED-2"], "2027-02-01").int_at("id")
+    expect move.void(first_id).text_at("code") == "not_latest"
+    expect move.void(second_id).status() == 204
+    expect move.item("RED-2").claim_due_on == "2027-06-30"
+  })
+}

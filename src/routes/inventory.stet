@@ -13,6 +13,7 @@ import /src/core/tag { Tag }
 import /src/item_store
 import /src/records { ItemDetail }
 import /src/wire { ItemView, Name, Paging, Tags }
+import ./deliveries
 
 pub fn add_routes(edit router: http.Router<Text>) {
   router.query("GET /shipments/:id/items", list_items)
@@ -69,10 +70,7 @@ fn transfer_items(officer: Officer, edit tx: Tx, id: Int, transfer: Transfer) {
 
 // An item that joined a shipment after its delivery would never be checked off.
 fn check_undelivered(edit tx: Tx, move: OpenMove, shipment_id: Int) {
-  delivery_id = tx.one<Int>(
-    "select id from {access.deliveries_of(move)} where shipment_id = {shipment_id} limit 1"
-  )
-  if delivery_id is not none {
+  if deliveries.latest_id(edit tx, move, shipment_id) is not none {
     fail error.conflict("This shipment has been delivered.", code: "shipment_delivered")
   }
 }
