@@ -1,5 +1,6 @@
 // The tables, and the rules that the database checks before each commit.
 import server/db
+import server/db_rules
 import server/idempotency_sql
 
 pub type Migrations {}
@@ -103,5 +104,27 @@ pub Migrations is db.Schema {
         """,
     ),
     db.step("void_deliveries", "alter table delivery add voided_by bigint references account"),
+    db_rules.always(
+      "due_with_first_delivery",
+      "item",
+      """
+        due_with_id is not distinct from (
+          select min(id) from delivery where shipment_id = item.shipment_id and voided_by is null)
+        """,
+    ),
+    db_rules.on_delete(
+      "signed_items_stay",
+      "item",
+      "old.last_receipt_id is null and old.came_with_id is null",
+    ),
+    db_rules.on_update(
+      "claim_period_keeps_length",
+      "move",
+      """
+        new.claim_days = old.claim_days
+        or not exists (select 1 from delivery where move_id = new.id and voided_by is null)
+        """,
+      message: "The claim period can't change after a delivery.",
+    ),
   ]
 }
