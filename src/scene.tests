@@ -36,7 +36,7 @@ pub data TestShipment { id: Int, mover: TestClient }
 
 // Opens a move for a new family, with an allowance of 1,000 lb.
 pub fn new_move(name: Str) -> TestMove {
-  (officer, family) = (add_party("Officer", "officer").client, add_party(name, "family"))
+  (officer, family) = (add_party("Officer for {name}", "officer").client, add_party(name, "family"))
   body = json.object().put("family_id", family.id).put("allowance_lb", 1000).finish()
   TestMove { id: officer.post("/moves", body).int_at("id"), officer, family: family.client }
 }

@@ -1,0 +1,84 @@
+import server/access_test { Customer }
+import server/request_search
+import server/scenarios
+import ./scene { new_move, with_server }
+
+with scenarios
+with Keys, keys.KeyChecks = scene.fake_keys()
+
+// Each route about a move, with the roles that may call it.
+const permissions: List<(Text, Text, Text)> = [
+  ("GET", "/moves", "family officer"),
+  ("POST", "/moves", "officer"),
+  ("GET", "/moves/1", "family officer"),
+  ("PATCH", "/moves/1", "officer"),
+  ("GET", "/moves/1/items", "family officer"),
+  ("GET", "/moves/1/receipts", "family officer"),
+  ("GET", "/moves/1/deliveries", "family officer"),
+  ("POST", "/moves/1/deliveries/1/void", "officer"),
+  ("POST", "/moves/1/shipments", "officer"),
+  ("GET", "/missing-items", "family officer"),
+  ("GET", "/shipments", "family mover officer"),
+  ("PUT", "/shipments/1/mover", "officer"),
+  ("GET", "/shipments/1/items", "family mover officer"),
+  ("POST", "/shipments/1/items", "mover"),
+  ("PATCH", "/shipments/1/items/RED-1", "mover officer"),
+  ("DELETE", "/shipments/1/items/RED-1", "mover officer"),
+  ("POST", "/shipments/1/transfers", "officer"),
+  ("POST", "/shipments/1/receipts", "mover"),
+  ("POST", "/shipments/1/deliveries", "family"),
+]
+
+test "each route admits exactly its roles" {
+  with_server(() => {
+    move = new_move("Ito")
+    clients = [
+      ("admin", scene.admin()),
+      ("family", move.family),
+      ("mover", move.book("main", "Atlas").mover),
+      ("officer", move.officer),
+    ]
+
+    for (method, path, roles) in permissions {
+      admitted = clients.filter(((_, client)) => client.call(method, path, "").status() != 403)
+      expect admitted.map(((role, _)) => role).join(" ") == roles
+    }
+  })
+}
+
+// A customer is a family and its movers. Their tags have the customer's name, so a leak shows.
+fn set_up(name: Str) -> Customer {
+  move = new_move(name)
+  load = move.ship("main", "{name} Atlas", ["{name}-1", "{name}-2", "{name}-3"])
+  _ = move.deliver(load, ["{name}-1"], "2027-01-01")
+  _ = move.void(move.deliver(load, ["{name}-2"], "2027-01-02").int_at("id"))
+  _ = move.deliver(load, ["{name}-2"], "2027-01-03")
+
+  stored = move.ship("storage", "{name} Vault", ["{name}-4", "{name}-5"])
+  _ = stored.list(["{name}-6", "{name}-7"])
+  _ = stored.mover.patch("/shipments/{stored.id}/items/{name}-6", `{"weight_lb":5}`)
+  _ = stored.mover.delete("/shipments/{stored.id}/items/{name}-7")
+  release = move.hand_over(move.book("from_storage", "{name} Coastal"), "{name} Local")
+  _ = move.transfer(release, ["{name}-4"])
+
+  Customer {
+    people: [move.family, stored.mover, load.mover, release.mover],
+    staff: [move.officer, scene.admin()],
+    staff_only: [
+      "/accounts/*",
+      "POST PATCH /moves/*",
+      "/shipments/:id/mover",
+      "/shipments/:id/transfers",
+    ],
+  }
+}
+
+test "each route keeps families, and their movers, apart" {
+  set_time_limit(10m)
+  access_test.run(with_server, set_up)
+}
+
+test "no sequence of requests breaks a rule or gets a 500" (seed: request_search.Seed) {
+  set_time_limit(10m)
+  request_search.run(with_server, seed, set_up, requests: 200)
+}
