@@ -1,0 +1,139 @@
+#!/usr/bin/env python3
+"""Runs the largest move through two real servers, and then races many ordinary ones."""
+import json
+import os
+import subprocess
+import time
+import urllib.error
+import urllib.request
+from concurrent.futures import ThreadPoolExecutor
+
+ADMIN = "the-admin-token-for-this-script"
+PORTS = [int(os.environ["PORT"]), int(os.environ["PORT"]) + 1]
+MAX_ITEMS = 10_000
+
+
+def send(token, method, path, body=None, port=PORTS[0]):
+    request = urllib.request.Request(
+        f"http://127.0.0.1:{port}{path}",
+        data=None if body is None else json.dumps(body, ensure_ascii=False).encode(),
+        headers={"Authorization": f"Bearer {token}", "Content-Type": "application/json"},
+        method=method,
+    )
+    try:
+        reply = urllib.request.urlopen(request, timeout=60)
+    except urllib.error.HTTPError as refusal:
+        reply = refusal
+    return reply.status, json.loads(reply.read() or "null")
+
+
+def call(token, method, path, body=None):
+    started = time.monotonic()
+    status, reply = send(token, method, path, body)
+    assert status < 300, (method, path, status, reply)
+    if (seconds := time.monotonic() - started) > 0.5:
+        print(f"{seconds:.1f} s: {method} {path}")
+    return reply
+
+
+def wait_until_up(port):
+    for _ in range(300):
+        try:
+            return urllib.request.urlopen(f"http://127.0.0.1:{port}/healthz", timeout=5)
+        except OSError:
+            time.sleep(0.1)
+    raise SystemExit("the server didn't start")
+
+
+def add_party(role):
+    party_id = call(ADMIN, "POST", "/accounts", {"name": role, "role": role})["id"]
+    return party_id, call(ADMIN, "POST", f"/accounts/{party_id}/token")["token"]
+
+
+def open_move(officer):
+    family_id, family = add_party("family")
+    move = call(officer, "POST", "/moves", {"family_id": family_id, "allowance_lb": 8000})
+    return f"/moves/{move['id']}", family
+
+
+def book(officer, move, kind):
+    mover_id, mover = add_party("mover")
+    shipment = call(officer, "POST", f"{move}/shipments", {"kind": kind, "mover_id": mover_id})
+    return f"/shipments/{shipment['id']}", mover
+
+
+def inventory(tags, description="Carton", weight_lb=40):
+    return {"items": [{"tag": tag, "description": description, "weight_lb": weight_lb} for tag in tags]}
+
+
+def signature(tags, signed_on):
+    return {"signed_by": "Sam", "signed_on": signed_on, "tags": tags}
+
+
+def all_pages(token, path):
+    page = {"next": ""}
+    while page.get("next") is not None:
+        page = call(token, "GET", f"{path}?after={page['next']}")
+        yield from page["items"]
+
+
+def largest_move(officer):
+    move, family = open_move(officer)
+    stored, vault = book(officer, move, "storage")
+    tags = [f"{'L' * 20}-{999_999_999 - n}" for n in range(MAX_ITEMS)]
+    for start in range(0, MAX_ITEMS, 4500):  # About as many as fit in one body.
+        call(vault, "POST", f"{stored}/items", inventory(tags[start:start + 4500], "📦" * 200, 1_000_000))
+    assert send(vault, "POST", f"{stored}/items", inventory(["X-1"]))[1]["code"] == "too_many_items"
+    call(vault, "POST", f"{stored}/receipts", signature(tags, "2020-01-01"))
+
+    release, local = book(officer, move, "from_storage")
+    call(officer, "POST", f"{release}/transfers", {"tags": tags})
+    call(local, "POST", f"{release}/receipts", signature(tags, "2023-01-01"))
+    delivery = call(family, "POST", f"{release}/deliveries", signature(tags, "2023-01-01"))
+    call(officer, "POST", f"{move}/deliveries/{delivery['id']}/void")
+    call(family, "POST", f"{release}/deliveries", signature([], "2023-01-01"))
+    call(officer, "PATCH", f"{release}/items/{tags[0]}", {"is_work_equipment": True})
+
+    assert call(family, "GET", move)["weight"]["excess_lb"] == (MAX_ITEMS - 1) * 1_000_000 - 8000
+    for path in ["/missing-items", f"{move}/items", f"{release}/items"]:
+        listed = [(item["tag"], item["claim_due_on"]) for item in all_pages(officer, path)]
+        assert listed == [(tag, "2023-06-30") for tag in tags], path
+    for path in [f"{move}/receipts", f"{move}/deliveries"]:
+        assert len(list(all_pages(officer, path))) == 2, path
+
+
+def ordinary_move(officer):
+    move, family = open_move(officer)
+    load, mover = book(officer, move, "main")
+    tags = [f"RED-{n}" for n in range(300)]
+    call(mover, "POST", f"{load}/items", inventory(tags))
+    call(mover, "POST", f"{load}/receipts", signature(tags, "2023-01-01"))
+
+    def deliver(port):
+        return send(family, "POST", f"{load}/deliveries", signature(tags[2:], "2023-02-01"), port)[0]
+
+    with ThreadPoolExecutor(2) as pool:
+        statuses = sorted(pool.map(deliver, PORTS))
+    assert statuses == [201, 409], statuses
+    assert call(officer, "GET", move)["items"]["missing"] == 2
+
+
+def main():
+    servers = [
+        subprocess.Popen(os.environ["PROGRAM"], env={**os.environ, "ADMIN_TOKEN": ADMIN, "PORT": str(port)})
+        for port in PORTS
+    ]
+    try:
+        for port in PORTS:
+            wait_until_up(port)
+        _, officer = add_party("officer")
+        largest_move(officer)
+        with ThreadPoolExecutor(8) as pool:
+            list(pool.map(ordinary_move, [officer] * 32))
+    finally:
+        for server in servers:
+            server.terminate()
+            server.wait()
+
+
+main()
