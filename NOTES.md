@@ -5,6 +5,7 @@
 - **Is exempt work equipment capped?** The spec gives no cap, so all of it is left out. The mover marks it, and an officer can overrule that.
 - **Is an item missing if it's on the inventory, but no mover ever signed for it?** Here it is, once its shipment is delivered without it, and no mover is named. Otherwise a mover who skipped a signature would cost the family its claim.
 - **Does storage left from earlier orders count against a later move?** Here it doesn't. Goods stay with the move that stored them, and are delivered under it, however many years later.
+- **Should the service track the claim itself?** It only gives the deadline. An item stays on the missing list after its claim is filed, paid or overdue.
 
 ## Rules that must always hold
 1. Every tagged item is awaiting pickup, in a mover's care, delivered or declared missing, and only one of these.
@@ -13,3 +14,19 @@
 4. Goods moved out of storage never count against the allowance twice, and work equipment never counts at all.
 5. The mover named for a missing item is the last one who signed for it.
 6. A family sees only its own moves, a mover only the shipments it's assigned, and nobody signs in another's name.
+
+## Other rules
+- A tag is a lot of up to 20 letters and digits, a hyphen and a number of up to nine digits. Case and the number's leading zeros don't matter.
+- Weights are whole pounds for each item, from 1 to 1,000,000, and an allowance has the same range. Every listed item is weighed, whatever its status, so the excess shows before pickup.
+- A claim period is 1 to 3,650 days, and can't change while the move has a delivery. The deadline is the last day to claim, and doesn't skip weekends.
+- A request with one bad or repeated tag is refused whole, since a mistyped tag would otherwise declare a real item missing.
+- An item stays in a mover's care until the next mover or the family signs for it. A mover can't sign again for what it already holds.
+- A mover may correct or strike an item while it awaits pickup. After that only an officer may.
+- A `storage` shipment is never delivered. Its goods are transferred to another shipment, and a `from_storage` one takes no new inventory.
+- A delivery may include tags from the move's other shipments, but needs one of its own. A delivery with no tags reports the loss of a whole shipment that was picked up.
+- A missing item stays missing until the family signs for it, on a later delivery of any shipment. It can't be transferred.
+- A shipment that has been delivered takes no more items.
+- A signature's date is the local one on the paper. It can't be later than today in the earliest time zone, or earlier than its items' last receipt or its shipment's first delivery.
+- Only a shipment's latest delivery can be voided. It stays on record, and no longer counts for any rule here.
+- Every officer sees every move. The admin sees only accounts, but can issue a token for any of them.
+- A move holds up to 10,000 items, a name or a description 200 characters, and a request that lists items 4 MiB.

@@ -1,3 +1,83 @@
 # Household Move Inventory
 
-An HTTP service on Postgres that checks off a military family's belongings across several shipments and years of storage.
+An HTTP service on Postgres that checks off a military family's belongings across several shipments and years of storage. Movers list and sign for tagged items, and the family signs for deliveries. A relocation officer sees the excess weight, what's missing, which mover last signed for it and when the claim is due. NOTES.md has the rules, and the questions that the spec leaves open.
+
+## Running it
+It needs Postgres 14 or later, and creates its tables as it starts.
+
+    stet build
+    export ADMIN_TOKEN=choose-a-long-random-secret
+    kit/bin/with-database tmp/main
+
+That serves http://127.0.0.1:8080 on a development database. Set DATABASE_URL to use your own, HOST and PORT to listen elsewhere, and HOSTS to the names that it answers to.
+
+## A first move
+In another shell, with the same ADMIN_TOKEN and a new database:
+
+```sh
+api() { curl -s -H "Authorization: Bearer $1" -X "$2" "127.0.0.1:8080$3" ${4:+--json "$4"}; echo; }
+account() {
+  id=$(api $ADMIN_TOKEN POST /accounts "{\"name\": \"$1\", \"role\": \"$2\"}" | jq .id)
+  api $ADMIN_TOKEN POST /accounts/$id/token | jq -r .token
+}
+officer=$(account Reyes officer) family=$(account Ito family)
+vault=$(account Vault mover) atlas=$(account Atlas mover)
+
+# Three things go into storage.
+api $officer POST /moves '{"family_id": 2, "allowance_lb": 500}'
+api $officer POST /moves/1/shipments '{"kind": "storage", "mover_id": 3}'
+api $vault POST /shipments/1/items '{"items": [
+  {"tag": "RED-1", "description": "Piano", "weight_lb": 480},
+  {"tag": "RED-2", "description": "Canoe", "weight_lb": 70},
+  {"tag": "RED-3", "description": "Flight manuals", "weight_lb": 90, "is_work_equipment": true}]}'
+api $vault POST /shipments/1/receipts '{"signed_by": "Lee", "signed_on": "2023-06-01", "tags": ["RED-1", "RED-2", "RED-3"]}'
+
+# Years later two are sent for, and one arrives.
+api $officer POST /moves/1/shipments '{"kind": "from_storage", "mover_id": 4}'
+api $officer POST /shipments/2/transfers '{"tags": ["RED-1", "RED-2"]}'
+api $atlas POST /shipments/2/receipts '{"signed_by": "Kim", "signed_on": "2026-11-28", "tags": ["RED-1"]}'
+api $family POST /shipments/2/deliveries '{"signed_by": "A. Ito", "signed_on": "2026-12-01", "tags": ["red-001"]}'
+
+api $officer GET /moves/1        # 550 lb count, so 50 lb are excess.
+api $officer GET /missing-items  # The canoe, last signed for by Vault. Claim by 2027-05-30.
+```
+
+## Routes
+| Route | Who | What it does, or takes |
+|-|-|-|
+| `POST /accounts` | admin | `name`, and a `role` of `family`, `mover` or `officer` |
+| `POST /accounts/:id/token` | admin | Issues a token, and ends the last one |
+| `GET /accounts` | admin, officer | Lists the accounts |
+| `POST /moves` | officer | `family_id`, `allowance_lb` and optionally `claim_days` |
+| `PATCH /moves/:id` | officer | `allowance_lb` or `claim_days` |
+| `GET /moves` | family, officer | Lists the moves |
+| `GET /moves/:id` | family, officer | The pooled weight, and how many items have each status |
+| `GET /moves/:id/items` | family, officer | Every item, with its status, last mover and dates |
+| `GET /missing-items` | family, officer | Earliest deadline first. Narrow it by `?move_id=` or `?due_from=` |
+| `POST /moves/:id/shipments` | officer | `mover_id`, and a `kind` of `urgent`, `main`, `storage` or `from_storage` |
+| `PUT /shipments/:id/mover` | officer | Passes a shipment on to another `mover_id` |
+| `POST /shipments/:id/transfers` | officer | Puts `tags` on this shipment, to take them out of storage or split a load |
+| `GET /shipments` | family, mover, officer | Narrow it by `?move_id=` |
+| `GET /shipments/:id/items` | family, mover, officer | One shipment's inventory |
+| `POST /shipments/:id/items` | mover | Adds `items` to it |
+| `PATCH /shipments/:id/items/:tag` | mover, officer | `description`, `weight_lb` or `is_work_equipment` |
+| `DELETE /shipments/:id/items/:tag` | mover, officer | Strikes an item that nobody has signed for |
+| `POST /shipments/:id/receipts` | mover | `signed_by`, `signed_on` and the `tags` that it took |
+| `GET /moves/:id/receipts` | family, officer | With `?tag=`, one item's chain of custody |
+| `POST /shipments/:id/deliveries` | family | `signed_by`, `signed_on` and the `tags` that came. The rest are then missing |
+| `GET /moves/:id/deliveries` | family, officer | What the family has signed |
+| `POST /moves/:move_id/deliveries/:id/void` | officer | Undoes a delivery that was entered by mistake |
+
+A list has up to 200 `items`, or `?limit=`, and a `next` to send as `?after=` if there are more. A refusal has an `error`, often a `code`, and a `field` that names the field or the tag at fault. Send an `Idempotency-Key` header to make a write safe to retry.
+
+## What's proved, and what's tested
+These are proved of the rules in src/core/, for any inventory:
+- An item has one status. It's missing exactly when a delivery should have included it and none did.
+- After a delivery is accepted, each outstanding item of its shipment is delivered if the family listed it, and otherwise missing. The delivery starts no claim period for another shipment's items, and moves none that has begun.
+- Every missing item has a deadline, one whole claim period after the delivery that should have included it.
+- The counted weight has each tag once and no work equipment, and the excess is the part of it over the allowance. A tag can't be listed twice in a move, and no receipt, transfer, delivery or voiding changes the counted weight.
+- An accepted receipt makes its mover the last signer of exactly the tags on it. No receipt changes a missing item, and an item that a mover signed for can't be struck.
+
+The database checks before each commit that an item's claim period starts at its shipment's first delivery, that the period keeps its length, and that nothing signed for is deleted.
+
+The rest is only tested: reading tags, accepting the right requests and dates, loading and saving items, what the replies show, who may see and do what, races and retries. The service can't tell if someone puts a second tag on the same carton and lists it as new.

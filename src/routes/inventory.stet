@@ -81,6 +81,7 @@ data Entry is Json { description: Name, weight_lb: Pounds, is_work_equipment: Bo
 fn correct_item(caller: MoverOrOfficer, edit tx: Tx, id: Int, tag: Tag, patch: http.Patch<Entry>) {
   (move, item) = find_correctable(edit tx, caller, id, tag)
   Entry { description, weight_lb, is_work_equipment } = patch.applied_to(Entry {
+    // allow(slow-guard): It checks one short description.
     description: item.description,
     weight_lb: item.weight_lb,
     is_work_equipment: item.is_work_equipment,
