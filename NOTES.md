@@ -21,10 +21,10 @@
 - A claim period is 1 to 3,650 days, and can't change while the move has a delivery. The deadline is the last day to claim, and doesn't skip weekends.
 - A request with one bad or repeated tag is refused whole, since a mistyped tag would otherwise declare a real item missing.
 - An item stays in a mover's care until the next mover or the family signs for it. A mover can't sign again for what it already holds.
-- A mover may correct or strike an item while it awaits pickup. After that only an officer may.
+- An item can be struck only while it awaits pickup. Its mover may correct it until then, and an officer at any time.
 - A `storage` shipment is never delivered. Its goods are transferred to another shipment, and a `from_storage` one takes no new inventory.
 - A delivery may include tags from the move's other shipments, but needs one of its own. A delivery with no tags reports the loss of a whole shipment that was picked up.
-- A missing item stays missing until the family signs for it, on a later delivery of any shipment. It can't be transferred.
+- A missing item stays missing until the family signs for it, on a later delivery of any shipment, or the delivery that left it out is voided. It can't be transferred or struck, even if no mover signed for it.
 - A shipment that has been delivered takes no more items.
 - A signature's date is the local one on the paper. It can't be later than today in the earliest time zone, or earlier than its items' last receipt or its shipment's first delivery.
 - Only a shipment's latest delivery can be voided. It stays on record, and no longer counts for any rule here.

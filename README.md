@@ -61,7 +61,7 @@ api $officer GET /missing-items  # The canoe, last signed for by Vault. Claim by
 | `GET /shipments/:id/items` | family, mover, officer | One shipment's inventory |
 | `POST /shipments/:id/items` | mover | Adds `items` to it |
 | `PATCH /shipments/:id/items/:tag` | mover, officer | `description`, `weight_lb` or `is_work_equipment` |
-| `DELETE /shipments/:id/items/:tag` | mover, officer | Strikes an item that nobody has signed for |
+| `DELETE /shipments/:id/items/:tag` | mover, officer | Strikes an item that awaits pickup |
 | `POST /shipments/:id/receipts` | mover | `signed_by`, `signed_on` and the `tags` that it took |
 | `GET /moves/:id/receipts` | family, officer | With `?tag=`, one item's chain of custody |
 | `POST /shipments/:id/deliveries` | family | `signed_by`, `signed_on` and the `tags` that came. The rest are then missing |

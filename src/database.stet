@@ -126,5 +126,6 @@ pub Migrations is db.Schema {
         """,
       message: "The claim period can't change after a delivery.",
     ),
+    db_rules.on_delete("missing_items_stay", "item", "old.due_with_id is null"),
   ]
 }

@@ -30,6 +30,7 @@ test "the database refuses items that disagree with the signatures" {
   with_server(() => {
     move = new_move("Ito")
     load = move.ship("main", "Atlas", ["RED-1", "RED-2"])
+    expect load.list(["RED-3"]).status() == 201
     _ = move.ship("storage", "Vault", ["NTS-1"])
     expect move.deliver(load, ["RED-1"], "2027-01-01").status() == 201
 
@@ -37,5 +38,6 @@ test "the database refuses items that disagree with the signatures" {
     early = refusal_of("update item set due_with_id = 1 where tag = 'NTS-1'")
     expect hidden.contains("due_with_first_delivery") and early.contains("due_with_first_delivery")
     expect refusal_of("delete from item where tag = 'RED-2'").contains("signed_items_stay")
+    expect refusal_of("delete from item where tag = 'RED-3'").contains("missing_items_stay")
   })
 }

@@ -19,9 +19,12 @@ pub fn add(edit items: Items, tag: Tag, item: Item) {
 
 // Removes an item that was listed by mistake, or stayed behind.
 pub fn strike(edit items: Items, tag: Tag) {
-  // A loss can't be hidden by deleting what a mover signed for.
+  claim succeeds == ((old items).get(tag) is some(was) and was.status() == :awaiting_pickup)
+  claim if succeeds { not items.has(tag) }
+
+  // A loss can't be hidden by deleting what's missing, or what someone signed for.
   claim every other, was in old items {
-    if other != tag or was.last_receipt is not none { items.get(other) == was }
+    if other != tag or was.status() != :awaiting_pickup { items.get(other) == was }
   }
 
   item = items.get(tag) else fail Refusal { reason: :unknown_tag, tag }
@@ -29,5 +32,6 @@ pub fn strike(edit items: Items, tag: Tag) {
     fail Refusal { reason: :signed_for, tag }
   }
 
+  if item.status() == :missing { fail Refusal { reason: :declared_missing, tag } }
   _ = items.swap_remove(tag)
 }

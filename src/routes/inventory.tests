@@ -105,3 +105,18 @@ test "a transfer can't restart a claim period, or join a shipment that has been 
     expect move.transfer(load, ["NTS-1"]).text_at("code") == "shipment_delivered"
   })
 }
+
+test "a missing item can't be struck, even if no mover signed for it" {
+  with_server(() => {
+    move = new_move("Ito")
+    load = move.ship("main", "Atlas", ["RED-1"])
+    expect load.list(["RED-2"]).status() == 201
+    expect move.deliver(load, ["RED-1"], "2027-01-01").status() == 201
+
+    path = "/shipments/{load.id}/items/RED-2"
+    expect load.mover.delete(path).status() == 403
+    struck = move.officer.delete(path)
+    expect struck.status() == 409 and struck.text_at("code") == "declared_missing"
+    expect move.officer.get("/missing-items").text_at("items.0.tag") == "RED-2"
+  })
+}
