@@ -46,13 +46,18 @@ test "each route admits exactly its roles" {
   })
 }
 
+// The first two accounts are no customer's, so a set-up can page through them.
+fn with_staff(play: fn()) {
+  with_server(() => {
+    for name in ["Reyes", "Novak"] { _ = scene.add_party(name, "officer") }
+    play()
+  })
+}
+
 // A customer is a family and its movers. Their tags have the customer's name, so a leak shows.
 fn set_up(name: Str) -> Customer {
   move = new_move(name)
   load = move.ship("main", "{name} Atlas", ["{name}-1", "{name}-2", "{name}-3"])
-  _ = move.deliver(load, ["{name}-1"], "2027-01-01")
-  _ = move.void(move.deliver(load, ["{name}-2"], "2027-01-02").int_at("id"))
-  _ = move.deliver(load, ["{name}-2"], "2027-01-03")
 
   stored = move.ship("storage", "{name} Vault", ["{name}-4", "{name}-5"])
   _ = stored.list(["{name}-6", "{name}-7"])
@@ -60,6 +65,12 @@ fn set_up(name: Str) -> Customer {
   _ = stored.mover.delete("/shipments/{stored.id}/items/{name}-7")
   release = move.hand_over(move.book("from_storage", "{name} Coastal"), "{name} Local")
   _ = move.transfer(release, ["{name}-4"])
+  next = move.officer.get("/accounts?limit=1").text_at("next")
+  _ = move.officer.get("/accounts?limit=1&after={next}")
+
+  _ = move.deliver(load, ["{name}-1"], "2027-01-01")
+  _ = move.void(move.deliver(load, ["{name}-2"], "2027-01-02").int_at("id"))
+  _ = move.deliver(load, ["{name}-2"], "2027-01-03")
 
   Customer {
     people: [move.family, stored.mover, load.mover, release.mover],
@@ -75,10 +86,10 @@ fn set_up(name: Str) -> Customer {
 
 test "each route keeps families, and their movers, apart" {
   set_time_limit(10m)
-  access_test.run(with_server, set_up)
+  access_test.run(with_staff, set_up)
 }
 
 test "no sequence of requests breaks a rule or gets a 500" (seed: request_search.Seed) {
   set_time_limit(10m)
-  request_search.run(with_server, seed, set_up, requests: 200)
+  request_search.run(with_staff, seed, set_up, requests: 200)
 }

@@ -25,3 +25,18 @@ test "only the admin adds accounts and hands out tokens" {
     }
   })
 }
+
+test "the accounts come a page at a time, each once and without its token" {
+  with_server(() => {
+    for (name, role) in [("Reyes", "officer"), ("Ito", "family"), ("Atlas", "mover")] {
+      _ = add_party(name, role)
+    }
+
+    first = admin().get("/accounts?limit=2")
+    expect first.json_at("items")
+      == `[{"id":1,"name":"Reyes","role":"officer"},{"id":2,"name":"Ito","role":"family"}]`
+    last = admin().get("/accounts?limit=2&after={first.text_at("next")}")
+    expect last.body == `{"items":[{"id":3,"name":"Atlas","role":"mover"}]}`
+    expect admin().get("/accounts?after=nonsense").status() == 400
+  })
+}

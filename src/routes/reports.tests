@@ -46,3 +46,39 @@ test "missing items come in the order of their deadlines, across moves and pages
     expect items_in(ito.family.get("/missing-items?move_id={diaz.id}")).is_empty()
   })
 }
+
+test "every list shows the same movers and dates for an item" {
+  with_server(() => {
+    move = new_move("Ito")
+    load = move.hand_over(move.ship("main", "Atlas", ["RED-1", "RED-2", "RED-3"]), "Local")
+    expect load.sign(["RED-2"], "2026-12-30").status() == 201
+    expect move.deliver(load, ["RED-1"], "2027-01-01").status() == 201
+    expect move.deliver(load, ["RED-3"], "2027-02-01").status() == 201
+
+    lost = `{"move_id":1,"shipment_id":1,"tag":"RED-2","description":"Carton RED-2",`
+      + `"weight_lb":100,"is_work_equipment":false,"status":"missing",`
+      + `"last_mover_id":4,"last_mover_name":"Local","last_signed_on":"2026-12-30",`
+      + `"expected_on":"2027-01-01","delivered_on":null,"claim_due_on":"2027-06-30"}`
+    late = `{"move_id":1,"shipment_id":1,"tag":"RED-3","description":"Carton RED-3",`
+      + `"weight_lb":100,"is_work_equipment":false,"status":"delivered",`
+      + `"last_mover_id":3,"last_mover_name":"Atlas","last_signed_on":"2023-06-01",`
+      + `"expected_on":"2027-01-01","delivered_on":"2027-02-01","claim_due_on":null}`
+
+    expect move.officer.get("/missing-items").json_at("items") == "[{lost}]"
+    for listed in [move.family.get("/moves/1/items"), load.mover.get("/shipments/1/items")] {
+      expect listed.json_at("items.1") == lost and listed.json_at("items.2") == late
+    }
+  })
+}
+
+test "the summary counts the items of each status" {
+  with_server(() => {
+    move = new_move("Ito")
+    expect move.book("urgent", "Airlift").list(["AIR-1"]).status() == 201
+    _ = move.ship("storage", "Vault", ["NTS-1", "NTS-2"])
+    load = move.ship("main", "Atlas", ["A-1", "A-2", "A-3", "A-4", "A-5", "A-6", "A-7"])
+    expect move.deliver(load, ["A-1", "A-2", "A-3"], "2027-01-01").status() == 201
+    expect move.summary().json_at("items")
+      == `{"awaiting_pickup":1,"in_care":2,"delivered":3,"missing":4}`
+  })
+}
