@@ -1,7 +1,8 @@
-// Compares the server with a plain model, which keeps the signed deliveries and works everything
-// out from them. It calls none of the server's rules.
+// Compares the server with a plain model, which keeps the signed papers and works everything out
+// from them. It calls none of the server's rules.
+import json
 import keys
-import server/scenarios { kill, start }
+import server/scenarios { TestClient, kill, start }
 import ./scene { SeenItem, TestMove, TestShipment, items_in, new_move, with_server }
 
 with scenarios
@@ -10,147 +11,366 @@ with Keys, keys.KeyChecks = scene.fake_keys()
 type Leg = urgent | main | storage | from_storage
 
 // Each weight is a power of two, so that no two mistakes in the total can cancel out.
-table Thing | tag: Str | first_leg: Leg | weight_lb: Int {
-  crib      | "AIR-1"  | :urgent        | 64
-  sofa      | "RED-1"  | :main          | 128
-  desk      | "RED-2"  | :main          | 256
-  piano     | "NTS-1"  | :storage       | 512
-  canoe     | "NTS-2"  | :storage       | 1024
+table Thing | tag: Str | first_leg: Leg | weight_lb: Int | is_picked_up: Bool {
+  lamp      | "AIR-2"  | :urgent        | 16             | false
+  manuals   | "RED-3"  | :main          | 32             | true
+  crib      | "AIR-1"  | :urgent        | 64             | true
+  sofa      | "RED-1"  | :main          | 128            | true
+  desk      | "RED-2"  | :main          | 256            | false
+  piano     | "NTS-1"  | :storage       | 512            | true
+  canoe     | "NTS-2"  | :storage       | 1024           | true
 }
 
+const allowance_lb = 1000
+const claim_days = 10
+
+type Editor = mover | officer
+type Correction = reweigh | flip_exemption | describe
+
+// How long before today a paper is dated. An action takes a day.
+type DaysAgo = Int where 0 <= it <= 4
+
 type Action =
-  | hand_over(Leg, overlooked: Thing)
-  | deliver(Leg, lost: Thing, stray: Thing?)
+  | hand_over(Leg, overlooked: Thing, DaysAgo)
+  | pick_up(Thing, Leg, DaysAgo)
+  | deliver(Leg, lost: Thing, stray: Thing?, DaysAgo)
+  | lose_all(Leg, DaysAgo)
   | transfer(Thing, Leg)
   | void_latest(Leg)
+  | list(Thing, Leg)
+  | correct(Thing, Editor, Correction)
+  | strike(Thing, Editor)
   | restart
 
 type Actions = List<Action> where it.size <= 16
 
-data Paper { id: Int, leg: Leg, day: Int, things: List<Thing> }
+data Line { leg: Leg, description: Text, weight_lb: Int, is_work_equipment: Bool }
+data Carrier { name: Text, shipment: TestShipment }
+data MoverPaper { mover_id: Int, mover_name: Text, day: Int, things: List<Thing> }
+data FamilyPaper { id: Int, leg: Leg, day: Int, things: List<Thing> }
 
 data World {
   move: TestMove,
-  shipments: List<TestShipment>,
-  leg_of: Map<Thing, Leg>,
-  signer_of: Map<Thing, Text> = Map(),
-  papers: List<Paper> = [],
+  carriers: Map<Leg, Carrier>,
+  today: Int = 4,
+  listed: List<Thing> = [],  // In the order of the inventory.
+  lines: Map<Thing, Line> = Map(),
+  receipts: List<MoverPaper> = [],
+  deliveries: List<FamilyPaper> = [],
 }
 
 fn tags(things: [Thing]) -> List<Str> { things.map(thing => thing.tag) }
 fn january(day: Int) -> Text { "2027-01-{day.zero_pad(2)}" }
 
-// The claim period is 10 days, and everything but the desk has been picked up.
 fn World.new() -> World {
   move = new_move("Ito")
-  expect move.officer.patch("/moves/{move.id}", `{"claim_days":10}`).status() == 200
-  shipments = Leg.all.map(leg => move.book(leg.name, leg.name))
-  var world = World {
-    move,
-    shipments,
-    leg_of: Map.of(Thing.all, thing => (thing, thing.first_leg)),
-  }
+  terms = json.object().put("claim_days", claim_days).put("allowance_lb", allowance_lb).finish()
+  expect move.officer.patch("/moves/{move.id}", terms).status() == 200
+  carriers = Map.of(Leg.all, leg => {
+    (leg, Carrier { name: leg.name, shipment: move.book(leg.name, leg.name) })
+  })
 
+  var world = World { move, carriers }
   for thing in Thing.all {
-    shipment = world.shipments[Int(thing.first_leg)]
-    expect shipment.list([thing.tag], thing.weight_lb).status() == 201
-    if thing == :desk { continue }
-    expect shipment.sign([thing.tag], january(1)).status() == 201
-    world.signer_of[thing] = thing.first_leg.name
+    expect world.list(thing, thing.first_leg) == 201
+    if thing.is_picked_up {
+      expect world.sign(thing.first_leg, [thing], world.today) == 201
+    }
   }
 
   world
 }
 
-fn World.has_come(self, thing: Thing) -> Bool { @papers.any(paper => paper.things.has(thing)) }
+// ## What the papers say
+
+fn World.shipment(self, leg: Leg) -> TestShipment { @carriers[leg].shipment }
+fn World.leg_of(self, thing: Thing) -> Leg? { @lines.get(thing)?.leg }
+fn World.on(self, leg: Leg) -> List<Thing> { @listed.filter(thing => @leg_of(thing) == leg) }
+
+fn World.last_receipt(self, thing: Thing) -> MoverPaper? {
+  @receipts.last_where(paper => paper.things.has(thing))
+}
+
+fn World.arrival_day(self, thing: Thing) -> Int? {
+  @deliveries.first_where(paper => paper.things.has(thing))?.day
+}
 
 fn World.first_day(self, leg: Leg) -> Int? {
-  @papers.filter(paper => paper.leg == leg).map(paper => paper.day).min()
-}
-
-fn World.still_on(self, leg: Leg, except: Thing) -> List<Thing> {
-  Thing.all.filter(thing => thing != except and @leg_of[thing] == leg and not @has_come(thing))
-}
-
-fn World.act(edit self, action: Action, day: Int) {
-  match action {
-    :hand_over(leg, overlooked) => {
-      (things, name) = (@still_on(leg, overlooked), "Mover {day}")
-      reply = @move.hand_over(@shipments[Int(leg)], name).sign(tags(things), january(day))
-      status = if things.is_empty() { 400 } else if @first_day(leg) is none { 201 } else { 409 }
-      expect reply.status() == status
-      if status == 201 {
-        for thing in things { @signer_of[thing] = name }
-      }
-    }
-    :deliver(leg, lost, stray) => {
-      var things = @still_on(leg, lost)
-      if stray is some(thing) { _ = things.push_unique(thing) }
-      reply = @move.deliver(@shipments[Int(leg)], tags(things), january(day))
-      is_allowed = @may_deliver(leg, things)
-      expect reply.status() == if is_allowed { 201 } else { 409 }
-      if is_allowed {
-        @papers.push(Paper { id: reply.int_at("id"), leg, day, things })
-      }
-    }
-    :transfer(thing, leg) => {
-      is_allowed = @status(thing) is "awaiting_pickup" | "in_care" and @first_day(leg) is none
-      reply = @move.transfer(@shipments[Int(leg)], [thing.tag])
-      expect reply.status() == if is_allowed { 204 } else { 409 }
-      if is_allowed { @leg_of[thing] = leg }
-    }
-    :void_latest(leg) => if @papers.find_last_where(paper => paper.leg == leg) is some(at) {
-      expect @move.void(@papers[at].id).status() == 204
-      @papers.remove(at)
-    }
-    :restart => {
-      kill()
-      start([])
-    }
-  }
-}
-
-fn World.may_deliver(self, leg: Leg, things: [Thing]) -> Bool {
-  if leg == :storage or things.any(thing => @has_come(thing)) { return false }
-  if not things.is_empty() { return things.any(thing => @leg_of[thing] == leg) }
-  Thing.all.any(thing => @leg_of[thing] == leg and @status(thing) == "in_care")
+  @deliveries.filter(paper => paper.leg == leg).map(paper => paper.day).min()
 }
 
 fn World.status(self, thing: Thing) -> Text {
-  if @has_come(thing) { return "delivered" }
-  if @first_day(@leg_of[thing]) is not none { return "missing" }
-  if @signer_of.has(thing) { "in_care" } else { "awaiting_pickup" }
+  leg = @leg_of(thing) else return "unlisted"
+  if @arrival_day(thing) is not none { return "delivered" }
+  if @first_day(leg) is not none { return "missing" }
+  if @last_receipt(thing) is not none { "in_care" } else { "awaiting_pickup" }
+}
+
+fn World.is_under_way(self, thing: Thing) -> Bool {
+  @status(thing) is "awaiting_pickup" | "in_care"
+}
+
+fn World.still_on(self, leg: Leg, except: Thing) -> List<Thing> {
+  @on(leg).filter(thing => thing != except and @status(thing) != "delivered")
+}
+
+fn World.is_signed_after(self, things: [Thing], day: Int) -> Bool {
+  @receipts.any(paper => paper.day > day and things.any(thing => paper.things.has(thing)))
+}
+
+fn World.may_deliver(self, leg: Leg, things: [Thing], day: Int) -> Bool {
+  if leg == :storage or things.any(thing => @status(thing) is "delivered" | "unlisted") {
+    return false
+  }
+
+  if @is_signed_after(things, day) or @is_signed_after(@on(leg), day) { return false }
+  if @first_day(leg) is some(first) and day < first { return false }
+  if not things.is_empty() { return things.any(thing => @leg_of(thing) == leg) }
+  @on(leg).any(thing => @status(thing) == "in_care")
 }
 
 fn World.expected(self, thing: Thing) -> SeenItem {
-  (leg, status) = (@leg_of[thing], @status(thing))
+  (line, status, receipt) = (@lines[thing], @status(thing), @last_receipt(thing))
+  due_day = @first_day(line.leg)
   SeenItem {
     tag: thing.tag,
-    shipment_id: @shipments[Int(leg)].id,
+    shipment_id: @shipment(line.leg).id,
+    description: line.description,
+    weight_lb: line.weight_lb,
+    is_work_equipment: line.is_work_equipment,
     status,
-    last_mover_name: @signer_of.get(thing),
+    last_mover_id: receipt?.mover_id,
+    last_mover_name: receipt?.mover_name,
+    last_signed_on: receipt.map(paper => january(paper.day)),
+    expected_on: due_day.map(january),
+    delivered_on: @arrival_day(thing).map(january),
     claim_due_on: if status == "missing" {
-      @first_day(leg).map(day => january(day + 10))
+      due_day.map(day => january(day + claim_days))
     } else {
       none
     },
   }
 }
 
+// ## Actions
+// Each sends a request, checks its status against the model, and returns that status.
+
+fn World.act(edit self, action: Action) -> Int? {
+  @today += 1
+  match action {
+    :hand_over(leg, overlooked, days_ago) => {
+      name = "Mover {@today}"
+      @carriers[leg] = Carrier { name, shipment: @move.hand_over(@shipment(leg), name) }
+      @sign(leg, @still_on(leg, overlooked), @today - days_ago)
+    }
+    :pick_up(thing, leg, days_ago) => @sign(leg, [thing], @today - days_ago)
+    :deliver(leg, lost, stray, days_ago) => {
+      var things = @still_on(leg, lost)
+      if stray is some(thing) { _ = things.push_unique(thing) }
+      @deliver(leg, things, @today - days_ago)
+    }
+    :lose_all(leg, days_ago) => @deliver(leg, [], @today - days_ago)
+    :transfer(thing, leg) => @transfer(thing, leg)
+    :void_latest(leg) => @void_latest(leg)
+    :list(thing, leg) => @list(thing, leg)
+    :correct(thing, editor, correction) => @correct(thing, editor, correction)
+    :strike(thing, editor) => @strike(thing, editor)
+    :restart => {
+      kill()
+      start([])
+      none
+    }
+  }
+}
+
+fn World.list(edit self, thing: Thing, leg: Leg) -> Int {
+  is_allowed = not @listed.has(thing) and leg != :from_storage and @first_day(leg) is none
+  (weight_lb, is_work_equipment) = (thing.weight_lb, thing == :manuals)
+  status = @shipment(leg).list([thing.tag], weight_lb, is_work_equipment).status()
+  expect status == if is_allowed { 201 } else { 409 }
+  if is_allowed {
+    @listed.push(thing)
+    @lines[thing] = Line { leg, description: "Carton {thing.tag}", weight_lb, is_work_equipment }
+  }
+
+  status
+}
+
+fn World.sign(edit self, leg: Leg, things: [Thing], day: Int) -> Int {
+  (mover_id, mover_name) = (@shipment(leg).mover_id, @carriers[leg].name)
+  is_allowed = not @is_signed_after(things, day) and things.all(thing => {
+    @leg_of(thing) == leg and @is_under_way(thing) and @last_receipt(thing)?.mover_id != mover_id
+  })
+
+  status = @shipment(leg).sign(tags(things), january(day)).status()
+  expect status == if things.is_empty() { 400 } else if is_allowed { 201 } else { 409 }
+  if status == 201 {
+    @receipts.push(MoverPaper { mover_id, mover_name, day, things })
+  }
+
+  status
+}
+
+fn World.deliver(edit self, leg: Leg, things: [Thing], day: Int) -> Int {
+  is_allowed = @may_deliver(leg, things, day)
+  reply = @move.deliver(@shipment(leg), tags(things), january(day))
+  expect reply.status() == if is_allowed { 201 } else { 409 }
+  if is_allowed {
+    @deliveries.push(FamilyPaper { id: reply.int_at("id"), leg, day, things })
+  }
+
+  reply.status()
+}
+
+fn World.transfer(edit self, thing: Thing, leg: Leg) -> Int {
+  is_allowed = @is_under_way(thing) and @first_day(leg) is none
+  status = @move.transfer(@shipment(leg), [thing.tag]).status()
+  expect status == if is_allowed { 204 } else { 409 }
+  if is_allowed { @lines[thing].leg = leg }
+  status
+}
+
+fn World.void_latest(edit self, leg: Leg) -> Int? {
+  at = try @deliveries.find_last_where(paper => paper.leg == leg)
+  status = @move.void(@deliveries[at].id).status()
+  expect status == 204
+  @deliveries.remove(at)
+  status
+}
+
+// Returns the editor's client, and the path of the thing's line on the inventory.
+fn World.line_for(self, editor: Editor, thing: Thing) -> (TestClient, Text) {
+  shipment = @shipment(@leg_of(thing) else thing.first_leg)
+  client = if editor == :mover { shipment.mover } else { @move.officer }
+  (client, "/shipments/{shipment.id}/items/{thing.tag}")
+}
+
+// What an editor is told, given the status of the line that they edit.
+table edit_status(editor: Editor, status: Str, is_strike: Bool) -> Int {
+  _        | "unlisted"        | _     => 404
+  _        | "awaiting_pickup" | _     => 204
+  :mover   | _                 | _     => 403
+  :officer | _                 | false => 204
+  :officer | _                 | true  => 409
+}
+
+fn World.correct(edit self, thing: Thing, editor: Editor, correction: Correction) -> Int {
+  (client, path) = @line_for(editor, thing)
+  (weight_lb, description) = (thing.weight_lb * 128, "Seen on day {@today}")
+  is_work_equipment = @lines.get(thing)?.is_work_equipment != true
+  patch = match correction {
+    :reweigh => json.object().put("weight_lb", weight_lb)
+    :flip_exemption => json.object().put("is_work_equipment", is_work_equipment)
+    :describe => json.object().put("description", description)
+  }
+
+  status = client.patch(path, patch.finish()).status()
+  expect status == edit_status(editor, @status(thing), is_strike: false)
+  if status == 204 {
+    match correction {
+      :reweigh => @lines[thing].weight_lb = weight_lb
+      :flip_exemption => @lines[thing].is_work_equipment = is_work_equipment
+      :describe => @lines[thing].description = description
+    }
+  }
+
+  status
+}
+
+fn World.strike(edit self, thing: Thing, editor: Editor) -> Int {
+  (client, path) = @line_for(editor, thing)
+  status = client.delete(path).status()
+  expect status == edit_status(editor, @status(thing), is_strike: true)
+  if status == 204 {
+    @listed.retain(other => other != thing)
+    _ = @lines.swap_remove(thing)
+  }
+
+  status
+}
+
+// ## Comparing
+
+fn World.compare(self) {
+  items = @listed.map(thing => @expected(thing))
+  expect @move.items() == items
+  expect items_in(@move.officer.get("/missing-items"))
+    == items.filter(item => item.status == "missing").sorted_by(item => item.claim_due_on else "")
+  for _, Carrier { shipment, .. } in @carriers {
+    expect items_in(shipment.mover.get("/shipments/{shipment.id}/items"))
+      == items.filter(item => item.shipment_id == shipment.id)
+  }
+
+  summary = @move.summary()
+  for status in ["awaiting_pickup", "in_care", "delivered", "missing"] {
+    expect summary.int_at("items.{status}") == items.count(item => item.status == status)
+  }
+
+  exempt_lb = items.filter(item => item.is_work_equipment).sum(item => item.weight_lb)
+  counted_lb = items.filter(item => not item.is_work_equipment).sum(item => item.weight_lb)
+  expect summary.int_at("weight.total_lb") == exempt_lb + counted_lb
+  expect summary.int_at("weight.exempt_lb") == exempt_lb
+  expect summary.int_at("weight.counted_lb") == counted_lb
+  expect summary.int_at("weight.excess_lb") == max(counted_lb - allowance_lb, 0)
+}
+
 test "the server agrees with a pile of signed papers" (actions: Actions) {
   set_time_limit(5m)
   with_server(() => {
     var world = World.new()
-    for index, action in actions {
-      world.act(action, day: index + 1)
-      expected = Thing.all.map(thing => world.expected(thing))
-      expect world.move.items() == expected
-      expect items_in(world.move.officer.get("/missing-items"))
-        == expected
-          .filter(item => item.status == "missing")
-          .sorted_by(item => item.claim_due_on else "")
-      expect world.move.summary().int_at("weight.counted_lb")
-        == Thing.all.sum(thing => thing.weight_lb)
+    for action in actions {
+      _ = world.act(action)
+      world.compare()
     }
   })
+}
+
+// Generated actions seldom get this far, so these stories say what each step is answered.
+fn play(story: [(Action, Int)]) {
+  with_server(() => {
+    var world = World.new()
+    for (action, status) in story {
+      expect world.act(action) == status
+      world.compare()
+    }
+  })
+}
+
+test "papers that are entered late keep their own dates, but can't go out of order" {
+  play([
+    (:pick_up(:desk, :main, 0), 201),
+    (:hand_over(:main, :manuals, 2), 409),
+    (:hand_over(:main, :manuals, 2), 201),
+    (:pick_up(:sofa, :main, 0), 409),
+    (:hand_over(:storage, :canoe, 0), 201),
+    (:deliver(:main, :sofa, :piano, 2), 409),
+    (:deliver(:main, :sofa, :piano, 2), 201),
+    (:lose_all(:urgent, 4), 201),
+    (:deliver(:main, :desk, none, 4), 201),
+    (:void_latest(:main), 204),
+    (:void_latest(:urgent), 204),
+    (:lose_all(:urgent, 0), 201),
+    (:deliver(:urgent, :lamp, :sofa, 2), 409),
+    (:deliver(:urgent, :lamp, :sofa, 2), 201),
+  ])
+}
+
+test "corrections and strikes change the weight, and never hide a loss" {
+  play([
+    (:correct(:canoe, :mover, :flip_exemption), 403),
+    (:correct(:canoe, :officer, :flip_exemption), 204),
+    (:strike(:lamp, :mover), 204),
+    (:list(:lamp, :main), 201),
+    (:correct(:lamp, :mover, :reweigh), 204),
+    (:deliver(:main, :desk, none, 0), 201),
+    (:strike(:desk, :officer), 409),
+    (:strike(:lamp, :officer), 409),
+    (:correct(:desk, :officer, :describe), 204),
+    (:correct(:manuals, :officer, :flip_exemption), 204),
+    (:transfer(:desk, :urgent), 409),
+    (:void_latest(:main), 204),
+    (:strike(:desk, :officer), 204),
+    (:transfer(:piano, :from_storage), 204),
+    (:lose_all(:from_storage, 0), 201),
+  ])
 }

@@ -32,7 +32,7 @@ pub fn add_party(name: Str, role: Str) -> Party {
 }
 
 pub data TestMove { id: Int, officer: TestClient, family: TestClient }
-pub data TestShipment { id: Int, mover: TestClient }
+pub data TestShipment { id: Int, mover_id: Int, mover: TestClient }
 
 // Opens a move for a new family, with an allowance of 1,000 lb.
 pub fn new_move(name: Str) -> TestMove {
@@ -47,6 +47,7 @@ pub fn TestMove.book(self, kind: Str, mover_name: Str) -> TestShipment {
   body = json.object().put("kind", kind).put("mover_id", mover.id).finish()
   TestShipment {
     id: @officer.post("/moves/{@id}/shipments", body).int_at("id"),
+    mover_id: mover.id,
     mover: mover.client,
   }
 }
@@ -56,16 +57,21 @@ pub fn TestMove.hand_over(self, shipment: TestShipment, mover_name: Str) -> Test
   mover = add_party(mover_name, "mover")
   body = json.object().put("mover_id", mover.id).finish()
   expect @officer.put("/shipments/{shipment.id}/mover", body).status() == 200
-  TestShipment { id: shipment.id, mover: mover.client }
+  TestShipment { id: shipment.id, mover_id: mover.id, mover: mover.client }
 }
 
 pub fn TestMove.summary(self) -> Reply { @family.get("/moves/{@id}") }
 
-data Line is json.Json { tag: Text, description: Text, weight_lb: Int }
+data Line is json.Json { tag: Text, description: Text, weight_lb: Int, is_work_equipment: Bool }
 
 // Has the mover put these tags on the inventory.
-pub fn TestShipment.list(self, tags: [Str], weight_lb: Int = 100) -> Reply {
-  lines = tags.map(tag => Line { tag, description: "Carton {tag}", weight_lb })
+pub fn TestShipment.list(
+  self,
+  tags: [Str],
+  weight_lb: Int = 100,
+  is_work_equipment: Bool = false,
+) -> Reply {
+  lines = tags.map(tag => Line { tag, description: "Carton {tag}", weight_lb, is_work_equipment })
   @mover.post("/shipments/{@id}/items", json.object().put("items", lines).finish())
 }
 
@@ -99,8 +105,15 @@ pub fn TestMove.ship(self, kind: Str, mover_name: Str, tags: [Str]) -> TestShipm
 pub data SeenItem is json.Json {
   tag: Text,
   shipment_id: Int,
+  description: Text,
+  weight_lb: Int,
+  is_work_equipment: Bool,
   status: Text,
+  last_mover_id: Int?,
   last_mover_name: Text?,
+  last_signed_on: Text?,
+  expected_on: Text?,
+  delivered_on: Text?,
   claim_due_on: Text?,
 }
 
