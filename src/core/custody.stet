@@ -7,6 +7,10 @@ import ./weight
 
 // A mover takes these items of a shipment into its care, from the family or from the last mover.
 pub fn sign_for(edit items: Items, shipment_id: Int, tags: Set<Tag>, receipt: Receipt) {
+  claim succeeds == every tag in tags {
+    (old items).get(tag) is some(was) and may_sign_for(was, shipment_id, receipt)
+  }
+
   claim weight.counted(items) == weight.counted(old items)
 
   // The mover answers for exactly the tags that it signed for, and nothing else about them changes.
@@ -46,15 +50,35 @@ pub fn sign_for(edit items: Items, shipment_id: Int, tags: Set<Tag>, receipt: Re
   }
 }
 
+spec fn may_sign_for(item: Item, shipment_id: Int, receipt: Receipt) -> Bool {
+  item.shipment_id == shipment_id
+    and is_under_way(item)
+    and item.last_receipt?.mover_id != receipt.mover_id
+    and not is_signed_after(item, receipt.signed_on)
+}
+
+spec fn is_under_way(item: Item) -> Bool { item.due_with is none and item.came_with is none }
+
+spec fn is_signed_after(item: Item, day: Date) -> Bool {
+  item.last_receipt is some(last) and last.signed_on > day
+}
+
 // Puts items on another shipment, as when they leave storage. Whoever has them still answers for
 // them until the next mover signs.
 pub fn transfer(edit items: Items, shipment_id: Int, tags: Set<Tag>) {
+  claim succeeds == every tag in tags { (old items).get(tag) is some(was) and is_under_way(was) }
+
   // Goods moved out of storage never count against the allowance twice.
   claim weight.counted(items) == weight.counted(old items)
   claim if succeeds {
     every tag, was in old items {
       items.get(tag) == if tags.has(tag) { Item { ..was, shipment_id } } else { was }
     }
+  }
+
+  // What's missing or delivered stays on the shipment that its claim period belongs to.
+  claim every tag, was in old items {
+    if was.status() is :missing | :delivered { items.get(tag) == was }
   }
 
   for tag in tags {
@@ -69,6 +93,7 @@ pub fn transfer(edit items: Items, shipment_id: Int, tags: Set<Tag>) {
 // The family signs for the tags that came with a shipment. Any of the move's tags will match, since
 // a carton may be put on the wrong truck. The rest of the shipment is then missing.
 pub fn deliver(edit items: Items, shipment_id: Int, tags: Set<Tag>, delivery: Delivery) {
+  claim succeeds == may_deliver(old items, shipment_id, tags, delivery.signed_on)
   claim weight.counted(items) == weight.counted(old items)
   claim if succeeds {
     every tag, was in old items {
@@ -94,11 +119,37 @@ pub fn deliver(edit items: Items, shipment_id: Int, tags: Set<Tag>, delivery: De
     }
   }
 
+  // Nothing is delivered twice.
+  claim if succeeds {
+    every tag, was in old items {
+      if was.status() == :delivered { not tags.has(tag) and items[tag].came_with == was.came_with }
+    }
+  }
+
   check_delivery(items, shipment_id, tags, delivery.signed_on)
   for tag, edit item in items {
     if tags.has(tag) { item.came_with = delivery }
     if item.shipment_id == shipment_id and item.due_with is none { item.due_with = delivery }
   }
+}
+
+spec fn may_deliver(items: Items, shipment_id: Int, tags: Set<Tag>, day: Date) -> Bool {
+  each_can_come = every tag in tags {
+    items.get(tag) is some(item) and item.came_with is none and not is_signed_after(item, day)
+  }
+
+  is_in_order = every _, item in items {
+    if item.shipment_id == shipment_id {
+      not is_signed_after(item, day) and (item.due_with?.signed_on else day) <= day
+    }
+  }
+
+  concerns_shipment = any tag, item in items {
+    item.shipment_id == shipment_id
+      and if tags.is_empty() { item.status() == :in_care } else { tags.has(tag) }
+  }
+
+  each_can_come and is_in_order and concerns_shipment
 }
 
 spec fn after_delivery(was: Item, shipment_id: Int, has_come: Bool, delivery: Delivery) -> Item {
@@ -114,6 +165,8 @@ spec fn after_delivery(was: Item, shipment_id: Int, has_come: Bool, delivery: De
 }
 
 fn check_delivery(items: Items, shipment_id: Int, tags: Set<Tag>, signed_on: Date) {
+  claim succeeds == may_deliver(items, shipment_id, tags, signed_on)
+
   for tag in tags {
     item = items.get(tag) else fail Refusal { reason: :unknown_tag, tag }
     if item.status() == :delivered { fail Refusal { reason: :already_delivered, tag } }

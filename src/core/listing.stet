@@ -8,7 +8,7 @@ const max_items = 10_000
 
 pub fn add(edit items: Items, tag: Tag, item: Item) {
   // A tag can't be listed again, so it can't be weighed again or lose its signatures.
-  claim succeeds == (not (old items).has(tag) and (old items).size < max_items)
+  claim succeeds == (not (old items).has(tag) and (old items).size < 10_000)
   claim if succeeds { items.get(tag) == item }
   claim every other, was in old items { items.get(other) == was }
 
