@@ -4,6 +4,7 @@ import error
 import sql { Row }
 import server/db { Tx }
 import ./access { OpenMove }
+import ./core/change { Change }
 import ./core/item { Item, Items, Pounds }
 import ./core/refusal { Refusal }
 import ./core/tag { Tag }
@@ -15,10 +16,15 @@ pub fn load(edit tx: Tx, move: OpenMove) -> Items {
 }
 
 // Applies `change` to the move's items. If it's refused, this fails with 409 and saves nothing.
-pub fn update(edit tx: Tx, move: OpenMove, change: fn(edit Items) fails Refusal) {
+pub fn update(edit tx: Tx, move: OpenMove, change: Change) {
   before = load(edit tx, move)
   var after = copy before
-  change(edit after) catch refusal { fail conflict(refusal) }
+  change.apply(edit after) catch refusal { fail conflict(refusal) }
+  save(edit tx, move, change, before, after)
+}
+
+fn save(edit tx: Tx, move: OpenMove, change: Change, before: Items, after: Items) {
+  proved require change.keeps_rules(before, after)
 
   removed = before.filter_map((tag, _) => if after.has(tag) { none } else { some(copy tag) })
   if not removed.is_empty() {

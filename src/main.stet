@@ -11,6 +11,7 @@ import server/db { Db }
 import server/http
 import ./access
 import ./database
+import ./item_store
 import ./routes/accounts
 import ./routes/moves
 import ./routes/shipments
@@ -18,6 +19,9 @@ import ./routes/inventory
 import ./routes/reports
 import ./routes/receipts
 import ./routes/deliveries
+
+// Every write to an item is made by the function that's held to the rules in core/change.stet.
+claim never uses access.items_of except [item_store.save]
 
 fn add_routes(edit router: http.Router<Text>) {
   accounts.add_routes(edit router)

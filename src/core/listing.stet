@@ -1,20 +1,74 @@
-// Puts items on a move's inventory, and takes them off.
-import ./item { Item, Items }
+// Puts items on a move's inventory, corrects them and takes them off.
+import ./item { Item, Items, Pounds }
 import ./refusal { Refusal }
 import ./tag { Tag }
 
 // A quota, since each change reads all of a move's items. A large household has about a thousand.
 const max_items = 10_000
 
-pub fn add(edit items: Items, tag: Tag, item: Item) {
-  // A tag can't be listed again, so it can't be weighed again or lose its signatures.
-  claim succeeds == (not (old items).has(tag) and (old items).size < 10_000)
-  claim if succeeds { items.get(tag) == item }
-  claim every other, was in old items { items.get(other) == was }
+// What the inventory says of an item.
+pub data Entry { description: Text, weight_lb: Pounds, is_work_equipment: Bool }
+pub data Line { tag: Tag, entry: Entry }
 
-  if items.has(tag) { fail Refusal { reason: :tag_taken, tag } }
-  if items.size >= max_items { fail Refusal { reason: :too_many_items } }
-  items[tag] = item
+pub fn add(edit items: Items, shipment_id: Int, lines: [Line]) {
+  spec has_room = lines.is_empty() or (old items).size + lines.size <= 10_000
+  claim succeeds == (has_room and are_new(old items, lines))
+  claim if succeeds {
+    every line in lines { items.get(line.tag) == unsigned(shipment_id, line.entry) }
+  }
+
+  // A tag can't be listed again, so it can't be weighed again or lose its signatures.
+  claim every tag, was in old items { items.get(tag) == was }
+  claim every tag, _ in items { (old items).has(tag) or lines.any(line => line.tag == tag) }
+
+  for at, Line { tag, entry } in lines {
+    invariant are_new(old items, lines[..at]) and items.size == (old items).size + at
+    invariant every other, _ in items {
+      (old items).has(other) or lines[..at].any(line => line.tag == other)
+    }
+
+    invariant at == 0 or items.size <= max_items
+
+    if items.has(tag) { fail Refusal { reason: :tag_taken, tag } }
+    if items.size >= max_items { fail Refusal { reason: :too_many_items } }
+    Entry { description, weight_lb, is_work_equipment } = entry
+    items[tag] = Item { shipment_id, description, weight_lb, is_work_equipment }
+  }
+}
+
+spec fn are_new(items: Items, lines: [Line]) -> Bool {
+  every at, line in lines {
+    not items.has(line.tag) and every earlier in lines[..at] { earlier.tag != line.tag }
+  }
+}
+
+spec fn unsigned(shipment_id: Int, entry: Entry) -> Item {
+  Entry { description, weight_lb, is_work_equipment } = entry
+  Item { shipment_id, description, weight_lb, is_work_equipment }
+}
+
+// A new weight replaces the last one, so weighing stored goods again adds nothing.
+pub fn correct(edit items: Items, tag: Tag, entry: Entry) {
+  claim succeeds == (old items).has(tag)
+  claim every other, _ in items { (old items).has(other) }
+  claim every other, was in old items {
+    items.get(other)
+      == if other == tag {
+        Item {
+          ..was,
+          description: entry.description,
+          weight_lb: entry.weight_lb,
+          is_work_equipment: entry.is_work_equipment,
+        }
+      } else {
+        was
+      }
+  }
+
+  edit item = items.get(tag) else fail Refusal { reason: :unknown_tag, tag }
+  item.description = entry.description
+  item.weight_lb = entry.weight_lb
+  item.is_work_equipment = entry.is_work_equipment
 }
 
 // Removes an item that was listed by mistake, or stayed behind.

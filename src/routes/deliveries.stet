@@ -9,7 +9,6 @@ import server/row
 import server/row_ids { Id }
 import server/verbs { Verbs }
 import /src/access { Deliveries, Family, FamilyOrOfficer, Officer, OpenMove }
-import /src/core/custody
 import /src/core/item { Delivery }
 import /src/core/tag { Tag }
 import /src/item_store
@@ -57,10 +56,7 @@ fn sign(family: Family, edit tx: Tx, id: Int, new: Signature) -> Created<SignedD
     values ({move.id}, {id}, {new.signed_by}, {new.signed_on}, {new.tags}::text[]) returning *
     """))
   delivery = Delivery { id: signed.id.value, signed_on: signed.signed_on }
-  item_store.update(edit tx, move, items => {
-    custody.deliver(edit items, id, Set.of(new.tags), delivery)
-  })
-
+  item_store.update(edit tx, move, :deliver(id, Set.of(new.tags), delivery))
   Created(signed)
 }
 
@@ -75,7 +71,7 @@ fn void(officer: Officer, edit tx: Tx, move_id: Int, id: Int) {
   }
 
   tx.must_change("update {deliveries} set voided_by = {officer.user.id} where id = {id}")
-  item_store.update(edit tx, move, items => custody.void(edit items, id))
+  item_store.update(edit tx, move, :void(id))
 }
 
 // Returns the id of the shipment's latest delivery that hasn't been voided.

@@ -6,7 +6,6 @@ import server/db { Page, Tx }
 import server/http { Created }
 import server/verbs { Verbs }
 import /src/access { AnyParty, Mover, MoverOrOfficer, Officer, OpenMove }
-import /src/core/custody
 import /src/core/item { Item, Pounds }
 import /src/core/listing
 import /src/core/tag { Tag }
@@ -46,17 +45,12 @@ fn add_items(mover: Mover, edit tx: Tx, id: Int, new: NewItems) -> Created<Added
     fail error.conflict("Goods from storage keep the tags that they have.", code: "already_weighed")
   }
 
-  item_store.update(edit tx, move, items => {
-    for line in new.items {
-      listing.add(edit items, line.tag, Item {
-        shipment_id: id,
-        description: line.description,
-        weight_lb: line.weight_lb,
-        is_work_equipment: line.is_work_equipment,
-      })
-    }
+  lines = new.items.map(Line { tag, description, weight_lb, is_work_equipment } => listing.Line {
+    tag,
+    entry: listing.Entry { description, weight_lb, is_work_equipment },
   })
 
+  item_store.update(edit tx, move, :add(id, lines))
   Created(Added { added: new.items.size })
 }
 
@@ -65,7 +59,7 @@ data Transfer is Json { tags: Tags }
 fn transfer_items(officer: Officer, edit tx: Tx, id: Int, transfer: Transfer) {
   (move, _) = access.open_shipment(edit tx, officer.user, id)
   check_undelivered(edit tx, move, id)
-  item_store.update(edit tx, move, items => custody.transfer(edit items, id, Set.of(transfer.tags)))
+  item_store.update(edit tx, move, :transfer(id, Set.of(transfer.tags)))
 }
 
 // An item that joined a shipment after its delivery would never be checked off.
@@ -77,7 +71,6 @@ fn check_undelivered(edit tx: Tx, move: OpenMove, shipment_id: Int) {
 
 data Entry is Json { description: Name, weight_lb: Pounds, is_work_equipment: Bool }
 
-// A new weight replaces the last one, so weighing stored goods again adds nothing.
 fn correct_item(caller: MoverOrOfficer, edit tx: Tx, id: Int, tag: Tag, patch: http.Patch<Entry>) {
   (move, item) = find_correctable(edit tx, caller, id, tag)
   Entry { description, weight_lb, is_work_equipment } = patch.applied_to(Entry {
@@ -87,14 +80,16 @@ fn correct_item(caller: MoverOrOfficer, edit tx: Tx, id: Int, tag: Tag, patch: h
     is_work_equipment: item.is_work_equipment,
   })
 
-  item_store.update(edit tx, move, items => {
-    items[tag] = Item { ..copy item, description, weight_lb, is_work_equipment }
-  })
+  item_store.update(edit tx, move, :correct(tag, listing.Entry {
+    description,
+    weight_lb,
+    is_work_equipment,
+  }))
 }
 
 fn strike_item(caller: MoverOrOfficer, edit tx: Tx, id: Int, tag: Tag) {
   (move, _) = find_correctable(edit tx, caller, id, tag)
-  item_store.update(edit tx, move, items => listing.strike(edit items, tag))
+  item_store.update(edit tx, move, :strike(tag))
 }
 
 fn find_correctable(

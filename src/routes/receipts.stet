@@ -9,7 +9,6 @@ import server/row
 import server/row_ids { Id }
 import server/verbs { Verbs }
 import /src/access { FamilyOrOfficer, Mover, Receipts }
-import /src/core/custody
 import /src/core/item { Receipt }
 import /src/core/tag { Tag }
 import /src/item_store
@@ -56,10 +55,6 @@ fn sign(mover: Mover, edit tx: Tx, id: Int, new: Signature) -> Created<SignedRec
     returning *
     """))
   receipt = Receipt { id: signed.id.value, mover_id: signed.mover_id, signed_on: signed.signed_on }
-  item_store.update(
-    edit tx,
-    move,
-    items => custody.sign_for(edit items, id, Set.of(new.tags), receipt),
-  )
+  item_store.update(edit tx, move, :sign_for(id, Set.of(new.tags), receipt))
   Created(signed)
 }

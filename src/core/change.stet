@@ -1,0 +1,95 @@
+// The changes that can be made to a move's items, and the rules that every one of them keeps. A
+// route can only ask for one of these, and a new case has to be proved to keep the rules too.
+import ./custody
+import ./item { Delivery, Item, Items, Receipt }
+import ./listing { Entry, Line }
+import ./tag { Tag }
+import ./weight
+
+pub type Change =
+  | add(shipment_id: Int, lines: List<Line>)
+  | correct(Tag, Entry)
+  | strike(Tag)
+  | sign_for(shipment_id: Int, tags: Set<Tag>, receipt: Receipt)
+  | transfer(shipment_id: Int, tags: Set<Tag>)
+  | deliver(shipment_id: Int, tags: Set<Tag>, delivery: Delivery)
+  | void(delivery_id: Int)
+
+pub fn Change.apply(self, edit items: Items) {
+  claim if succeeds { @keeps_rules(old items, items) }
+
+  match self {
+    :add(shipment_id, lines) => listing.add(edit items, shipment_id, lines)
+    :correct(tag, entry) => listing.correct(edit items, tag, entry)
+    :strike(tag) => listing.strike(edit items, tag)
+    :sign_for(shipment_id, tags, receipt) =>
+      custody.sign_for(edit items, shipment_id, tags, receipt)
+    :transfer(shipment_id, tags) => custody.transfer(edit items, shipment_id, tags)
+    :deliver(shipment_id, tags, delivery) =>
+      custody.deliver(edit items, shipment_id, tags, delivery)
+    :void(delivery_id) => custody.void(edit items, delivery_id)
+  }
+}
+
+pub spec fn Change.keeps_rules(self, before: Items, after: Items) -> Bool {
+  new_items_are_unsigned = every tag, now in after {
+    before.has(tag) or now.status() == :awaiting_pickup
+  }
+
+  only_unsigned_items_leave = every tag, was in before {
+    after.has(tag) or was.status() == :awaiting_pickup
+  }
+
+  signatures_are_kept = every tag, was in before {
+    if after.get(tag) is some(now) {
+      @keeps_last_signer(tag, was, now)
+        and @keeps_arrival(tag, was, now)
+        and @keeps_claim_period(was, now)
+        and keeps_blame(was, now)
+    }
+  }
+
+  // However often goods are moved, only a change to the inventory itself changes their weight.
+  weight_is_kept = self is :add(_, _) | :correct(_, _) | :strike(_)
+    or weight.counted(after) == weight.counted(before)
+
+  new_items_are_unsigned and only_unsigned_items_leave and signatures_are_kept and weight_is_kept
+}
+
+// A receipt that lists an item becomes its last, and is dated no earlier than the one before.
+// Nothing else changes who answers for it.
+spec fn Change.keeps_last_signer(self, tag: Tag, was: Item, now: Item) -> Bool {
+  match self {
+    :sign_for(_, tags, receipt) if tags.has(tag) => now.last_receipt == receipt
+      and (was.last_receipt?.signed_on else receipt.signed_on) <= receipt.signed_on
+    else => now.last_receipt == was.last_receipt
+  }
+}
+
+// An item is delivered once, by a delivery that lists it, and stays so unless that one is voided.
+spec fn Change.keeps_arrival(self, tag: Tag, was: Item, now: Item) -> Bool {
+  match self {
+    :deliver(_, tags, delivery) if tags.has(tag) =>
+      was.came_with is none and now.came_with == delivery
+    :void(id) if was.came_with?.id == id => now.came_with is none
+    else => now.came_with == was.came_with
+  }
+}
+
+// A claim period starts with the first delivery of the item's own shipment, and only voiding that
+// delivery undoes it.
+spec fn Change.keeps_claim_period(self, was: Item, now: Item) -> Bool {
+  match self {
+    :deliver(shipment_id, _, delivery) if was.shipment_id == shipment_id and was.due_with is none =>
+      now.due_with == delivery
+    :void(id) if was.due_with?.id == id => now.due_with is none
+    else => now.due_with == was.due_with
+  }
+}
+
+// Once an item is missing or delivered, it can't be put on another shipment or another mover.
+spec fn keeps_blame(was: Item, now: Item) -> Bool {
+  if was.status() is :missing | :delivered {
+    now.shipment_id == was.shipment_id and now.last_receipt == was.last_receipt
+  }
+}
