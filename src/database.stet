@@ -127,5 +127,40 @@ pub Migrations is db.Schema {
       message: "The claim period can't change after a delivery.",
     ),
     db_rules.on_delete("missing_items_stay", "item", "old.due_with_id is null"),
+
+    // These two are about a whole move, so that each paper's tags are read once. As rules about an
+    // item, they would search 10,000 tags for each of 10,000 items.
+    db_rules.always(
+      "last_receipt_is_latest",
+      "move",
+      """
+        array(
+          select (tag, last_receipt_id) from item
+          where move_id = move.id and last_receipt_id is not null order by 1)
+        = array(
+          select (line.tag, max(line.id))
+          from (select id, unnest(tags) as tag from receipt where move_id = move.id) line
+          group by line.tag order by 1)
+        """,
+    ),
+    db_rules.always(
+      "came_with_delivery_that_lists_it",
+      "move",
+      """
+        array(
+          select (tag, came_with_id) from item
+          where move_id = move.id and came_with_id is not null order by 1)
+        = array(
+          select (unnest(tags), id) from delivery
+          where move_id = move.id and voided_by is null order by 1)
+        """,
+    ),
+    db_rules.on_delete("receipts_stay", "receipt", "false"),
+    db_rules.on_delete("deliveries_stay", "delivery", "false"),
+    db_rules.on_insert(
+      "signed_by_assigned_mover",
+      "receipt",
+      "new.mover_id = (select mover_id from shipment where id = new.shipment_id)",
+    ),
   ]
 }

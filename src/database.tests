@@ -41,3 +41,70 @@ test "the database refuses items that disagree with the signatures" {
     expect refusal_of("delete from item where tag = 'RED-3'").contains("missing_items_stay")
   })
 }
+
+// Receipt 1 is Atlas's, for RED-1 to RED-3, and 2 is Local's, for RED-1. Nobody signed for RED-4.
+// Delivery 1 brought RED-2, and 2, which listed RED-3, has been voided.
+fn with_papers(check: fn()) {
+  with_server(() => {
+    move = new_move("Ito")
+    load = move.hand_over(move.ship("main", "Atlas", ["RED-1", "RED-2", "RED-3"]), "Local")
+    expect load.list(["RED-4"]).status() == 201
+    expect load.sign(["RED-1"], "2026-12-30").status() == 201
+    expect move.deliver(load, ["RED-2"], "2027-01-01").status() == 201
+    expect move.void(move.deliver(load, ["RED-3"], "2027-01-02").int_at("id")).status() == 204
+    check()
+  })
+}
+
+test "the database holds an item to the latest receipt that lists it" {
+  with_papers(() => {
+    for refusal in [
+      refusal_of("update item set last_receipt_id = 1 where tag = 'RED-1'"),
+      refusal_of("update item set last_receipt_id = null where tag = 'RED-1'"),
+      refusal_of("update item set last_receipt_id = 2 where tag = 'RED-3'"),
+      refusal_of("update item set last_receipt_id = 2 where tag = 'RED-4'"),
+      refusal_of("update receipt set tags = array['RED-3'] where id = 2"),
+      refusal_of("""
+        insert into receipt (move_id, shipment_id, mover_id, signed_by, signed_on, tags)
+        values (1, 1, 4, 'Sam', '2026-12-31', array['RED-3'])
+        """),
+    ] {
+      expect refusal.contains("last_receipt_is_latest")
+    }
+  })
+}
+
+test "the database holds a delivered item to the one delivery in force that lists it" {
+  with_papers(() => {
+    for refusal in [
+      refusal_of("update item set came_with_id = 1 where tag = 'RED-1'"),
+      refusal_of("update item set came_with_id = 2 where tag = 'RED-3'"),
+      refusal_of("update item set came_with_id = null where tag = 'RED-2'"),
+      refusal_of("update delivery set voided_by = null where id = 2"),
+      refusal_of("""
+        insert into delivery (move_id, shipment_id, signed_by, signed_on, tags)
+        values (1, 1, 'Sam', '2027-01-03', array['RED-2'])
+        """),
+    ] {
+      expect refusal.contains("came_with_delivery_that_lists_it")
+    }
+  })
+}
+
+test "the database keeps every paper, and takes a receipt only from the assigned mover" {
+  with_papers(() => {
+    expect refusal_of("delete from delivery where id = 2").contains("deliveries_stay")
+    expect refusal_of("""
+      with reverted as (update item set last_receipt_id = 1 where tag = 'RED-1')
+      delete from receipt where id = 2
+      """)
+      .contains("receipts_stay")
+    expect refusal_of("""
+      with forged as (
+        insert into receipt (move_id, shipment_id, mover_id, signed_by, signed_on, tags)
+        values (1, 1, 3, 'Sam', '2026-12-31', array['RED-1']) returning id)
+      update item set last_receipt_id = (select id from forged) where tag = 'RED-1'
+      """)
+      .contains("signed_by_assigned_mover")
+  })
+}
