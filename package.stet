@@ -8,4 +8,5 @@ limits src/main.stet
   // One file says which rows a statement can reach. Plain SQL can reach any (stet doc POSTGRES).
   only src/access may use server/tables
   only src/item_store may use src/access.items_of
+  only src/routes/inventory may use src/access.look_elsewhere
   nobody may use db.unchecked

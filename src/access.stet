@@ -8,10 +8,13 @@ import sql { Row }
 import server/auth
 import server/db { Tx }
 import server/http { SignedIn, Staff }
+import server/row
 import server/row_ids
 import server/tables
 import server/verbs
 import ./core/item { Status }
+import ./core/listing { Elsewhere }
+import ./core/tag { Tag }
 import ./records { ItemDetail, Move, Shipment }
 
 // ## Callers
@@ -146,20 +149,30 @@ pub fn shipments(user: User) -> sql.Writable<Shipments, sql.Everyone> {
   })
 }
 
-// A move that the caller has a part in. A mover gets one too, since tags are matched across the
-// whole move, so a route that movers may call has to show them only their own shipment.
-pub check OpenMove { pub id: Int }
+// The part of a move that the caller may reach. For a mover that's one shipment, so no route can
+// show it another's items or papers, or change them. For anyone else it's the whole move.
+pub check OpenMove { pub id: Int, only_shipment_id: Int? }
+
+// The condition for a table whose rows each belong to a move and a shipment.
+fn OpenMove.covers<T: sql.Named>(self) -> sql.Where<T> {
+  "move_id = {@id} and shipment_id = coalesce({@only_shipment_id}, shipment_id)"
+}
 
 // Fails with 404 unless the user may see the move.
 pub fn open_move(edit tx: Tx, user: User, id: Int) -> (OpenMove, Move) {
   move = error.found(tx.find<Move>(moves(user), id))
-  (OpenMove { id }, move)
+  (OpenMove { id, only_shipment_id: none }, move)
 }
 
 // Fails with 404 unless the user may see the shipment.
 pub fn open_shipment(edit tx: Tx, user: User, id: Int) -> (OpenMove, Shipment) {
   shipment = error.found(tx.find<Shipment>(shipments(user), id))
-  (OpenMove { id: shipment.move_id }, shipment)
+  only_shipment_id = match user.role {
+    :mover => some(id)
+    :family | :officer => none
+  }
+
+  (OpenMove { id: shipment.move_id, only_shipment_id }, shipment)
 }
 
 // ## Signatures
@@ -177,7 +190,7 @@ pub Receipts is row_ids.Table {
 }
 
 pub fn receipts_of(move: OpenMove) -> sql.Writable<Receipts, sql.Everyone> {
-  Receipts.rows().where("move_id = {move.id}")
+  Receipts.rows().restrict_to(move.covers())
 }
 
 pub type Deliveries {}
@@ -193,7 +206,7 @@ pub Deliveries is row_ids.Table {
 }
 
 pub fn deliveries_of(move: OpenMove) -> sql.Writable<Deliveries, sql.Everyone> {
-  Deliveries.rows().where("move_id = {move.id}")
+  Deliveries.rows().restrict_to(move.covers())
 }
 
 // ## Items
@@ -206,7 +219,18 @@ ItemRows is tables.Shared {
 }
 
 pub fn items_of(move: OpenMove) -> sql.Writable<ItemRows, sql.Everyone> {
-  ItemRows.rows().where("item.move_id = {move.id}")
+  ItemRows.rows().restrict_to(move.covers())
+}
+
+// All that a mover's request can find out about the move's other shipments. It needs this much to
+// list `tags`, since tags are unique in the whole move, and the quota is the whole move's too.
+pub fn look_elsewhere(edit tx: Tx, move: OpenMove, tags: [Tag]) -> Elsewhere {
+  own_id = move.only_shipment_id else return Elsewhere { item_count: 0, taken_tags: Set() }
+  others = ItemRows.rows().where("move_id = {move.id} and shipment_id <> {own_id}")
+  Elsewhere {
+    taken_tags: Set.of(tx.all<Tag>("select tag from {others} where tag = any({tags})")),
+    item_count: row.required(tx.one<Size>("select count(*) from {others}")),
+  }
 }
 
 // The items of every move that the caller may see.
@@ -215,7 +239,7 @@ pub fn item_details(caller: FamilyOrOfficer) -> sql.Rows<ItemDetail> {
 }
 
 pub fn item_details_of(move: OpenMove) -> sql.Rows<ItemDetail> {
-  item_details_in(Moves.rows().where("id = {move.id}"))
+  item_details_in(Moves.rows().where("id = {move.id}")).where(move.covers())
 }
 
 fn item_details_in(some_moves: sql.Writable<Moves, sql.Everyone>) -> sql.Rows<ItemDetail> {

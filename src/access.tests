@@ -1,6 +1,7 @@
 import server/access_test { Customer }
 import server/request_search
 import server/scenarios
+import server/test_db
 import ./scene { new_move, with_server }
 
 with scenarios
@@ -43,6 +44,39 @@ test "each route admits exactly its roles" {
       admitted = clients.filter(((_, client)) => client.call(method, path, "").status() != 403)
       expect admitted.map(((role, _)) => role).join(" ") == roles
     }
+  })
+}
+
+// Returns the shipments whose rows a route would get for this user, if it took no care at all.
+fn shipments_within_reach(user: User, shipment_id: Int) -> List<List<Int>> {
+  with db.Pool = db.new_pool(), db.Db = test_db.of_scene() {
+    db.transaction(tx => {
+      (move, _) = open_shipment(edit tx, user, shipment_id)
+      [
+        tx.all<Int>("select shipment_id from {items_of(move)} order by 1"),
+        tx.all<Int>("select shipment_id from {item_details_of(move)} order by 1"),
+        tx.all<Int>("select shipment_id from {receipts_of(move)} order by 1"),
+        tx.all<Int>("select shipment_id from {deliveries_of(move)} order by 1"),
+      ]
+    })
+  }
+}
+
+test "a mover's request is handed only its own shipment's items and papers" {
+  with_server(() => {
+    move = new_move("Ito")
+    (urgent, load) =
+      (move.ship("urgent", "Airlift", ["AIR-1"]), move.ship("main", "Atlas", ["RED-1"]))
+    for shipment in [urgent, load] {
+      expect move.deliver(shipment, [], "2027-01-01").status() == 201
+    }
+
+    _ = new_move("Diaz").ship("main", "Coastal", ["RED-1"])
+
+    mover = User { id: load.mover_id, role: :mover }
+    expect shipments_within_reach(mover, load.id).all(ids => ids == [load.id])
+    officer = User { id: 1, role: :officer }
+    expect shipments_within_reach(officer, load.id).all(ids => ids == [urgent.id, load.id])
   })
 }
 

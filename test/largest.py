@@ -84,6 +84,8 @@ def largest_move(officer):
     for start in range(0, MAX_ITEMS, 4500):  # About as many as fit in one body.
         call(vault, "POST", f"{stored}/items", inventory(tags[start:start + 4500], "📦" * 200, 1_000_000))
     assert send(vault, "POST", f"{stored}/items", inventory(["X-1"]))[1]["code"] == "too_many_items"
+    load, atlas = book(officer, move, "main")
+    assert send(atlas, "POST", f"{load}/items", inventory(["X-1"]))[1]["code"] == "too_many_items"
     call(vault, "POST", f"{stored}/receipts", signature(tags, "2020-01-01"))
 
     release, local = book(officer, move, "from_storage")

@@ -2,12 +2,12 @@
 // route can only ask for one of these, and a new case has to be proved to keep the rules too.
 import ./custody
 import ./item { Delivery, Item, Items, Receipt }
-import ./listing { Entry, Line }
+import ./listing { Elsewhere, Entry, Line }
 import ./tag { Tag }
 import ./weight
 
 pub type Change =
-  | add(shipment_id: Int, lines: List<Line>)
+  | add(shipment_id: Int, lines: List<Line>, elsewhere: Elsewhere)
   | correct(Tag, Entry)
   | strike(Tag)
   | sign_for(shipment_id: Int, tags: Set<Tag>, receipt: Receipt)
@@ -19,7 +19,7 @@ pub fn Change.apply(self, edit items: Items) {
   claim if succeeds { @keeps_rules(old items, items) }
 
   match self {
-    :add(shipment_id, lines) => listing.add(edit items, shipment_id, lines)
+    :add(shipment_id, lines, elsewhere) => listing.add(edit items, shipment_id, lines, elsewhere)
     :correct(tag, entry) => listing.correct(edit items, tag, entry)
     :strike(tag) => listing.strike(edit items, tag)
     :sign_for(shipment_id, tags, receipt) =>
@@ -50,7 +50,7 @@ pub spec fn Change.keeps_rules(self, before: Items, after: Items) -> Bool {
   }
 
   // However often goods are moved, only a change to the inventory itself changes their weight.
-  weight_is_kept = self is :add(_, _) | :correct(_, _) | :strike(_)
+  weight_is_kept = self is :add(_, _, _) | :correct(_, _) | :strike(_)
     or weight.counted(after) == weight.counted(before)
 
   new_items_are_unsigned and only_unsigned_items_leave and signatures_are_kept and weight_is_kept

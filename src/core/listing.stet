@@ -10,9 +10,13 @@ const max_items = 10_000
 pub data Entry { description: Text, weight_lb: Pounds, is_work_equipment: Bool }
 pub data Line { tag: Tag, entry: Entry }
 
-pub fn add(edit items: Items, shipment_id: Int, lines: [Line]) {
-  spec has_room = lines.is_empty() or (old items).size + lines.size <= 10_000
-  claim succeeds == (has_room and are_new(old items, lines))
+// Stands for the move's items that the lister can't see: how many there are, and which of the tags
+// that are being listed they already have.
+pub data Elsewhere { item_count: Size, taken_tags: Set<Tag> }
+
+pub fn add(edit items: Items, shipment_id: Int, lines: [Line], elsewhere: Elsewhere) {
+  spec has_room = lines.is_empty() or (old items).size + elsewhere.item_count + lines.size <= 10_000
+  claim succeeds == (has_room and are_new(old items, elsewhere, lines))
   claim if succeeds {
     every line in lines { items.get(line.tag) == unsigned(shipment_id, line.entry) }
   }
@@ -22,23 +26,25 @@ pub fn add(edit items: Items, shipment_id: Int, lines: [Line]) {
   claim every tag, _ in items { (old items).has(tag) or lines.any(line => line.tag == tag) }
 
   for at, Line { tag, entry } in lines {
-    invariant are_new(old items, lines[..at]) and items.size == (old items).size + at
+    invariant are_new(old items, elsewhere, lines[..at]) and items.size == (old items).size + at
     invariant every other, _ in items {
       (old items).has(other) or lines[..at].any(line => line.tag == other)
     }
 
-    invariant at == 0 or items.size <= max_items
+    invariant at == 0 or items.size + elsewhere.item_count <= max_items
 
-    if items.has(tag) { fail Refusal { reason: :tag_taken, tag } }
-    if items.size >= max_items { fail Refusal { reason: :too_many_items } }
+    if items.has(tag) or elsewhere.taken_tags.has(tag) { fail Refusal { reason: :tag_taken, tag } }
+    if items.size + elsewhere.item_count >= max_items { fail Refusal { reason: :too_many_items } }
     Entry { description, weight_lb, is_work_equipment } = entry
     items[tag] = Item { shipment_id, description, weight_lb, is_work_equipment }
   }
 }
 
-spec fn are_new(items: Items, lines: [Line]) -> Bool {
+spec fn are_new(items: Items, elsewhere: Elsewhere, lines: [Line]) -> Bool {
   every at, line in lines {
-    not items.has(line.tag) and every earlier in lines[..at] { earlier.tag != line.tag }
+    not items.has(line.tag)
+      and not elsewhere.taken_tags.has(line.tag)
+      and every earlier in lines[..at] { earlier.tag != line.tag }
   }
 }
 

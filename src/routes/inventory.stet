@@ -50,7 +50,8 @@ fn add_items(mover: Mover, edit tx: Tx, id: Int, new: NewItems) -> Created<Added
     entry: listing.Entry { description, weight_lb, is_work_equipment },
   })
 
-  item_store.update(edit tx, move, :add(id, lines))
+  elsewhere = access.look_elsewhere(edit tx, move, lines.map(line => line.tag))
+  item_store.update(edit tx, move, :add(id, lines, elsewhere))
   Created(Added { added: new.items.size })
 }
 
