@@ -2,7 +2,8 @@ import server/access_test { Customer }
 import server/request_search
 import server/scenarios
 import server/test_db
-import ./scene { new_move, with_server }
+import server/two_worlds
+import ./scene { TestShipment, new_move, with_server }
 
 with scenarios
 with Keys, keys.KeyChecks = scene.fake_keys()
@@ -77,6 +78,68 @@ test "a mover's request is handed only its own shipment's items and papers" {
     expect shipments_within_reach(mover, load.id).all(ids => ids == [load.id])
     officer = User { id: 1, role: :officer }
     expect shipments_within_reach(officer, load.id).all(ids => ids == [urgent.id, load.id])
+  })
+}
+
+// Has a mover try tags that are on other shipments, in each request that takes a tag.
+fn pry(own: TestShipment, other: TestShipment, tags: [Str]) {
+  for shipment in [own, TestShipment { ..copy own, id: other.id }] {
+    path = "/shipments/{shipment.id}/items"
+    for tag in tags {
+      _ = shipment.sign([tag], "2020-01-01")
+      _ = shipment.sign([tag], "2027-02-01")
+      _ = shipment.mover.patch("{path}/{tag}", `{"weight_lb":5}`)
+      _ = shipment.mover.delete("{path}/{tag}")
+    }
+  }
+}
+
+test "but for listing its tags, a mover can't tell that another shipment has any items" {
+  set_time_limit(5m)
+  two_worlds.run(
+    with_server,
+    worlds => {
+      move = new_move("Ito")
+      (own, other) =
+        (move.ship("main", "Atlas", ["RED-1", "RED-2"]), move.book("urgent", "Airlift"))
+      expect own.list(["RED-3"]).status() == 201
+      _ = worlds.secretly(owner: move.family, outsiders: [own.mover], () => other.list(["AIR-1"]))
+
+      pry(own, other, ["AIR-1"])
+      expect own.list(["RED-4"]).status() == 201 and own.list(["RED-1"]).status() == 409
+      worlds.also_get(["/shipments/{own.id}/items?limit=1", "/shipments?move_id={move.id}"])
+    },
+    except: ["POST /shipments/:id/items"],
+  )
+}
+
+// Both worlds have as many receipts, since a receipt's id counts all those before it.
+test "a mover can tell that a tag is taken, but not where that item is or what became of it" {
+  set_time_limit(5m)
+  two_worlds.run(with_server, worlds => {
+    move = new_move("Ito")
+    own = move.ship("main", "Atlas", ["RED-1", "RED-2"])
+    expect own.list(["RED-3"]).status() == 201
+    (urgent, stored) = (move.book("urgent", "Airlift"), move.book("storage", "Vault"))
+    tags = ["BLUE-1", "BLUE-2", "BLUE-3"]
+    _ = worlds.secretly_either(
+      owner: move.family,
+      outsiders: [own.mover],
+      () => {
+        expect urgent.list(tags, weight_lb: 900).status() == 201
+        expect urgent.sign(["BLUE-1", "BLUE-2"], "2026-12-01").status() == 201
+        move.deliver(urgent, ["BLUE-1"], "2027-01-01")
+      },
+      () => {
+        expect stored.list(tags, weight_lb: 5, is_work_equipment: true).status() == 201
+        stored.sign(["BLUE-3"], "2019-01-01")
+      },
+    )
+
+    for tag in tags { expect own.list([tag]).text_at("code") == "tag_taken" }
+    for other in [urgent, stored] { pry(own, other, tags) }
+    expect own.list(["RED-4"]).status() == 201 and own.sign(["RED-4"], "2026-01-01").status() == 201
+    worlds.also_get(["/shipments/{own.id}/items?limit=1", "/shipments?move_id={move.id}"])
   })
 }
 
