@@ -1,4 +1,5 @@
 import keys
+import tasks
 import server/scenarios
 import /src/scene { new_move, with_server }
 
@@ -118,5 +119,37 @@ test "a missing item can't be struck, even if no mover signed for it" {
     struck = move.officer.delete(path)
     expect struck.status() == 409 and struck.text_at("code") == "declared_missing"
     expect move.officer.get("/missing-items").text_at("items.0.tag") == "RED-2"
+  })
+}
+
+test "when two movers list one tag at once, only one of them gets it" {
+  with_server(() => {
+    move = new_move("Ito")
+    shipments = [move.book("storage", "Vault"), move.book("main", "Atlas")]
+    first = each(0..2)
+    replies = tasks.map_index(2, i => {
+      shipment = shipments[(i + first) % 2]
+      (shipment.list(["RED-1"]).status(), shipment.id)
+    })
+
+    [(201, winner_id), (409, _)] = replies.sorted() else panic("exactly one has to be refused")
+    expect move.items().map(item => item.shipment_id) == [winner_id]
+  })
+}
+
+test "a strike that races a delivery comes before it, or leaves the item missing" {
+  with_server(() => {
+    move = new_move("Ito")
+    load = move.ship("main", "Atlas", ["RED-1"])
+    expect load.list(["RED-2"]).status() == 201
+    first = each(0..2)
+    statuses = tasks.map_index(2, i => if i == first {
+      move.deliver(load, ["RED-1"], "2027-01-01").status()
+    } else {
+      move.officer.delete("/shipments/{load.id}/items/RED-2").status()
+    })
+
+    expect statuses.sorted() is [201, 204] | [201, 409]
+    expect move.summary().int_at("items.missing") == if statuses.has(204) { 0 } else { 1 }
   })
 }
