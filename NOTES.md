@@ -1,6 +1,7 @@
 # Notes
 
 ## Open questions for the owner
+- **May a mover learn how many items the other shipments hold?** Besides `tag_taken`, the move's quota tells it that, if it lists items until it's refused. A quota for each shipment would hide it, but would leave a move's size unbounded, so the move's quota stays. Sequential ids also show how busy the whole service is.
 - **How long is the claim period?** The spec doesn't say. It's 180 calendar days, unless the officer gives the move another.
 - **Is exempt work equipment capped?** The spec gives no cap, so all of it is left out. The mover marks it, and an officer can overrule that.
 - **Is an item missing if it's on the inventory, but no mover ever signed for it?** Here it is, once its shipment is delivered without it, and no mover is named. Otherwise a mover who skipped a signature would cost the family its claim.
@@ -9,11 +10,11 @@
 
 ## Rules that must always hold
 1. Every tagged item is awaiting pickup, in a mover's care, delivered or declared missing, and only one of these.
-2. Nothing goes missing unnoticed: once a shipment is delivered, each of its items is one that the family signed for, or is declared missing.
+2. Nothing goes missing unnoticed: once a shipment is delivered, each of its items is one that the family signed for, or is declared missing. A missing item stays missing until the family signs for it, or the delivery that left it out is voided.
 3. An item's claim period starts with the delivery that should have included it. No other delivery starts it or moves it.
 4. Goods moved out of storage never count against the allowance twice, and work equipment never counts at all.
 5. The mover named for a missing item is the last one who signed for it.
-6. A family sees only its own moves, a mover only the shipments it's assigned, and nobody signs in another's name.
+6. A family sees only its own moves, a mover only the shipments it's assigned, and nobody signs in another's name. README.md gives the little that a mover can learn of the other shipments.
 
 ## Other rules
 - A tag is a lot of up to 20 letters and digits, a hyphen and a number of up to nine digits. Case and the number's leading zeros don't matter.
@@ -24,7 +25,7 @@
 - An item can be struck only while it awaits pickup. Its mover may correct it until then, and an officer at any time.
 - A `storage` shipment is never delivered. Its goods are transferred to another shipment, and a `from_storage` one takes no new inventory.
 - A delivery may include tags from the move's other shipments, but needs one of its own. A delivery with no tags reports the loss of a whole shipment that was picked up.
-- A missing item stays missing until the family signs for it, on a later delivery of any shipment, or the delivery that left it out is voided. It can't be transferred or struck, even if no mover signed for it.
+- The family may sign for a missing item on a later delivery of any shipment. It can't be transferred or struck, even if no mover signed for it.
 - A shipment that has been delivered takes no more items.
 - A signature's date is the local one on the paper. It can't be later than today in the earliest time zone, or earlier than its items' last receipt or its shipment's first delivery.
 - Only a shipment's latest delivery can be voided. It stays on record, and no longer counts for any rule here.

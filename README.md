@@ -70,14 +70,42 @@ api $officer GET /missing-items  # The canoe, last signed for by Vault. Claim by
 
 A list has up to 200 `items`, or `?limit=`, and a `next` to send as `?after=` if there are more. A refusal has an `error`, often a `code`, and a `field` that names the field or the tag at fault. Send an `Idempotency-Key` header to make a write safe to retry.
 
+## What a mover can learn
+A mover sees the shipments that it's assigned, and everything about the items on them, including the last mover who signed for one. Of the move's other shipments it can learn:
+- **Which tags are in use.** Listing one is refused with `tag_taken`. That doesn't say which shipment has it, what it is or what became of it.
+- **How many items they hold in all,** by listing items until the move's quota of 10,000 refuses them with `too_many_items`.
+
+Ids, and the `next` of a page, come from counters that the whole service shares. Their gaps show any caller roughly how much else has been entered, but not what or by whom.
+
 ## What's proved, and what's tested
-These are proved of the rules in src/core/, for any inventory:
+**Proved of every change to items that's saved,** whichever route asks for it (src/core/change.stet):
+- A new item starts out awaiting pickup, and only an item that awaits pickup can be removed.
+- An item's last signer changes only by a receipt that lists it, which is dated no earlier than the one before.
+- An item is delivered only by a delivery that lists it, and not again unless that one is voided.
+- An item's claim period starts with the first delivery of its own shipment, and only voiding that delivery undoes it.
+- So a missing item stays missing until the family signs for it, or that delivery is voided. Meanwhile it keeps its shipment and its last signer.
+- Only listing, correcting or striking an item changes the counted weight. A receipt, a transfer, a delivery or a voiding never does.
+
+**Proved of each rule in src/core/,** for any inventory:
 - An item has one status. It's missing exactly when a delivery should have included it and none did.
-- After a delivery is accepted, each outstanding item of its shipment is delivered if the family listed it, and otherwise missing. The delivery starts no claim period for another shipment's items, and moves none that has begun.
+- A list of items, a correction, a strike, a receipt, a transfer or a delivery is accepted exactly when the items allow it. So a valid one isn't refused there, and a missing item is never transferred or struck.
+- After a delivery is accepted, each outstanding item of its shipment is delivered if the family listed it, and otherwise missing.
 - Every missing item has a deadline, one whole claim period after the delivery that should have included it.
-- The counted weight has each tag once and no work equipment, and the excess is the part of it over the allowance. A tag can't be listed twice in a move, and no receipt, transfer, delivery or voiding changes the counted weight.
-- An accepted receipt makes its mover the last signer of exactly the tags on it. No receipt changes a missing item, and an item that a mover signed for can't be struck.
+- The counted weight has each tag once and no work equipment, and the excess is the part of it over the allowance.
 
-The database checks before each commit that an item's claim period starts at its shipment's first delivery, that the period keeps its length, and that nothing signed for is deleted.
+**The proofs stop** at the items in memory. They take on trust that the right rows were loaded, that the SQL saves what it's given, and that a route passes on the paper that it stored. A mover's request loads only its own shipment, so finding a tag or counting the items on the others is only tested. The compiler checks that one function writes all items, apart from what src/access.stet, which declares the tables, might do itself.
 
-The rest is only tested: reading tags, accepting the right requests and dates, loading and saving items, what the replies show, who may see and do what, races and retries. The service can't tell if someone puts a second tag on the same carton and lists it as new.
+**Checked by the database before each commit,** whoever writes:
+- A tag is listed once in a move.
+- An item's last receipt is the latest that lists its tag, and a receipt is from the shipment's assigned mover.
+- An item is delivered exactly when a delivery that hasn't been voided lists it, and only one such delivery does.
+- An item's claim period starts at its shipment's first delivery, and the period keeps its length.
+- No receipt or delivery is deleted, nor any item that's missing or signed for.
+
+**Only tested:**
+- The routes' own refusals: a date in the future, delivering a `storage` shipment, adding to a delivered or `from_storage` one, and voiding any but the latest delivery.
+- Reading tags, loading and saving items, and what the replies show. A plain model of the paperwork checks every item's status, mover and dates, and the move's counts and weights, after each step.
+- Who may see and do what. Two tests change what's on another mover's shipment, and compare all that a mover is sent. They stay under the quota, keep the counters out of it and don't compare timing.
+- Races and retries.
+
+The service can't tell if someone puts a second tag on the same carton and lists it as new.
