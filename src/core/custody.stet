@@ -128,6 +128,16 @@ pub fn deliver(edit items: Items, shipment_id: Int, tags: Set<Tag>, delivery: De
 
   check_delivery(items, shipment_id, tags, delivery.signed_on)
   for tag, edit item in items {
+    // The prover can do without this, but only by a long search.
+    invariant every other, was in old items {
+      items.get(other)
+        == if _rest.has(other) {
+          was
+        } else {
+          after_delivery(was, shipment_id, tags.has(other), delivery)
+        }
+    }
+
     if tags.has(tag) { item.came_with = delivery }
     if item.shipment_id == shipment_id and item.due_with is none { item.due_with = delivery }
   }

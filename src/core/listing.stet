@@ -31,8 +31,6 @@ pub fn add(edit items: Items, shipment_id: Int, lines: [Line], elsewhere: Elsewh
       (old items).has(other) or lines[..at].any(line => line.tag == other)
     }
 
-    invariant at == 0 or items.size + elsewhere.item_count <= max_items
-
     if items.has(tag) or elsewhere.taken_tags.has(tag) { fail Refusal { reason: :tag_taken, tag } }
     if items.size + elsewhere.item_count >= max_items { fail Refusal { reason: :too_many_items } }
     Entry { description, weight_lb, is_work_equipment } = entry
