@@ -71,7 +71,7 @@ api $officer GET /missing-items  # The canoe, last signed for by Vault. Claim by
 A list has up to 200 `items`, or `?limit=`, and a `next` to send as `?after=` if there are more. A refusal has an `error`, often a `code`, and a `field` that names the field or the tag at fault. Send an `Idempotency-Key` header to make a write safe to retry.
 
 ## What a mover can learn
-A mover sees the shipments that it's assigned, and everything about the items on them, including the last mover who signed for one. Of the move's other shipments it can learn:
+A mover sees the shipments that it's assigned, and everything about the items on them, including the last mover who signed for one, and the day that it came, even with another shipment. Of the move's other shipments it can learn:
 - **Which tags are in use.** Listing one is refused with `tag_taken`. That doesn't say which shipment has it, what it is or what became of it.
 - **How many items they hold in all,** by listing items until the move's quota of 10,000 refuses them with `too_many_items`.
 
@@ -83,7 +83,7 @@ Ids, and the `next` of a page, come from counters that the whole service shares.
 - An item's last signer changes only by a receipt that lists it, which is dated no earlier than the one before.
 - An item is delivered only by a delivery that lists it, and not again unless that one is voided.
 - An item's claim period starts with the first delivery of its own shipment, and only voiding that delivery undoes it.
-- So a missing item stays missing until the family signs for it, or that delivery is voided. Meanwhile it keeps its shipment and its last signer.
+- So a missing item stays missing until the family signs for it, or the delivery that left it out is voided. Meanwhile it keeps its shipment and its last signer.
 - Only listing, correcting or striking an item changes the counted weight. A receipt, a transfer, a delivery or a voiding never does.
 
 **Proved of each rule in src/core/,** for any inventory:
