@@ -6,6 +6,7 @@ import subprocess
 import time
 import urllib.error
 import urllib.request
+from collections import Counter
 from concurrent.futures import ThreadPoolExecutor
 
 ADMIN = "the-admin-token-for-this-script"
@@ -77,6 +78,15 @@ def all_pages(token, path):
         yield from page["items"]
 
 
+def correct_at_once(mover, shipment, tags):
+    def correct(tag):
+        return send(mover, "PATCH", f"{shipment}/items/{tag}", {"description": "🧳" * 200})[0]
+
+    with ThreadPoolExecutor(len(tags)) as pool:
+        statuses = Counter(pool.map(correct, tags))
+    assert statuses == {204: len(tags)}, statuses
+
+
 def largest_move(officer):
     move, family = open_move(officer)
     stored, vault = book(officer, move, "storage")
@@ -86,6 +96,7 @@ def largest_move(officer):
     assert send(vault, "POST", f"{stored}/items", inventory(["X-1"]))[1]["code"] == "too_many_items"
     load, atlas = book(officer, move, "main")
     assert send(atlas, "POST", f"{load}/items", inventory(["X-1"]))[1]["code"] == "too_many_items"
+    correct_at_once(vault, stored, tags[:256])
     call(vault, "POST", f"{stored}/receipts", signature(tags, "2020-01-01"))
 
     release, local = book(officer, move, "from_storage")
