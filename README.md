@@ -93,7 +93,7 @@ Ids, and the `next` of a page, come from counters that the whole service shares.
 - Every missing item has a deadline, one whole claim period after the delivery that should have included it.
 - The counted weight has each tag once and no work equipment, and the excess is the part of it over the allowance.
 
-**The proofs stop** at the items in memory. They take on trust that the right rows were loaded, that the SQL saves what it's given, and that a route passes on the paper that it stored. A mover's request loads only its own shipment, so finding a tag or counting the items on the others is only tested. The compiler checks that one function writes all items, apart from what src/access.stet, which declares the tables, might do itself.
+**The proofs stop** at the items in memory. They take on trust that the right rows were loaded, that the SQL saves what it's given, and that a route passes on the paper that it stored. A change loads only the items that it names or may alter. Choosing those, finding that a tag is taken and counting a move's items are only tested. The compiler checks that one function writes all items, apart from what src/access.stet, which declares the tables, might do itself.
 
 **Checked by the database before each commit,** whoever writes:
 - A tag is listed once in a move.

@@ -225,11 +225,10 @@ pub fn items_of(move: OpenMove) -> sql.Writable<ItemRows, sql.Everyone> {
 // All that a mover's request can find out about the move's other shipments. It needs this much to
 // list `tags`, since tags are unique in the whole move, and the quota is the whole move's too.
 pub fn look_elsewhere(edit tx: Tx, move: OpenMove, tags: [Tag]) -> Elsewhere {
-  own_id = move.only_shipment_id else return Elsewhere { item_count: 0, taken_tags: Set() }
-  others = ItemRows.rows().where("move_id = {move.id} and shipment_id <> {own_id}")
+  listed = ItemRows.rows().where("move_id = {move.id}")
   Elsewhere {
-    taken_tags: Set.of(tx.all<Tag>("select tag from {others} where tag = any({tags})")),
-    item_count: row.required(tx.one<Size>("select count(*) from {others}")),
+    taken_tags: Set.of(tx.all<Tag>("select tag from {listed} where tag = any({tags})")),
+    item_count: row.required(tx.one<Size>("select count(*) from {listed}")),
   }
 }
 

@@ -10,17 +10,32 @@ import ./core/refusal { Refusal }
 import ./core/tag { Tag }
 import ./records { ItemDetail }
 
-pub fn load(edit tx: Tx, move: OpenMove) -> Items {
-  rows = tx.all<ItemDetail>("select * from {access.item_details_of(move)} order by id")
-  Map.of(rows, row => (row.tag, row.item()))
+pub fn load(edit tx: Tx, rows: sql.Rows<ItemDetail>) -> Items {
+  Map.of(tx.all<ItemDetail>("select * from {rows} order by id"), row => (row.tag, row.item()))
 }
 
 // Applies `change` to the move's items. If it's refused, this fails with 409 and saves nothing.
 pub fn update(edit tx: Tx, move: OpenMove, change: Change) {
-  before = load(edit tx, move)
+  before = load(edit tx, access.item_details_of(move).where(concerned_by(change)))
   var after = copy before
   change.apply(edit after) catch refusal { fail conflict(refusal) }
   save(edit tx, move, change, before, after)
+}
+
+// The items that a change names or may alter. If it loaded more, a small change to a large move
+// would be slow, and would conflict with every other change to that move.
+fn concerned_by(change: Change) -> sql.Where<ItemDetail> {
+  match change {
+    :add(_, _, _) => "false"  // Its `elsewhere` stands for all of them.
+    :correct(tag, _) | :strike(tag) => "tag = {tag}"
+    :sign_for(_, tags, _) | :transfer(_, tags) => "tag = any({tags.keys()})"
+    // Postgres hashes a subquery. With `any`, it may search all of the tags for each item.
+    :deliver(shipment_id, tags, _) => """
+      tag in (select unnest({tags.keys()}::text[]))
+      or (shipment_id = {shipment_id} and due_with_id is null)
+      """
+    :void(id) => "due_with_id = {id} or came_with_id = {id}"
+  }
 }
 
 fn save(edit tx: Tx, move: OpenMove, change: Change, before: Items, after: Items) {

@@ -25,7 +25,7 @@ pub data Item {
   came_with: Delivery? = none,  // The delivery that did.
 }
 
-// One move's items, whichever shipments they're on. A mover's request has only its own shipment's.
+// One move's items, whichever shipments they're on. A change has only those that it concerns.
 pub type Items = Map<Tag, Item>
 
 pub type Status = awaiting_pickup | in_care | delivered | missing

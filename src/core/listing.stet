@@ -3,15 +3,15 @@ import ./item { Item, Items, Pounds }
 import ./refusal { Refusal }
 import ./tag { Tag }
 
-// A quota, since each change reads all of a move's items. A large household has about a thousand.
+// A quota, since a summary reads all of a move's items. A large household has about a thousand.
 const max_items = 10_000
 
 // What the inventory says of an item.
 pub data Entry { description: Text, weight_lb: Pounds, is_work_equipment: Bool }
 pub data Line { tag: Tag, entry: Entry }
 
-// Stands for the move's items that the lister can't see: how many there are, and which of the tags
-// that are being listed they already have.
+// Stands for the move's items that aren't loaded: how many there are, and which of the tags that
+// are being listed they already have.
 pub data Elsewhere { item_count: Size, taken_tags: Set<Tag> }
 
 pub fn add(edit items: Items, shipment_id: Int, lines: [Line], elsewhere: Elsewhere) {

@@ -23,7 +23,7 @@ data Summary is Json { move: Move, weight: Weights, items: Counts }
 
 fn summarize_move(caller: FamilyOrOfficer, edit tx: Tx, id: Int) -> Summary {
   (opened, move) = access.open_move(edit tx, caller.user, id)
-  items = item_store.load(edit tx, opened)
+  items = item_store.load(edit tx, access.item_details_of(opened))
   Summary {
     move,
     weight: weight.pool(items, move.allowance_lb),
