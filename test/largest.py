@@ -87,6 +87,19 @@ def correct_at_once(mover, shipment, tags):
     assert statuses == {204: len(tags)}, statuses
 
 
+def copy_papers(copies):
+    """Adds the papers of that many more hand-overs and voidings, which would take minutes to send."""
+    subprocess.run(["psql", "--no-psqlrc", "--quiet", os.environ["DATABASE_URL"], "--command", f"""
+        insert into receipt (move_id, shipment_id, mover_id, signed_by, signed_on, tags)
+        select move_id, shipment_id, mover_id, signed_by, signed_on, tags
+        from receipt, generate_series(1, {copies}) where id = (select max(id) from receipt);
+        update item set last_receipt_id = (select max(id) from receipt);
+        insert into delivery (move_id, shipment_id, signed_by, signed_on, tags, voided_by)
+        select move_id, shipment_id, signed_by, signed_on, tags, voided_by
+        from delivery, generate_series(1, {copies}) where voided_by is not null
+        """], check=True)
+
+
 def largest_move(officer):
     move, family = open_move(officer)
     stored, vault = book(officer, move, "storage")
@@ -113,6 +126,10 @@ def largest_move(officer):
         assert listed == [(tag, "2023-06-30") for tag in tags], path
     for path in [f"{move}/receipts", f"{move}/deliveries"]:
         assert len(list(all_pages(officer, path))) == 2, path
+
+    copy_papers(150)
+    for path in [f"{move}/receipts", f"{move}/deliveries"]:
+        assert sum(1 for _ in all_pages(officer, path)) == 152, path
 
 
 def ordinary_move(officer):
