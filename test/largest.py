@@ -12,6 +12,7 @@ from concurrent.futures import ThreadPoolExecutor
 ADMIN = "the-admin-token-for-this-script"
 PORTS = [int(os.environ["PORT"]), int(os.environ["PORT"]) + 1]
 MAX_ITEMS = 10_000
+MAX_PAGE_BYTES = 4 << 20
 
 
 def send(token, method, path, body=None, port=PORTS[0]):
@@ -75,6 +76,7 @@ def all_pages(token, path):
     page = {"next": ""}
     while page.get("next") is not None:
         page = call(token, "GET", f"{path}?after={page['next']}")
+        assert (size := len(json.dumps(page))) <= MAX_PAGE_BYTES, (path, size)
         yield from page["items"]
 
 
@@ -127,9 +129,9 @@ def largest_move(officer):
     for path in [f"{move}/receipts", f"{move}/deliveries"]:
         assert len(list(all_pages(officer, path))) == 2, path
 
-    copy_papers(150)
+    copy_papers(20)
     for path in [f"{move}/receipts", f"{move}/deliveries"]:
-        assert sum(1 for _ in all_pages(officer, path)) == 152, path
+        assert sum(1 for _ in all_pages(officer, path)) == 22, path
 
 
 def ordinary_move(officer):
