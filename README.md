@@ -68,7 +68,7 @@ api $officer GET /missing-items  # The canoe, last signed for by Vault. Claim by
 | `GET /moves/:id/deliveries` | family, officer | What the family has signed |
 | `POST /moves/:move_id/deliveries/:id/void` | officer | Undoes a delivery that was entered by mistake |
 
-A list has up to 200 `items`, or `?limit=`, and a `next` to send as `?after=` if there are more. A refusal has an `error`, often a `code`, and a `field` that names the field or the tag at fault. Send an `Idempotency-Key` header to make a write safe to retry.
+A list has up to 200 `items`, or `?limit=`, and a `next` to send as `?after=` if there are more. A page of receipts or deliveries may have fewer, to stay within 100,000 tags. A refusal has an `error`, often a `code`, and a `field` that names the field or the tag at fault. Send an `Idempotency-Key` header to make a write safe to retry.
 
 ## What a mover can learn
 A mover sees the shipments that it's assigned, and everything about the items on them, including the last mover who signed for one, and the day that it came, even with another shipment. Of the move's other shipments it can learn:

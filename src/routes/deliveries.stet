@@ -36,7 +36,9 @@ fn list_deliveries(
   paging: Paging,
 ) -> Page<SignedDelivery> {
   (move, _) = access.open_move(edit tx, caller.user, id)
-  tx.page<SignedDelivery>(access.deliveries_of(move), "id", paging.page())
+  rows = access.deliveries_of(move)
+  most_tags = row.required(tx.one<Size>("select coalesce(max(cardinality(tags)), 0) from {rows}"))
+  tx.page<SignedDelivery>(rows, "id", wire.paper_page(paging, most_tags))
 }
 
 fn sign(family: Family, edit tx: Tx, id: Int, new: Signature) -> Created<SignedDelivery> {

@@ -41,7 +41,8 @@ fn list_receipts(
   (move, _) = access.open_move(edit tx, caller.user, id)
   var rows = access.receipts_of(move)
   if filter.tag is some(tag) { rows = rows.where("{tag} = any(tags)") }
-  tx.page<SignedReceipt>(rows, "id", paging.page())
+  most_tags = row.required(tx.one<Size>("select coalesce(max(cardinality(tags)), 0) from {rows}"))
+  tx.page<SignedReceipt>(rows, "id", wire.paper_page(paging, most_tags))
 }
 
 fn sign(mover: Mover, edit tx: Tx, id: Int, new: Signature) -> Created<SignedReceipt> {
