@@ -108,3 +108,16 @@ test "voiding a later delivery leaves its items missing since the first" {
     expect move.item("RED-2").claim_due_on == "2027-06-30"
   })
 }
+
+test "a mover can't strike a lost item while its delivery is being entered again" {
+  with_server(() => {
+    move = new_move("Ito")
+    load = move.ship("main", "Atlas", ["RED-1"])
+    expect load.list(["RED-2"]).status() == 201
+    expect move.void(move.deliver(load, ["RED-1"], "2026-01-01").int_at("id")).status() == 204
+
+    expect load.mover.delete("/shipments/{load.id}/items/RED-2").status() == 403
+    expect move.deliver(load, ["RED-1"], "2027-01-01").status() == 201
+    expect move.item("RED-2").claim_due_on == "2027-06-30"
+  })
+}
