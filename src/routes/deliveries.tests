@@ -121,3 +121,26 @@ test "a mover can't strike a lost item while its delivery is being entered again
     expect move.item("RED-2").claim_due_on == "2027-06-30"
   })
 }
+
+test "voiding a delivery and signing it again gives the same losses, whatever a mover edits" {
+  with_server(() => {
+    move = new_move("Ito")
+    var load = move.ship("main", "Atlas", ["RED-1", "RED-2"])
+    expect load.list(["RED-3", "RED-4"]).status() == 201
+    came: List<Str> = if each(true, false) { ["RED-1", "RED-3"] } else { [] }
+    delivery_id = move.deliver(load, came, "2027-01-01").int_at("id")
+    reported = move.items()
+
+    expect move.void(delivery_id).status() == 204
+    if each(false, true) { load = move.hand_over(load, "Local") }
+    for item in reported {
+      path = "/shipments/{load.id}/items/{item.tag}"
+      _ = load.mover.patch(path, `{"description":"Rags","weight_lb":1,"is_work_equipment":true}`)
+      _ = load.mover.delete(path)
+      _ = load.list([item.tag], weight_lb: 1)
+    }
+
+    expect move.deliver(load, came, "2027-01-01").status() == 201
+    expect move.items() == reported
+  })
+}
