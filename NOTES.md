@@ -22,12 +22,12 @@
 - A claim period is 1 to 3,650 days, and can't change while the move has a delivery. The deadline is the last day to claim, and doesn't skip weekends.
 - A request with one bad or repeated tag is refused whole, since a mistyped tag would otherwise declare a real item missing.
 - An item stays in a mover's care until the next mover or the family signs for it. A mover can't sign again for what it already holds.
-- An item can be struck only while it awaits pickup. Its mover may correct it until then, and an officer at any time.
+- An item can be struck only while it awaits pickup. Its mover may correct or strike it until it's picked up or its shipment has a delivery, even a voided one. An officer may correct it at any time.
 - A `storage` shipment is never delivered. Its goods are transferred to another shipment, and a `from_storage` one takes no new inventory.
 - A delivery may include tags from the move's other shipments, but needs one of its own. A delivery with no tags reports the loss of a whole shipment that was picked up.
 - The family may sign for a missing item on a later delivery of any shipment. It can't be transferred or struck, even if no mover signed for it.
 - A shipment that has been delivered takes no more items.
 - A signature's date is the local one on the paper. It can't be later than today in the earliest time zone, or earlier than its items' last receipt or its shipment's first delivery.
-- Only a shipment's latest delivery can be voided. It stays on record, and no longer counts for any rule here.
+- Only a shipment's latest delivery can be voided. It stays on record, and no longer counts for any rule here but the one on a mover's corrections.
 - Every officer sees every move. The admin sees only accounts, but can issue a token for any of them.
 - A move holds up to 10,000 items, a name or a description 200 characters, and a request that lists items 4 MiB.

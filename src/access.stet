@@ -12,7 +12,7 @@ import server/row
 import server/row_ids
 import server/tables
 import server/verbs
-import ./core/item { Status }
+import ./core/item { Item }
 import ./core/listing { Elsewhere }
 import ./core/tag { Tag }
 import ./records { ItemDetail, Move, Shipment }
@@ -256,9 +256,14 @@ fn item_details_in(some_moves: sql.Writable<Moves, sql.Everyone>) -> sql.Rows<It
     """
 }
 
-// A mover may correct its inventory until pickup. After that, only an officer may.
-pub fn check_may_correct(caller: MoverOrOfficer, status: Status) {
-  if caller.user.role != :officer and status != :awaiting_pickup {
+// A mover may correct an item until it's picked up or its shipment is delivered. After that, only
+// an officer may. A voided delivery counts, or a mover could erase the losses that it reported.
+pub fn check_may_correct(edit tx: Tx, caller: MoverOrOfficer, move: OpenMove, item: Item) {
+  if caller.user.role == :officer { return }
+  delivery_id = tx.one<Int>("""
+    select id from {deliveries_of(move)} where shipment_id = {item.shipment_id} limit 1
+    """)
+  if item.status() != :awaiting_pickup or delivery_id is not none {
     fail error.forbidden("Only an officer can change this item now.", code: "officer_only")
   }
 }

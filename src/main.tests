@@ -57,6 +57,7 @@ data World {
   lines: Map<Thing, Line> = Map(),
   receipts: List<MoverPaper> = [],
   deliveries: List<FamilyPaper> = [],
+  voided: List<FamilyPaper> = [],
 }
 
 fn tags(things: [Thing]) -> List<Str> { things.map(thing => thing.tag) }
@@ -108,6 +109,10 @@ fn World.status(self, thing: Thing) -> Text {
 
 fn World.is_under_way(self, thing: Thing) -> Bool {
   @status(thing) is "awaiting_pickup" | "in_care"
+}
+
+fn World.is_reopened(self, thing: Thing) -> Bool {
+  @voided.any(paper => @leg_of(thing) == paper.leg)
 }
 
 fn World.still_on(self, leg: Leg, except: Thing) -> List<Thing> {
@@ -234,7 +239,7 @@ fn World.void_latest(edit self, leg: Leg) -> Int? {
   at = try @deliveries.find_last_where(paper => paper.leg == leg)
   status = @move.void(@deliveries[at].id).status()
   expect status == 204
-  @deliveries.remove(at)
+  @voided.push(@deliveries.remove(at))
   status
 }
 
@@ -246,12 +251,13 @@ fn World.line_for(self, editor: Editor, thing: Thing) -> (TestClient, Text) {
 }
 
 // What an editor is told, given the status of the line that they edit.
-table edit_status(editor: Editor, status: Str, is_strike: Bool) -> Int {
-  _        | "unlisted"        | _     => 404
-  _        | "awaiting_pickup" | _     => 204
-  :mover   | _                 | _     => 403
-  :officer | _                 | false => 204
-  :officer | _                 | true  => 409
+table edit_status(editor: Editor, status: Str, is_reopened: Bool, is_strike: Bool) -> Int {
+  _        | "unlisted"        | _    | _     => 404
+  :mover   | _                 | true | _     => 403
+  _        | "awaiting_pickup" | _    | _     => 204
+  :mover   | _                 | _    | _     => 403
+  :officer | _                 | _    | false => 204
+  :officer | _                 | _    | true  => 409
 }
 
 fn World.correct(edit self, thing: Thing, editor: Editor, correction: Correction) -> Int {
@@ -265,7 +271,7 @@ fn World.correct(edit self, thing: Thing, editor: Editor, correction: Correction
   }
 
   status = client.patch(path, patch.finish()).status()
-  expect status == edit_status(editor, @status(thing), is_strike: false)
+  expect status == edit_status(editor, @status(thing), @is_reopened(thing), is_strike: false)
   if status == 204 {
     match correction {
       :reweigh => @lines[thing].weight_lb = weight_lb
@@ -280,7 +286,7 @@ fn World.correct(edit self, thing: Thing, editor: Editor, correction: Correction
 fn World.strike(edit self, thing: Thing, editor: Editor) -> Int {
   (client, path) = @line_for(editor, thing)
   status = client.delete(path).status()
-  expect status == edit_status(editor, @status(thing), is_strike: true)
+  expect status == edit_status(editor, @status(thing), @is_reopened(thing), is_strike: true)
   if status == 204 {
     @listed.retain(other => other != thing)
     _ = @lines.swap_remove(thing)
@@ -369,6 +375,7 @@ test "corrections and strikes change the weight, and never hide a loss" {
     (:correct(:manuals, :officer, :flip_exemption), 204),
     (:transfer(:desk, :urgent), 409),
     (:void_latest(:main), 204),
+    (:strike(:desk, :mover), 403),
     (:strike(:desk, :officer), 204),
     (:transfer(:piano, :from_storage), 204),
     (:lose_all(:from_storage, 0), 201),
