@@ -18,9 +18,14 @@ test "a claim period keeps its length once it has begun" {
 }
 
 // Sends a write that no route would, and returns why the database refused it.
-fn refusal_of(statement: sql.Statement) -> Text {
+fn refusal_of(statement: sql.Statement, next: sql.Statement? = none) -> Text {
   with db.Pool = db.new_pool(), db.Db = test_db.of_scene() {
-    db.transaction(tx => tx.execute(statement)) catch e { return "{e.detail()}" }
+    db.transaction(tx => {
+      tx.execute(statement)
+      if next is some(second) { tx.execute(second) }
+    }) catch e {
+      return "{e.detail()}"
+    }
   }
 
   "accepted"
@@ -106,5 +111,20 @@ test "the database keeps every paper, and takes a receipt only from the assigned
       update item set last_receipt_id = (select id from forged) where tag = 'RED-1'
       """)
       .contains("signed_by_assigned_mover")
+  })
+}
+
+test "the database won't let a write move the blame, move a deadline or drop a missing item" {
+  with_papers(() => {
+    blame = refusal_of("update receipt set mover_id = 3 where id = 2")
+    deadline = refusal_of("update delivery set signed_on = '2026-12-31' where id = 1")
+    dropped = refusal_of(
+      "update item set due_with_id = null where tag = 'RED-4'",
+      next: "delete from item where tag = 'RED-4'",
+    )
+
+    expect [blame, deadline, dropped].count(refusal => refusal == "accepted") == 0
+    expect blame.contains("receipts_are_final") and deadline.contains("deliveries_are_final")
+    expect dropped.contains("claim_period_stays")
   })
 }
