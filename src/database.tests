@@ -128,3 +128,30 @@ test "the database won't let a write move the blame, move a deadline or drop a m
     expect dropped.contains("claim_period_stays")
   })
 }
+
+test "nothing on a paper can be rewritten, and a loss can't be moved to another shipment" {
+  with_papers(() => {
+    expect refusal_of("insert into shipment (move_id, kind, mover_id) values (1, 'main', 4)")
+      == "accepted"
+    for refusal in [
+      refusal_of("update receipt set signed_by = 'Eve'"),
+      refusal_of("update receipt set signed_on = signed_on - 1"),
+      refusal_of("update receipt set shipment_id = 2"),
+      refusal_of("update receipt set recorded_at = '2020-01-01'"),
+      refusal_of("update delivery set signed_by = 'Eve' where id = 1"),
+      refusal_of("update delivery set recorded_at = '2020-01-01' where id = 1"),
+      refusal_of("update delivery set shipment_id = 2 where id = 2"),
+      refusal_of("update delivery set tags = array['RED-1'] where id = 2"),
+      refusal_of("update delivery set voided_by = 2 where id = 2"),
+      refusal_of(
+        "update delivery set voided_by = 1, signed_by = 'Eve' where id = 1",
+        next: "update item set due_with_id = null, came_with_id = null",
+      ),
+    ] {
+      expect refusal.contains("_are_final")
+    }
+
+    moved = refusal_of("update item set shipment_id = 2, due_with_id = null where tag = 'RED-1'")
+    expect moved.contains("claim_period_stays")
+  })
+}
