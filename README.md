@@ -99,8 +99,9 @@ Ids, and the `next` of a page, come from counters that the whole service shares.
 - A tag is listed once in a move.
 - An item's last receipt is the latest that lists its tag, and a receipt is from the shipment's assigned mover.
 - An item is delivered exactly when a delivery that hasn't been voided lists it, and only one such delivery does.
-- An item's claim period starts at its shipment's first delivery, and the period keeps its length.
-- No receipt or delivery is deleted, nor any item that's missing or signed for.
+- An item's claim period starts at its shipment's first delivery, keeps its length, and is undone only by voiding that delivery.
+- No receipt or delivery is changed or deleted, except that a delivery can be voided once.
+- No item is deleted while it's missing or signed for.
 
 **Only tested:**
 - The routes' own refusals: a date in the future, delivering a `storage` shipment, adding to a delivered or `from_storage` one, and voiding any but the latest delivery.

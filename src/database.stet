@@ -162,5 +162,24 @@ pub Migrations is db.Schema {
       "receipt",
       "new.mover_id = (select mover_id from shipment where id = new.shipment_id)",
     ),
+    db_rules.on_update("receipts_are_final", "receipt", "false"),
+    db_rules.on_update(
+      "deliveries_are_final",
+      "delivery",
+      """
+        old.voided_by is null
+        and (new.id, new.shipment_id, new.signed_by, new.signed_on, new.tags, new.recorded_at)
+          = (old.id, old.shipment_id, old.signed_by, old.signed_on, old.tags, old.recorded_at)
+        """,
+    ),
+    db_rules.on_update(
+      "claim_period_stays",
+      "item",
+      """
+        old.due_with_id is null
+        or new.due_with_id is not distinct from old.due_with_id
+        or exists (select 1 from delivery where id = old.due_with_id and voided_by is not null)
+        """,
+    ),
   ]
 }

@@ -123,7 +123,6 @@ test "the database won't let a write move the blame, move a deadline or drop a m
       next: "delete from item where tag = 'RED-4'",
     )
 
-    expect [blame, deadline, dropped].count(refusal => refusal == "accepted") == 0
     expect blame.contains("receipts_are_final") and deadline.contains("deliveries_are_final")
     expect dropped.contains("claim_period_stays")
   })
