@@ -79,7 +79,8 @@ Ids, and the `next` of a page, come from counters that the whole service shares.
 
 ## What's proved, and what's tested
 **Proved of every change to items that's saved,** whichever route asks for it (src/core/change.stet):
-- A new item starts out awaiting pickup, and only an item that awaits pickup can be removed.
+- Only listing adds an item, and it starts out awaiting pickup. Only its own strike removes one, and only while it awaits pickup.
+- An item's description, weight and exemption change only by its correction, and its shipment only by its transfer.
 - An item's last signer changes only by a receipt that lists it, which is dated no earlier than the one before.
 - An item is delivered only by a delivery that lists it, and not again unless that one is voided.
 - An item's claim period starts with the first delivery of its own shipment, and only voiding that delivery undoes it.

@@ -49,11 +49,54 @@ pub spec fn Change.keeps_rules(self, before: Items, after: Items) -> Bool {
     }
   }
 
+  // Only listing adds a tag, and only a strike removes one.
+  tags_are_kept = match self {
+    :add(_, lines, _) => (every line in lines { after.has(line.tag) })
+      and (every tag, _ in before { after.has(tag) })
+      and every tag, _ in after { before.has(tag) or lines.any(line => line.tag == tag) }
+    :strike(struck) => (every tag, _ in before { after.has(tag) == (tag != struck) })
+      and every tag, _ in after { before.has(tag) }
+    else => (every tag, _ in before { after.has(tag) })
+      and every tag, _ in after { before.has(tag) }
+  }
+
+  lines_are_kept = every tag, was in before {
+    if after.get(tag) is some(now) {
+      @keeps_entry(tag, was, now) and @keeps_shipment(tag, was, now)
+    }
+  }
+
   // However often goods are moved, only a change to the inventory itself changes their weight.
   weight_is_kept = self is :add(_, _, _) | :correct(_, _) | :strike(_)
     or weight.counted(after) == weight.counted(before)
 
-  new_items_are_unsigned and only_unsigned_items_leave and signatures_are_kept and weight_is_kept
+  new_items_are_unsigned
+    and only_unsigned_items_leave
+    and signatures_are_kept
+    and tags_are_kept
+    and lines_are_kept
+    and weight_is_kept
+}
+
+// An item's description, weight and exemption change only by a correction of that item.
+spec fn Change.keeps_entry(self, tag: Tag, was: Item, now: Item) -> Bool {
+  match self {
+    :correct(corrected, entry) if corrected == tag => entry_of(now) == entry
+    else => entry_of(now) == entry_of(was)
+  }
+}
+
+spec fn entry_of(item: Item) -> Entry {
+  Item { description, weight_lb, is_work_equipment, .. } = item
+  Entry { description, weight_lb, is_work_equipment }
+}
+
+// An item's shipment decides which delivery should include it, and only its transfer changes that.
+spec fn Change.keeps_shipment(self, tag: Tag, was: Item, now: Item) -> Bool {
+  match self {
+    :transfer(shipment_id, tags) if tags.has(tag) => now.shipment_id == shipment_id
+    else => now.shipment_id == was.shipment_id
+  }
 }
 
 // A receipt that lists an item becomes its last, and is dated no earlier than the one before.

@@ -12,6 +12,7 @@ pub fn sign_for(edit items: Items, shipment_id: Int, tags: Set<Tag>, receipt: Re
   }
 
   claim weight.counted(items) == weight.counted(old items)
+  claim every tag, _ in items { (old items).has(tag) }
 
   // The mover answers for exactly the tags that it signed for, and nothing else about them changes.
   claim if succeeds {
@@ -70,6 +71,7 @@ pub fn transfer(edit items: Items, shipment_id: Int, tags: Set<Tag>) {
 
   // Goods moved out of storage never count against the allowance twice.
   claim weight.counted(items) == weight.counted(old items)
+  claim every tag, _ in items { (old items).has(tag) }
   claim if succeeds {
     every tag, was in old items {
       items.get(tag) == if tags.has(tag) { Item { ..was, shipment_id } } else { was }
@@ -95,6 +97,7 @@ pub fn transfer(edit items: Items, shipment_id: Int, tags: Set<Tag>) {
 pub fn deliver(edit items: Items, shipment_id: Int, tags: Set<Tag>, delivery: Delivery) {
   claim succeeds == may_deliver(old items, shipment_id, tags, delivery.signed_on)
   claim weight.counted(items) == weight.counted(old items)
+  claim every tag, _ in items { (old items).has(tag) }
   claim if succeeds {
     every tag, was in old items {
       items.get(tag) == after_delivery(was, shipment_id, tags.has(tag), delivery)
@@ -202,6 +205,7 @@ fn check_delivery(items: Items, shipment_id: Int, tags: Set<Tag>, signed_on: Dat
 // Undoes a delivery that was entered by mistake.
 pub fn void(edit items: Items, delivery_id: Int) {
   claim weight.counted(items) == weight.counted(old items)
+  claim every tag, _ in items { (old items).has(tag) }
   claim every tag, was in old items { items.get(tag) == without_delivery(was, delivery_id) }
 
   for _, edit item in items {

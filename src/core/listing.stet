@@ -79,6 +79,7 @@ pub fn correct(edit items: Items, tag: Tag, entry: Entry) {
 pub fn strike(edit items: Items, tag: Tag) {
   claim succeeds == ((old items).get(tag) is some(was) and was.status() == :awaiting_pickup)
   claim if succeeds { not items.has(tag) }
+  claim every other, _ in items { (old items).has(other) }
 
   // A loss can't be hidden by deleting what's missing, or what someone signed for.
   claim every other, was in old items {
