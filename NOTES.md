@@ -1,7 +1,12 @@
 # Notes
 
 ## Open questions for the owner
-- **May a mover learn how many items the other shipments hold?** Besides `tag_taken`, the move's quota tells it that, if it lists items until it's refused. A quota for each shipment would hide it, but would leave a move's size unbounded, so the move's quota stays. Sequential ids also show how busy the whole service is.
+- **Should a strike stay on record?** It leaves no row. Before its shipment's first delivery, a mover can strike an item that it took without signing, and the family then has no claim. The alternative is a list of struck lines, with who struck each, for the family and officers.
+- **Should an officer be able to void a receipt?** Nobody can. One that's dated after the real delivery makes the family enter a later date, so the deadline shown is too late. An item that was listed and signed for by mistake can never be struck, and a mover who signs for a full quota of them shuts the move's other movers out for good.
+- **Can a whole shipment be lost if its mover signed for none of it?** Here it can't be reported, since it looks like one that's still at the house. So that mover does cost the family its claim. The alternative is to accept the report, and have an officer void mistaken ones.
+- **Should a transfer have a date?** It has none, so that papers can be entered late. If an item is put on a shipment whose delivery isn't entered yet, that older delivery starts its claim period, which may already be over.
+- **Must goods leave storage on a `from_storage` shipment?** Here an officer may also put them on an `urgent` or `main` one. Its mover can then list them again under new tags, and they count twice.
+- **May a mover learn how many items the other shipments hold?** Besides `tag_taken`, the move's quota tells it that, in 14 refused requests at most, which save nothing. A quota for each shipment would hide it, but would leave a move's size unbounded, so the move's quota stays. Sequential ids also show how busy the whole service is.
 - **How long is the claim period?** The spec doesn't say. It's 180 calendar days, unless the officer gives the move another.
 - **Is exempt work equipment capped?** The spec gives no cap, so all of it is left out. The mover marks it, and an officer can overrule that.
 - **Is an item missing if it's on the inventory, but no mover ever signed for it?** Here it is, once its shipment is delivered without it, and no mover is named. Otherwise a mover who skipped a signature would cost the family its claim.

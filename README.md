@@ -73,7 +73,7 @@ A list has up to 200 `items`, or `?limit=`, and a `next` to send as `?after=` if
 ## What a mover can learn
 A mover sees the shipments that it's assigned, and everything about the items on them, including the last mover who signed for one, and the day that it came, even with another shipment. Of the move's other shipments it can learn:
 - **Which tags are in use.** Listing one is refused with `tag_taken`. That doesn't say which shipment has it, what it is or what became of it.
-- **How many items they hold in all,** by listing items until the move's quota of 10,000 refuses them with `too_many_items`.
+- **How many items they hold in all,** from how long a list has to be for the move's quota of 10,000 to refuse it with `too_many_items`. It needn't save any item to find that out.
 
 Ids, and the `next` of a page, come from counters that the whole service shares. Their gaps show any caller roughly how much else has been entered, but not what or by whom.
 
