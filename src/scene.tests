@@ -34,10 +34,10 @@ pub fn add_party(name: Str, role: Str) -> Party {
 pub data TestMove { id: Int, officer: TestClient, family: TestClient }
 pub data TestShipment { id: Int, mover_id: Int, mover: TestClient }
 
-// Opens a move for a new family, with an allowance of 1,000 lb.
-pub fn new_move(name: Str) -> TestMove {
+// Opens a move for a new family.
+pub fn new_move(name: Str, allowance_lb: Int = 1000) -> TestMove {
   (officer, family) = (add_party("Officer for {name}", "officer").client, add_party(name, "family"))
-  body = json.object().put("family_id", family.id).put("allowance_lb", 1000).finish()
+  body = json.object().put("family_id", family.id).put("allowance_lb", allowance_lb).finish()
   TestMove { id: officer.post("/moves", body).int_at("id"), officer, family: family.client }
 }
 
@@ -101,6 +101,14 @@ pub fn TestMove.ship(self, kind: Str, mover_name: Str, tags: [Str]) -> TestShipm
   expect shipment.list(tags).status() == 201 and shipment.sign(tags, "2023-06-01").status() == 201
   shipment
 }
+
+// Returns a refusal's status, its code and any field, as in "409 unknown_tag RED-1".
+pub fn refusal(reply: Reply) -> Text {
+  refused = json.try_decode<Refused>(reply.body) else Refused {}
+  "{reply.status()} {refused.code} {refused.field}".trim()
+}
+
+data Refused is json.Json { code: Text = "", field: Text = "" }
 
 pub data SeenItem is json.Json {
   tag: Text,

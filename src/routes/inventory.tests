@@ -1,7 +1,7 @@
 import keys
 import tasks
 import server/scenarios
-import /src/scene { new_move, with_server }
+import /src/scene { new_move, refusal, with_server }
 
 with scenarios
 with keys.Keys, keys.KeyChecks = scene.fake_keys()
@@ -151,5 +151,26 @@ test "a strike that races a delivery comes before it, or leaves the item missing
 
     expect statuses.sorted() is [201, 204] | [201, 409]
     expect move.summary().int_at("items.missing") == if statuses.has(204) { 0 } else { 1 }
+  })
+}
+
+test "stored goods can't join an urgent or main shipment, where they could be listed again" {
+  with_server(() => {
+    move = new_move("Ito", allowance_lb: 150)
+    (stored, load) = (move.book("storage", "Vault"), move.book("main", "Atlas"))
+    (release, urgent) = (move.book("from_storage", "Local"), move.book("urgent", "Airlift"))
+    expect stored.list(["N-1", "N-2"]).status() == 201
+    expect stored.sign(["N-1"], "2022-01-01").status() == 201
+    weight = `{"total_lb":200,"exempt_lb":0,"counted_lb":200,"excess_lb":50}`
+
+    expect refusal(move.transfer(load, ["N-1", "N-2"])) == "409 stored_goods N-1"
+    expect move.items().map(item => item.shipment_id) == [stored.id, stored.id]
+    expect move.summary().json_at("weight") == weight
+
+    expect move.transfer(load, ["N-2"]).status() == 204
+    expect move.transfer(release, ["N-1"]).status() == 204
+    expect refusal(move.transfer(urgent, ["N-1"])) == "409 stored_goods N-1"
+    expect move.items().map(item => item.shipment_id) == [release.id, load.id]
+    expect move.summary().json_at("weight") == weight
   })
 }
