@@ -46,7 +46,7 @@ type Actions = List<Action> where it.size <= 16
 
 data Line { leg: Leg, description: Text, weight_lb: Int, is_work_equipment: Bool }
 data Carrier { name: Text, shipment: TestShipment }
-data MoverPaper { mover_id: Int, mover_name: Text, day: Int, things: List<Thing> }
+data MoverPaper { leg: Leg, mover_id: Int, mover_name: Text, day: Int, things: List<Thing> }
 data FamilyPaper { id: Int, leg: Leg, day: Int, things: List<Thing> }
 
 data World {
@@ -109,6 +109,10 @@ fn World.status(self, thing: Thing) -> Text {
 
 fn World.is_under_way(self, thing: Thing) -> Bool {
   @status(thing) is "awaiting_pickup" | "in_care"
+}
+
+fn World.is_stored(self, thing: Thing) -> Bool {
+  @receipts.any(paper => paper.leg == :storage and paper.things.has(thing))
 }
 
 fn World.is_reopened(self, thing: Thing) -> Bool {
@@ -210,7 +214,7 @@ fn World.sign(edit self, leg: Leg, things: [Thing], day: Int) -> Int {
   status = @shipment(leg).sign(tags(things), january(day)).status()
   expect status == if things.is_empty() { 400 } else if is_allowed { 201 } else { 409 }
   if status == 201 {
-    @receipts.push(MoverPaper { mover_id, mover_name, day, things })
+    @receipts.push(MoverPaper { leg, mover_id, mover_name, day, things })
   }
 
   status
@@ -228,7 +232,8 @@ fn World.deliver(edit self, leg: Leg, things: [Thing], day: Int) -> Int {
 }
 
 fn World.transfer(edit self, thing: Thing, leg: Leg) -> Int {
-  is_allowed = @is_under_way(thing) and @first_day(leg) is none
+  could_count_twice = @is_stored(thing) and leg is :urgent | :main
+  is_allowed = @is_under_way(thing) and @first_day(leg) is none and not could_count_twice
   status = @move.transfer(@shipment(leg), [thing.tag]).status()
   expect status == if is_allowed { 204 } else { 409 }
   if is_allowed { @lines[thing].leg = leg }

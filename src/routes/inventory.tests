@@ -1,7 +1,8 @@
 import keys
 import tasks
 import server/scenarios
-import /src/scene { new_move, refusal, with_server }
+import /src/records { ShipmentKind }
+import /src/scene { TestMove, TestShipment, new_move, refusal, with_server }
 
 with scenarios
 with keys.Keys, keys.KeyChecks = scene.fake_keys()
@@ -172,5 +173,46 @@ test "stored goods can't join an urgent or main shipment, where they could be li
     expect refusal(move.transfer(urgent, ["N-1"])) == "409 stored_goods N-1"
     expect move.items().map(item => item.shipment_id) == [release.id, load.id]
     expect move.summary().json_at("weight") == weight
+  })
+}
+
+// Each kind of shipment, with a mover who signs for an item and one who doesn't.
+fn book_stops(move: TestMove) -> List<Stop> {
+  ShipmentKind.all.flat_map(kind => [true, false].map(signs => {
+    Stop { kind, signs, shipment: move.book(kind.name, kind.name) }
+  }))
+}
+
+data Stop { kind: ShipmentKind, signs: Bool, shipment: TestShipment }
+
+fn travel(move: TestMove, tag: Str, journey: [Stop]) {
+  var is_stored = false
+  for Stop { kind, signs, shipment } in journey {
+    reply = move.transfer(shipment, [tag])
+    if is_stored and kind is :urgent | :main {
+      expect refusal(reply) == "409 stored_goods {tag}"
+      continue
+    }
+
+    expect reply.status() == 204
+    if signs { expect shipment.sign([tag], "2026-01-01").status() == 201 }
+    if signs and kind == :storage { is_stored = true }
+  }
+}
+
+test "no journey takes stored goods to an urgent or main shipment, and any other is allowed" {
+  set_time_limit(120s)
+  with_server(() => {
+    move = new_move("Ito")
+    origin = move.book("main", "Atlas")
+    (firsts, seconds) = (book_stops(move), book_stops(move))
+    ends = book_stops(move).filter(stop => not stop.signs)
+    for i, first in firsts {
+      for j, second in seconds {
+        tag = "A{i}-{j}"
+        expect origin.list([tag]).status() == 201
+        travel(move, tag, [copy first, copy second] + ends)
+      }
+    }
   })
 }
