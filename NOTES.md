@@ -5,7 +5,6 @@
 - **Should an officer be able to void a receipt?** Nobody can. One that's dated after the real delivery makes the family enter a later date, so the deadline shown is too late. An item that was listed and signed for by mistake can never be struck, and a mover who signs for a full quota of them shuts the move's other movers out for good.
 - **Can a whole shipment be lost if its mover signed for none of it?** Here it can't be reported, since it looks like one that's still at the house. So that mover does cost the family its claim. The alternative is to accept the report, and have an officer void mistaken ones.
 - **Should a transfer have a date?** It has none, so that papers can be entered late. If an item is put on a shipment whose delivery isn't entered yet, that older delivery starts its claim period, which may already be over.
-- **Must goods leave storage on a `from_storage` shipment?** Here an officer may also put them on an `urgent` or `main` one. Its mover can then list them again under new tags, and they count twice.
 - **May a mover learn how many items the other shipments hold?** Besides `tag_taken`, the move's quota tells it that, in 14 refused requests at most, which save nothing. A quota for each shipment would hide it, but would leave a move's size unbounded, so the move's quota stays. Sequential ids also show how busy the whole service is.
 - **How long is the claim period?** The spec doesn't say. It's 180 calendar days, unless the officer gives the move another.
 - **Is exempt work equipment capped?** The spec gives no cap, so all of it is left out. The mover marks it, and an officer can overrule that.
@@ -20,6 +19,7 @@
 4. Goods moved out of storage never count against the allowance twice, and work equipment never counts at all.
 5. The mover named for a missing item is the last one who signed for it.
 6. A family sees only its own moves, a mover only the shipments it's assigned, and nobody signs in another's name. README.md gives the little that a mover can learn of the other shipments.
+7. Stored goods are never transferred to an `urgent` or `main` shipment, even by way of another.
 
 ## Other rules
 - A tag is a lot of up to 20 letters and digits, a hyphen and a number of up to nine digits. Case and the number's leading zeros don't matter.
@@ -28,7 +28,8 @@
 - A request with one bad or repeated tag is refused whole, since a mistyped tag would otherwise declare a real item missing.
 - An item stays in a mover's care until the next mover or the family signs for it. A mover can't sign again for what it already holds.
 - An item can be struck only while it awaits pickup. Its mover may correct or strike it until it's picked up or its shipment has a delivery, even a voided one. An officer may correct it at any time.
-- A `storage` shipment is never delivered. Its goods are transferred to another shipment, and a `from_storage` one takes no new inventory.
+- A `storage` shipment is never delivered. Its goods leave on a `from_storage` one, which takes no new inventory.
+- An item is stored once a receipt of a `storage` shipment lists it, wherever it's transferred later. Its transfer to an `urgent` or `main` shipment gets 409 `stored_goods`, unless the request has another fault. One that's already on such a shipment stays there.
 - A delivery may include tags from the move's other shipments, but needs one of its own. A delivery with no tags reports the loss of a whole shipment that was picked up.
 - The family may sign for a missing item on a later delivery of any shipment. It can't be transferred or struck, even if no mover signed for it.
 - A shipment that has been delivered takes no more items.

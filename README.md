@@ -56,7 +56,7 @@ api $officer GET /missing-items  # The canoe, last signed for by Vault. Claim by
 | `GET /missing-items` | family, officer | Earliest deadline first. Narrow it by `?move_id=` or `?due_from=` |
 | `POST /moves/:id/shipments` | officer | `mover_id`, and a `kind` of `urgent`, `main`, `storage` or `from_storage` |
 | `PUT /shipments/:id/mover` | officer | Passes a shipment on to another `mover_id` |
-| `POST /shipments/:id/transfers` | officer | Puts `tags` on this shipment, to take them out of storage or split a load |
+| `POST /shipments/:id/transfers` | officer | Puts `tags` on this shipment, to take them out of storage or split a load. Stored goods can't go on an `urgent` or `main` one |
 | `GET /shipments` | family, mover, officer | Narrow it by `?move_id=` |
 | `GET /shipments/:id/items` | family, mover, officer | One shipment's inventory |
 | `POST /shipments/:id/items` | mover | Adds `items` to it |

@@ -7,12 +7,7 @@ import ./core/tag { Tag }
 
 pub data Move is Json, Row { id: Int, family_id: Int, allowance_lb: Pounds, claim_days: ClaimDays }
 
-// Goods leave `storage` on a `from_storage` shipment, all at once or a few at a time.
-pub type ShipmentKind = urgent | main | storage | from_storage
-pub ShipmentKind is Json
-pub ShipmentKind is Row
-
-pub data Shipment is Json, Row { id: Int, move_id: Int, kind: ShipmentKind, mover_id: Int }
+pub data Shipment is Json, Row { id: Int, move_id: Int, kind: item.ShipmentKind, mover_id: Int }
 
 // An item's row, joined to its move and the signatures that it refers to.
 pub data ItemDetail is Row {

@@ -1,7 +1,7 @@
 // The changes that can be made to a move's items, and the rules that every one of them keeps. A
 // route can only ask for one of these, and a new case has to be proved to keep the rules too.
 import ./custody
-import ./item { Delivery, Item, Items, Receipt }
+import ./item { Delivery, Item, Items, Receipt, ShipmentKind }
 import ./listing { Elsewhere, Entry, Line }
 import ./tag { Tag }
 import ./weight
@@ -11,7 +11,7 @@ pub type Change =
   | correct(Tag, Entry)
   | strike(Tag)
   | sign_for(shipment_id: Int, tags: Set<Tag>, receipt: Receipt)
-  | transfer(shipment_id: Int, tags: Set<Tag>)
+  | transfer(shipment_id: Int, kind: ShipmentKind, tags: Set<Tag>, stored: Set<Tag>)
   | deliver(shipment_id: Int, tags: Set<Tag>, delivery: Delivery)
   | void(delivery_id: Int)
 
@@ -24,7 +24,8 @@ pub fn Change.apply(self, edit items: Items) {
     :strike(tag) => listing.strike(edit items, tag)
     :sign_for(shipment_id, tags, receipt) =>
       custody.sign_for(edit items, shipment_id, tags, receipt)
-    :transfer(shipment_id, tags) => custody.transfer(edit items, shipment_id, tags)
+    :transfer(shipment_id, kind, tags, stored) =>
+      custody.transfer(edit items, shipment_id, kind, tags, stored)
     :deliver(shipment_id, tags, delivery) =>
       custody.deliver(edit items, shipment_id, tags, delivery)
     :void(delivery_id) => custody.void(edit items, delivery_id)
@@ -92,9 +93,11 @@ spec fn entry_of(item: Item) -> Entry {
 }
 
 // An item's shipment decides which delivery should include it, and only its transfer changes that.
+// Stored goods are never put on an urgent or a main one, wherever they are now.
 spec fn Change.keeps_shipment(self, tag: Tag, was: Item, now: Item) -> Bool {
   match self {
-    :transfer(shipment_id, tags) if tags.has(tag) => now.shipment_id == shipment_id
+    :transfer(shipment_id, kind, tags, stored) if tags.has(tag) => now.shipment_id == shipment_id
+      and not (stored.has(tag) and kind is :urgent | :main)
     else => now.shipment_id == was.shipment_id
   }
 }

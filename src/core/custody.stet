@@ -1,6 +1,6 @@
 // How a move's items change hands.
 import time { Date }
-import ./item { Delivery, Item, Items, Receipt, Status }
+import ./item { Delivery, Item, Items, Receipt, ShipmentKind, Status }
 import ./refusal { Refusal }
 import ./tag { Tag }
 import ./weight
@@ -65,9 +65,19 @@ spec fn is_signed_after(item: Item, day: Date) -> Bool {
 }
 
 // Puts items on another shipment, as when they leave storage. Whoever has them still answers for
-// them until the next mover signs.
-pub fn transfer(edit items: Items, shipment_id: Int, tags: Set<Tag>) {
-  claim succeeds == every tag in tags { (old items).get(tag) is some(was) and is_under_way(was) }
+// them until the next mover signs. `stored` has the tags that a storage shipment's receipt lists.
+pub fn transfer(
+  edit items: Items,
+  shipment_id: Int,
+  kind: ShipmentKind,
+  tags: Set<Tag>,
+  stored: Set<Tag>,
+) {
+  claim succeeds == every tag in tags {
+    (old items).get(tag) is some(was)
+      and is_under_way(was)
+      and (not stored.has(tag) or kind is :storage | :from_storage)
+  }
 
   // Goods moved out of storage never count against the allowance twice.
   claim weight.counted(items) == weight.counted(old items)
@@ -85,6 +95,13 @@ pub fn transfer(edit items: Items, shipment_id: Int, tags: Set<Tag>) {
 
   for tag in tags {
     check_under_way(tag, items.get(tag) else fail Refusal { reason: :unknown_tag, tag })
+  }
+
+  // Such a shipment's mover lists all that it loads, so stored goods would get a second tag.
+  if kind is :urgent | :main {
+    for tag in tags {
+      if stored.has(tag) { fail Refusal { reason: :stored_goods, tag } }
+    }
   }
 
   for tag, edit item in items {

@@ -1,6 +1,7 @@
 // One tagged belonging. Its status isn't stored. It follows from the signatures, so the two can't
 // disagree, and an item can't have two statuses.
 import json { Json }
+import sql
 import time { Date }
 import ./tag { Tag }
 
@@ -64,3 +65,8 @@ fn claim_deadline(expected_on: Date, period: ClaimDays) -> Date {
 
   expected_on.plus_days(period) else panic("a delivery isn't dated in the future")
 }
+
+// Goods leave `storage` on a `from_storage` shipment, all at once or a few at a time.
+pub type ShipmentKind = urgent | main | storage | from_storage
+pub ShipmentKind is Json
+pub ShipmentKind is sql.Row

@@ -9,6 +9,7 @@ pub table Reason     | message: Literal {
   already_signed     | "This item is already in your care."
   already_delivered  | "The family has already signed for this item."
   declared_missing   | "This item stays missing until the family signs for it."
+  stored_goods       | "Stored goods leave storage on a from_storage shipment."
   out_of_order       | "The date is before the last signature that concerns this item."
   nothing_to_deliver | "The delivery has none of this shipment's items."
 }

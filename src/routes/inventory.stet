@@ -13,6 +13,7 @@ import /src/item_store
 import /src/records { ItemDetail }
 import /src/wire { ItemView, Name, Paging, Tags }
 import ./deliveries
+import ./receipts
 
 pub fn add_routes(edit router: http.Router<Text>) {
   router.query("GET /shipments/:id/items", list_items)
@@ -58,9 +59,10 @@ fn add_items(mover: Mover, edit tx: Tx, id: Int, new: NewItems) -> Created<Added
 data Transfer is Json { tags: Tags }
 
 fn transfer_items(officer: Officer, edit tx: Tx, id: Int, transfer: Transfer) {
-  (move, _) = access.open_shipment(edit tx, officer.user, id)
+  (move, shipment) = access.open_shipment(edit tx, officer.user, id)
   check_undelivered(edit tx, move, id)
-  item_store.update(edit tx, move, :transfer(id, Set.of(transfer.tags)))
+  stored = receipts.stored_among(edit tx, officer, move, transfer.tags)
+  item_store.update(edit tx, move, :transfer(id, shipment.kind, Set.of(transfer.tags), stored))
 }
 
 // An item that joined a shipment after its delivery would never be checked off.

@@ -1,7 +1,6 @@
 import keys
 import tasks
 import server/scenarios
-import /src/records { ShipmentKind }
 import /src/scene { TestMove, TestShipment, new_move, refusal, with_server }
 
 with scenarios
@@ -178,12 +177,12 @@ test "stored goods can't join an urgent or main shipment, where they could be li
 
 // Each kind of shipment, with a mover who signs for an item and one who doesn't.
 fn book_stops(move: TestMove) -> List<Stop> {
-  ShipmentKind.all.flat_map(kind => [true, false].map(signs => {
+  item.ShipmentKind.all.flat_map(kind => [true, false].map(signs => {
     Stop { kind, signs, shipment: move.book(kind.name, kind.name) }
   }))
 }
 
-data Stop { kind: ShipmentKind, signs: Bool, shipment: TestShipment }
+data Stop { kind: item.ShipmentKind, signs: Bool, shipment: TestShipment }
 
 fn travel(move: TestMove, tag: Str, journey: [Stop]) {
   var is_stored = false
@@ -214,5 +213,21 @@ test "no journey takes stored goods to an urgent or main shipment, and any other
         travel(move, tag, [copy first, copy second] + ends)
       }
     }
+  })
+}
+
+test "a transfer's other faults come before stored goods, whichever tag has them" {
+  with_server(() => {
+    move = new_move("Ito")
+    _ = move.ship("storage", "Vault", ["N-1", "N-2", "N-3"])
+    (release, load) = (move.book("from_storage", "Local"), move.ship("main", "Atlas", ["A-1"]))
+    expect move.transfer(release, ["N-2", "N-3"]).status() == 204
+    expect move.deliver(release, ["N-2"], "2027-01-01").status() == 201
+
+    expect refusal(move.transfer(load, ["N-1", "N-2"])) == "409 already_delivered N-2"
+    expect refusal(move.transfer(load, ["N-1", "N-3"])) == "409 declared_missing N-3"
+    expect refusal(move.transfer(load, ["N-1", "N-4"])) == "409 unknown_tag N-4"
+    expect move.deliver(load, ["A-1"], "2027-01-01").status() == 201
+    expect refusal(move.transfer(load, ["N-1"])) == "409 shipment_delivered"
   })
 }

@@ -8,7 +8,7 @@ import server/http { Created }
 import server/row
 import server/row_ids { Id }
 import server/verbs { Verbs }
-import /src/access { FamilyOrOfficer, Mover, Receipts }
+import /src/access { FamilyOrOfficer, Mover, Officer, OpenMove, Receipts }
 import /src/core/item { Receipt }
 import /src/core/tag { Tag }
 import /src/item_store
@@ -58,4 +58,15 @@ fn sign(mover: Mover, edit tx: Tx, id: Int, new: Signature) -> Created<SignedRec
   receipt = Receipt { id: signed.id.value, mover_id: signed.mover_id, signed_on: signed.signed_on }
   item_store.update(edit tx, move, :sign_for(id, Set.of(new.tags), receipt))
   Created(signed)
+}
+
+// Returns those of `tags` that a receipt of a storage shipment lists, wherever they are now.
+pub fn stored_among(edit tx: Tx, officer: Officer, move: OpenMove, tags: [Tag]) -> Set<Tag> {
+  storage = access.shipments(officer.user).where("move_id = {move.id} and kind = 'storage'")
+  Set.of(tx.all<Tag>("""
+    select unnest({tags}::text[])
+    intersect
+    select unnest(tags) from {access.receipts_of(move)}
+    where shipment_id in (select shipment.id from {storage})
+    """))
 }
