@@ -96,8 +96,8 @@ spec fn entry_of(item: Item) -> Entry {
 // Stored goods are never put on an urgent or a main one, wherever they are now.
 spec fn Change.keeps_shipment(self, tag: Tag, was: Item, now: Item) -> Bool {
   match self {
-    :transfer(shipment_id, kind, tags, stored) if tags.has(tag) => now.shipment_id == shipment_id
-      and not (stored.has(tag) and kind is :urgent | :main)
+    :transfer(shipment_id, kind, tags, stored) if tags.has(tag) =>
+      now.shipment_id == shipment_id and not (stored.has(tag) and kind is :urgent | :main)
     else => now.shipment_id == was.shipment_id
   }
 }

@@ -1,7 +1,7 @@
 import keys
 import tasks
 import server/scenarios
-import /src/scene { TestMove, new_move, with_server }
+import /src/scene { TestMove, new_move, refusal, with_server }
 
 with scenarios
 with keys.Keys, keys.KeyChecks = scene.fake_keys()
@@ -142,5 +142,25 @@ test "voiding a delivery and signing it again gives the same losses, whatever a 
 
     expect move.deliver(load, came, "2027-01-01").status() == 201
     expect move.items() == reported
+  })
+}
+
+test "a family reports the loss of a shipment whose mover signed for nothing" {
+  with_server(() => {
+    move = new_move("Ito", allowance_lb: 150)
+    urgent = move.book("urgent", "Atlas")
+    expect refusal(move.deliver(urgent, [], "2026-02-01")) == "409 nothing_to_deliver"
+    expect urgent.list(["A-1", "A-2"]).status() == 201
+
+    report = move.deliver(urgent, [], "2026-02-01")
+    expect report.status() == 201
+    for item in [move.item("A-1"), move.item("A-2")] {
+      expect item.status == "missing" and item.claim_due_on == "2026-07-31"
+      expect item.last_mover_id is none and item.last_mover_name is none
+    }
+
+    expect refusal(move.deliver(urgent, [], "2026-02-01")) == "409 nothing_to_deliver"
+    expect move.void(report.int_at("id")).status() == 204
+    expect move.items().map(item => item.status) == ["awaiting_pickup", "awaiting_pickup"]
   })
 }
