@@ -121,6 +121,19 @@ pub fn deliver(edit items: Items, shipment_id: Int, tags: Set<Tag>, delivery: De
     }
   }
 
+  // A family that's still waiting for a shipment can report it lost, whatever its mover signed.
+  spec is_awaited = any _, was in old items {
+    was.shipment_id == shipment_id and was.came_with is none
+  }
+
+  spec is_first_and_in_order = every _, was in old items {
+    if was.shipment_id == shipment_id {
+      was.due_with is none and not is_signed_after(was, delivery.signed_on)
+    }
+  }
+
+  claim if tags.is_empty() and is_awaited and is_first_and_in_order { succeeds }
+
   // Nothing on the shipment goes unaccounted for.
   claim if succeeds {
     every tag, was in old items {
