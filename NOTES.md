@@ -3,7 +3,6 @@
 ## Open questions for the owner
 - **Should a strike stay on record?** It leaves no row. Before its shipment's first delivery, a mover can strike an item that it took without signing, and the family then has no claim. The alternative is a list of struck lines, with who struck each, for the family and officers.
 - **Should an officer be able to void a receipt?** Nobody can. One that's dated after the real delivery makes the family enter a later date, so the deadline shown is too late. An item that was listed and signed for by mistake can never be struck, and a mover who signs for a full quota of them shuts the move's other movers out for good.
-- **Can a whole shipment be lost if its mover signed for none of it?** Here it can't be reported, since it looks like one that's still at the house. So that mover does cost the family its claim. The alternative is to accept the report, and have an officer void mistaken ones.
 - **Should a transfer have a date?** It has none, so that papers can be entered late. If an item is put on a shipment whose delivery isn't entered yet, that older delivery starts its claim period, which may already be over.
 - **May a mover learn how many items the other shipments hold?** Besides `tag_taken`, the move's quota tells it that, in 14 refused requests at most, which save nothing. A quota for each shipment would hide it, but would leave a move's size unbounded, so the move's quota stays. Sequential ids also show how busy the whole service is.
 - **How long is the claim period?** The spec doesn't say. It's 180 calendar days, unless the officer gives the move another.
@@ -30,7 +29,7 @@
 - An item can be struck only while it awaits pickup. Its mover may correct or strike it until it's picked up or its shipment has a delivery, even a voided one. An officer may correct it at any time.
 - A `storage` shipment is never delivered. Its goods leave on a `from_storage` one, which takes no new inventory.
 - An item is stored once a receipt of a `storage` shipment lists it, wherever it's transferred later. Its transfer to an `urgent` or `main` shipment gets 409 `stored_goods`, unless the request has another fault. One that's already on such a shipment stays there.
-- A delivery may include tags from the move's other shipments, but needs one of its own. A delivery with no tags reports the loss of a whole shipment that was picked up.
+- A delivery may include tags from the move's other shipments, but needs one of its own. A delivery with no tags reports the loss of a whole shipment, which needs an item that awaits pickup or is in a mover's care.
 - The family may sign for a missing item on a later delivery of any shipment. It can't be transferred or struck, even if no mover signed for it.
 - A shipment that has been delivered takes no more items.
 - A signature's date is the local one on the paper. It can't be later than today in the earliest time zone, or earlier than its items' last receipt or its shipment's first delivery.

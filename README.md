@@ -90,6 +90,7 @@ Ids, and the `next` of a page, come from counters that the whole service shares.
 **Proved of each rule in src/core/,** for any inventory:
 - An item has one status. It's missing exactly when a delivery should have included it and none did.
 - A list of items, a correction, a strike, a receipt, a transfer or a delivery is accepted exactly when the items allow it. So a valid one isn't refused there, and a missing item is never transferred or struck.
+- A family that's still waiting for a shipment can report it lost, whether or not its mover signed for anything.
 - After a delivery is accepted, each outstanding item of its shipment is delivered if the family listed it, and otherwise missing.
 - Every missing item has a deadline, one whole claim period after the delivery that should have included it.
 - The counted weight has each tag once and no work equipment, and the excess is the part of it over the allowance.

@@ -135,7 +135,7 @@ fn World.may_deliver(self, leg: Leg, things: [Thing], day: Int) -> Bool {
   if @is_signed_after(things, day) or @is_signed_after(@on(leg), day) { return false }
   if @first_day(leg) is some(first) and day < first { return false }
   if not things.is_empty() { return things.any(thing => @leg_of(thing) == leg) }
-  @on(leg).any(thing => @status(thing) == "in_care")
+  @on(leg).any(thing => @is_under_way(thing))
 }
 
 fn World.expected(self, thing: Thing) -> SeenItem {

@@ -189,7 +189,7 @@ spec fn may_deliver(items: Items, shipment_id: Int, tags: Set<Tag>, day: Date) -
 
   concerns_shipment = any tag, item in items {
     item.shipment_id == shipment_id
-      and if tags.is_empty() { item.status() == :in_care } else { tags.has(tag) }
+      and if tags.is_empty() { is_under_way(item) } else { tags.has(tag) }
   }
 
   each_can_come and is_in_order and concerns_shipment
@@ -225,7 +225,7 @@ fn check_delivery(items: Items, shipment_id: Int, tags: Set<Tag>, signed_on: Dat
       fail Refusal { reason: :out_of_order, tag }
     }
 
-    is_total_loss = tags.is_empty() and item.status() == :in_care
+    is_total_loss = tags.is_empty() and item.status() is :awaiting_pickup | :in_care
     if tags.has(tag) or is_total_loss { is_this_shipment = true }
   }
 
