@@ -95,6 +95,10 @@ pub fn TestMove.void(self, delivery_id: Int) -> Reply {
   @officer.post("/moves/{@id}/deliveries/{delivery_id}/void", "")
 }
 
+pub fn TestMove.void_receipt(self, receipt_id: Int) -> Reply {
+  @officer.post("/moves/{@id}/receipts/{receipt_id}/void", "")
+}
+
 // Books a shipment, whose mover lists these tags at 100 lb each and picks them up on 2023-06-01.
 pub fn TestMove.ship(self, kind: Str, mover_name: Str, tags: [Str]) -> TestShipment {
   shipment = @book(kind, mover_name)
