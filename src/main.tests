@@ -3,7 +3,7 @@
 import json
 import keys
 import server/scenarios { TestClient, kill, start }
-import ./scene { SeenItem, TestMove, TestShipment, items_in, new_move, with_server }
+import ./scene { SeenItem, TestMove, TestShipment, items_in, new_move, refusal, with_server }
 
 with scenarios
 with Keys, keys.KeyChecks = scene.fake_keys()
@@ -30,6 +30,9 @@ type Correction = reweigh | flip_exemption | describe
 // How long before today a paper is dated. An action takes a day.
 type DaysAgo = Int where 0 <= it <= 4
 
+// How many receipts were entered after the one that's meant, whether voided or not.
+type ReceiptsAgo = Int where 0 <= it <= 4
+
 type Action =
   | hand_over(Leg, overlooked: Thing, DaysAgo)
   | pick_up(Thing, Leg, DaysAgo)
@@ -37,6 +40,7 @@ type Action =
   | lose_all(Leg, DaysAgo)
   | transfer(Thing, Leg)
   | void_latest(Leg)
+  | void_receipt(ReceiptsAgo)
   | list(Thing, Leg)
   | correct(Thing, Editor, Correction)
   | strike(Thing, Editor)
@@ -46,7 +50,16 @@ type Actions = List<Action> where it.size <= 16
 
 data Line { leg: Leg, description: Text, weight_lb: Int, is_work_equipment: Bool }
 data Carrier { name: Text, shipment: TestShipment }
-data MoverPaper { leg: Leg, mover_id: Int, mover_name: Text, day: Int, things: List<Thing> }
+
+data MoverPaper {
+  id: Int,
+  leg: Leg,
+  mover_id: Int,
+  mover_name: Text,
+  day: Int,
+  things: List<Thing>,
+}
+
 data FamilyPaper { id: Int, leg: Leg, day: Int, things: List<Thing> }
 
 data World {
@@ -56,8 +69,9 @@ data World {
   listed: List<Thing> = [],  // In the order of the inventory.
   lines: Map<Thing, Line> = Map(),
   receipts: List<MoverPaper> = [],
+  voided_receipts: List<MoverPaper> = [],
   deliveries: List<FamilyPaper> = [],
-  voided: List<FamilyPaper> = [],
+  voided_deliveries: List<FamilyPaper> = [],
 }
 
 fn tags(things: [Thing]) -> List<Str> { things.map(thing => thing.tag) }
@@ -116,7 +130,8 @@ fn World.is_stored(self, thing: Thing) -> Bool {
 }
 
 fn World.is_reopened(self, thing: Thing) -> Bool {
-  @voided.any(paper => @leg_of(thing) == paper.leg)
+  @voided_deliveries.any(paper => @leg_of(thing) == paper.leg)
+    or @voided_receipts.any(paper => paper.things.has(thing))
 }
 
 fn World.still_on(self, leg: Leg, except: Thing) -> List<Thing> {
@@ -136,6 +151,16 @@ fn World.may_deliver(self, leg: Leg, things: [Thing], day: Int) -> Bool {
   if @first_day(leg) is some(first) and day < first { return false }
   if not things.is_empty() { return things.any(thing => @leg_of(thing) == leg) }
   @on(leg).any(thing => @is_under_way(thing))
+}
+
+fn World.answer_to_voiding(self, paper: MoverPaper) -> Text {
+  if paper.things.any(thing => @last_receipt(thing) != paper) { return "409 not_latest" }
+  for thing in paper.things {
+    if @status(thing) == "delivered" { return "409 already_delivered {thing.tag}" }
+    if @status(thing) == "missing" { return "409 declared_missing {thing.tag}" }
+  }
+
+  "204"
 }
 
 fn World.expected(self, thing: Thing) -> SeenItem {
@@ -181,6 +206,7 @@ fn World.act(edit self, action: Action) -> Int? {
     :lose_all(leg, days_ago) => @deliver(leg, [], @today - days_ago)
     :transfer(thing, leg) => @transfer(thing, leg)
     :void_latest(leg) => @void_latest(leg)
+    :void_receipt(receipts_ago) => @void_receipt(receipts_ago)
     :list(thing, leg) => @list(thing, leg)
     :correct(thing, editor, correction) => @correct(thing, editor, correction)
     :strike(thing, editor) => @strike(thing, editor)
@@ -211,10 +237,11 @@ fn World.sign(edit self, leg: Leg, things: [Thing], day: Int) -> Int {
     @leg_of(thing) == leg and @is_under_way(thing) and @last_receipt(thing)?.mover_id != mover_id
   })
 
-  status = @shipment(leg).sign(tags(things), january(day)).status()
+  reply = @shipment(leg).sign(tags(things), january(day))
+  status = reply.status()
   expect status == if things.is_empty() { 400 } else if is_allowed { 201 } else { 409 }
   if status == 201 {
-    @receipts.push(MoverPaper { leg, mover_id, mover_name, day, things })
+    @receipts.push(MoverPaper { id: reply.int_at("id"), leg, mover_id, mover_name, day, things })
   }
 
   status
@@ -244,8 +271,20 @@ fn World.void_latest(edit self, leg: Leg) -> Int? {
   at = try @deliveries.find_last_where(paper => paper.leg == leg)
   status = @move.void(@deliveries[at].id).status()
   expect status == 204
-  @voided.push(@deliveries.remove(at))
+  @voided_deliveries.push(@deliveries.remove(at))
   status
+}
+
+fn World.void_receipt(edit self, receipts_ago: ReceiptsAgo) -> Int {
+  paper = (@receipts + @voided_receipts).sorted_by(paper => -paper.id)[receipts_ago]
+  reply = @move.void_receipt(paper.id)
+  expect refusal(reply) == @answer_to_voiding(paper)
+  if reply.status() == 204 {
+    @receipts.retain(other => other != paper)
+    @voided_receipts.push(paper)
+  }
+
+  reply.status()
 }
 
 // Returns the editor's client, and the path of the thing's line on the inventory.
@@ -384,5 +423,41 @@ test "corrections and strikes change the weight, and never hide a loss" {
     (:strike(:desk, :officer), 204),
     (:transfer(:piano, :from_storage), 204),
     (:lose_all(:from_storage, 0), 201),
+  ])
+}
+
+test "receipts are voided from the last back, and each item returns to its own mover before" {
+  play([
+    (:hand_over(:main, :manuals, 0), 201),
+    (:hand_over(:main, :lamp, 0), 201),
+    (:void_receipt(1), 409),
+    (:void_receipt(0), 204),
+    (:void_receipt(0), 409),
+    (:hand_over(:main, :lamp, 4), 201),
+    (:transfer(:sofa, :urgent), 204),
+    (:deliver(:urgent, :sofa, :desk, 0), 201),
+    (:void_receipt(0), 409),
+    (:void_latest(:urgent), 204),
+    (:void_receipt(0), 204),
+    (:void_receipt(2), 204),
+    (:correct(:desk, :mover, :reweigh), 403),
+  ])
+}
+
+test "a voided receipt stores nothing, but keeps its tags from every mover's edits" {
+  play([
+    (:hand_over(:storage, :piano, 0), 201),
+    (:void_receipt(0), 204),
+    (:transfer(:canoe, :main), 409),
+    (:void_receipt(1), 204),
+    (:transfer(:canoe, :main), 204),
+    (:strike(:canoe, :mover), 403),
+    (:strike(:canoe, :officer), 204),
+    (:void_receipt(1), 409),
+    (:list(:canoe, :urgent), 201),
+    (:correct(:canoe, :mover, :describe), 403),
+    (:correct(:lamp, :mover, :describe), 204),
+    (:pick_up(:canoe, :urgent, 0), 201),
+    (:void_receipt(0), 204),
   ])
 }
