@@ -2,7 +2,6 @@
 
 ## Open questions for the owner
 - **Should a strike stay on record?** It leaves no row. Before its shipment's first delivery, a mover can strike an item that it took without signing, and the family then has no claim. The alternative is a list of struck lines, with who struck each, for the family and officers.
-- **Should an officer be able to void a receipt?** Nobody can. One that's dated after the real delivery makes the family enter a later date, so the deadline shown is too late. An item that was listed and signed for by mistake can never be struck, and a mover who signs for a full quota of them shuts the move's other movers out for good.
 - **Should a transfer have a date?** It has none, so that papers can be entered late. If an item is put on a shipment whose delivery isn't entered yet, that older delivery starts its claim period, which may already be over.
 - **May a mover learn how many items the other shipments hold?** Besides `tag_taken`, the move's quota tells it that, in 14 refused requests at most, which save nothing. A quota for each shipment would hide it, but would leave a move's size unbounded, so the move's quota stays. Sequential ids also show how busy the whole service is.
 - **How long is the claim period?** The spec doesn't say. It's 180 calendar days, unless the officer gives the move another.
@@ -16,7 +15,7 @@
 2. Nothing goes missing unnoticed: once a shipment is delivered, each of its items is one that the family signed for, or is declared missing. A missing item stays missing until the family signs for it, or the delivery that left it out is voided.
 3. An item's claim period starts with the delivery that should have included it. No other delivery starts it or moves it.
 4. Goods moved out of storage never count against the allowance twice, and work equipment never counts at all.
-5. The mover named for a missing item is the last one who signed for it.
+5. The mover named for an item is the one on its latest receipt that hasn't been voided.
 6. A family sees only its own moves, a mover only the shipments it's assigned, and nobody signs in another's name. README.md gives the little that a mover can learn of the other shipments.
 7. Stored goods are never transferred to an `urgent` or `main` shipment, even by way of another.
 
@@ -26,7 +25,7 @@
 - A claim period is 1 to 3,650 days, and can't change while the move has a delivery. The deadline is the last day to claim, and doesn't skip weekends.
 - A request with one bad or repeated tag is refused whole, since a mistyped tag would otherwise declare a real item missing.
 - An item stays in a mover's care until the next mover or the family signs for it. A mover can't sign again for what it already holds.
-- An item can be struck only while it awaits pickup. Its mover may correct or strike it until it's picked up or its shipment has a delivery, even a voided one. An officer may correct it at any time.
+- An item can be struck only while it awaits pickup. Its mover may correct or strike it until any of the move's receipts lists its tag or its shipment has a delivery, even if that paper is voided. An officer may correct it at any time.
 - A `storage` shipment is never delivered. Its goods leave on a `from_storage` one, which takes no new inventory.
 - An item is stored once a receipt of a `storage` shipment lists it, wherever it's transferred later. Its transfer to an `urgent` or `main` shipment gets 409 `stored_goods`, unless the request has another fault. One that's already on such a shipment stays there.
 - A delivery may include tags from the move's other shipments, but needs one of its own. A delivery with no tags reports the loss of a whole shipment, which needs an item that awaits pickup or is in a mover's care.
@@ -34,5 +33,7 @@
 - A shipment that has been delivered takes no more items.
 - A signature's date is the local one on the paper. It can't be later than today in the earliest time zone, or earlier than its items' last receipt or its shipment's first delivery.
 - Only a shipment's latest delivery can be voided. It stays on record, and no longer counts for any rule here but the one on a mover's corrections.
+- An officer can void a receipt once, unless an unvoided one that was entered later lists any of its tags, or one of its items is delivered or missing. Each item goes back to its previous unvoided receipt, or else awaits pickup, and keeps its shipment and weight.
+- A voided receipt stays on record, and likewise counts only for the rule on a mover's corrections. So it makes nothing stored, and a mover may sign for its tags again.
 - Every officer sees every move. The admin sees only accounts, but can issue a token for any of them.
 - A move holds up to 10,000 items, a name or a description 200 characters, and a request that lists items 4 MiB.

@@ -63,7 +63,8 @@ api $officer GET /missing-items  # The canoe, last signed for by Vault. Claim by
 | `PATCH /shipments/:id/items/:tag` | mover, officer | `description`, `weight_lb` or `is_work_equipment` |
 | `DELETE /shipments/:id/items/:tag` | mover, officer | Strikes an item that awaits pickup |
 | `POST /shipments/:id/receipts` | mover | `signed_by`, `signed_on` and the `tags` that it took |
-| `GET /moves/:id/receipts` | family, officer | With `?tag=`, one item's chain of custody |
+| `GET /moves/:id/receipts` | family, officer | With `?tag=`, one item's chain of custody. A voided receipt has a `voided_by` |
+| `POST /moves/:move_id/receipts/:id/void` | officer | Undoes a receipt that was entered by mistake. First void its items' later receipts and deliveries |
 | `POST /shipments/:id/deliveries` | family | `signed_by`, `signed_on` and the `tags` that came. The rest are then missing |
 | `GET /moves/:id/deliveries` | family, officer | What the family has signed |
 | `POST /moves/:move_id/deliveries/:id/void` | officer | Undoes a delivery that was entered by mistake |
@@ -81,7 +82,7 @@ Ids, and the `next` of a page, come from counters that the whole service shares.
 **Proved of every change to items that's saved,** whichever route asks for it (src/core/change.stet):
 - Only listing adds an item, and it starts out awaiting pickup. Only its own strike removes one, and only while it awaits pickup.
 - An item's description, weight and exemption change only by its correction, and its shipment only by its transfer.
-- An item's last signer changes only by a receipt that lists it, which is dated no earlier than the one before.
+- An item's last signer changes only by a receipt that lists it, which is dated no earlier than the one before, or by voiding its last receipt.
 - An item is delivered only by a delivery that lists it, and not again unless that one is voided.
 - An item's claim period starts with the first delivery of its own shipment, and only voiding that delivery undoes it.
 - So a missing item stays missing until the family signs for it, or the delivery that left it out is voided. Meanwhile it keeps its shipment and its last signer.
@@ -99,10 +100,10 @@ Ids, and the `next` of a page, come from counters that the whole service shares.
 
 **Checked by the database before each commit,** whoever writes:
 - A tag is listed once in a move.
-- An item's last receipt is the latest that lists its tag, and a receipt is from the shipment's assigned mover.
+- An item's last receipt is the latest unvoided one that lists its tag, and a receipt is from the shipment's assigned mover.
 - An item is delivered exactly when a delivery that hasn't been voided lists it, and only one such delivery does.
 - An item's claim period starts at its shipment's first delivery, keeps its length, and is undone only by voiding that delivery.
-- No receipt or delivery is changed or deleted, except that a delivery can be voided once.
+- No receipt or delivery is changed or deleted, except that each can be voided once.
 - No item is deleted while it's missing or signed for.
 
 **Only tested:**

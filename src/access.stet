@@ -222,8 +222,8 @@ pub fn items_of(move: OpenMove) -> sql.Writable<ItemRows, sql.Everyone> {
   ItemRows.rows().restrict_to(move.covers())
 }
 
-// All that a mover's request can find out about the move's other shipments. It needs this much to
-// list `tags`, since tags are unique in the whole move, and the quota is the whole move's too.
+// All that a mover's list can find out about the move's other shipments. It needs this much to
+// add `tags`, since tags are unique in the whole move, and the quota is the whole move's too.
 pub fn look_elsewhere(edit tx: Tx, move: OpenMove, tags: [Tag]) -> Elsewhere {
   listed = ItemRows.rows().where("move_id = {move.id}")
   Elsewhere {
@@ -257,13 +257,25 @@ fn item_details_in(some_moves: sql.Writable<Moves, sql.Everyone>) -> sql.Rows<It
 }
 
 // A mover may correct an item until it's picked up or its shipment is delivered. After that, only
-// an officer may. A voided delivery counts, or a mover could erase the losses that it reported.
-pub fn check_may_correct(edit tx: Tx, caller: MoverOrOfficer, move: OpenMove, item: Item) {
+// an officer may. A voided delivery or receipt counts, or a mover could erase what it lost or took.
+pub fn check_may_correct(
+  edit tx: Tx,
+  caller: MoverOrOfficer,
+  move: OpenMove,
+  tag: Tag,
+  item: Item,
+) {
   if caller.user.role == :officer { return }
   delivery_id = tx.one<Int>("""
     select id from {deliveries_of(move)} where shipment_id = {item.shipment_id} limit 1
     """)
-  if item.status() != :awaiting_pickup or delivery_id is not none {
+
+  // The item may have been transferred since, so this looks at every shipment's receipts.
+  receipt_id = tx.one<Int>("""
+    select id from {Receipts.rows()}
+    where move_id = {move.id} and voided_by is not null and {tag} = any(tags) limit 1
+    """)
+  if item.status() != :awaiting_pickup or delivery_id is not none or receipt_id is not none {
     fail error.forbidden("Only an officer can change this item now.", code: "officer_only")
   }
 }

@@ -16,6 +16,7 @@ const permissions: List<(Text, Text, Text)> = [
   ("PATCH", "/moves/1", "officer"),
   ("GET", "/moves/1/items", "family officer"),
   ("GET", "/moves/1/receipts", "family officer"),
+  ("POST", "/moves/1/receipts/1/void", "officer"),
   ("GET", "/moves/1/deliveries", "family officer"),
   ("POST", "/moves/1/deliveries/1/void", "officer"),
   ("POST", "/moves/1/shipments", "officer"),
@@ -162,6 +163,7 @@ fn set_up(name: Str) -> Customer {
   _ = stored.mover.delete("/shipments/{stored.id}/items/{name}-7")
   release = move.hand_over(move.book("from_storage", "{name} Coastal"), "{name} Local")
   _ = move.transfer(release, ["{name}-4"])
+  _ = move.void_receipt(release.sign(["{name}-4"], "2026-12-01").int_at("id"))
   next = move.officer.get("/accounts?limit=1").text_at("next")
   _ = move.officer.get("/accounts?limit=1&after={next}")
 

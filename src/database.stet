@@ -181,5 +181,33 @@ pub Migrations is db.Schema {
         or exists (select 1 from delivery where id = old.due_with_id and voided_by is not null)
         """,
     ),
+    db.step("void_receipts", "alter table receipt add voided_by bigint references account"),
+    db_rules.always(
+      "last_receipt_is_latest_unvoided",
+      "move",
+      """
+        array(
+          select (tag, last_receipt_id) from item
+          where move_id = move.id and last_receipt_id is not null order by 1)
+        = array(
+          select (line.tag, max(line.id))
+          from (
+            select id, unnest(tags) as tag from receipt
+            where move_id = move.id and voided_by is null) line
+          group by line.tag order by 1)
+        """,
+    ),
+    db_rules.drop("last_receipt_is_latest"),
+    db_rules.on_update(
+      "receipts_are_final_but_voidable",
+      "receipt",
+      """
+        old.voided_by is null
+        and (new.id, new.shipment_id, new.mover_id) = (old.id, old.shipment_id, old.mover_id)
+        and (new.signed_by, new.signed_on, new.tags, new.recorded_at)
+          = (old.signed_by, old.signed_on, old.tags, old.recorded_at)
+        """,
+    ),
+    db_rules.drop("receipts_are_final"),
   ]
 }

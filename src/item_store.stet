@@ -28,13 +28,14 @@ fn concerned_by(change: Change) -> sql.Where<ItemDetail> {
   match change {
     :add(_, _, _) => "false"  // Its `elsewhere` stands for all of them.
     :correct(tag, _) | :strike(tag) => "tag = {tag}"
-    :sign_for(_, tags, _) | :transfer(_, _, tags, _) => "tag = any({tags.keys()})"
+    :sign_for(_, tags, _) | :void_receipt(_, tags, _) | :transfer(_, _, tags, _) =>
+      "tag = any({tags.keys()})"
     // Postgres hashes a subquery. With `any`, it may search all of the tags for each item.
     :deliver(shipment_id, tags, _) => """
       tag in (select unnest({tags.keys()}::text[]))
       or (shipment_id = {shipment_id} and due_with_id is null)
       """
-    :void(id) => "due_with_id = {id} or came_with_id = {id}"
+    :void_delivery(id) => "due_with_id = {id} or came_with_id = {id}"
   }
 }
 

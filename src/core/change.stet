@@ -11,9 +11,10 @@ pub type Change =
   | correct(Tag, Entry)
   | strike(Tag)
   | sign_for(shipment_id: Int, tags: Set<Tag>, receipt: Receipt)
+  | void_receipt(receipt_id: Int, tags: Set<Tag>, previous: Map<Tag, Receipt>)
   | transfer(shipment_id: Int, kind: ShipmentKind, tags: Set<Tag>, stored: Set<Tag>)
   | deliver(shipment_id: Int, tags: Set<Tag>, delivery: Delivery)
-  | void(delivery_id: Int)
+  | void_delivery(delivery_id: Int)
 
 pub fn Change.apply(self, edit items: Items) {
   claim if succeeds { @keeps_rules(old items, items) }
@@ -24,11 +25,13 @@ pub fn Change.apply(self, edit items: Items) {
     :strike(tag) => listing.strike(edit items, tag)
     :sign_for(shipment_id, tags, receipt) =>
       custody.sign_for(edit items, shipment_id, tags, receipt)
+    :void_receipt(receipt_id, tags, previous) =>
+      custody.void_receipt(edit items, receipt_id, tags, previous)
     :transfer(shipment_id, kind, tags, stored) =>
       custody.transfer(edit items, shipment_id, kind, tags, stored)
     :deliver(shipment_id, tags, delivery) =>
       custody.deliver(edit items, shipment_id, tags, delivery)
-    :void(delivery_id) => custody.void(edit items, delivery_id)
+    :void_delivery(delivery_id) => custody.void_delivery(edit items, delivery_id)
   }
 }
 
@@ -103,11 +106,13 @@ spec fn Change.keeps_shipment(self, tag: Tag, was: Item, now: Item) -> Bool {
 }
 
 // A receipt that lists an item becomes its last, and is dated no earlier than the one before.
-// Nothing else changes who answers for it.
+// Voiding its last puts the one before back. Nothing else changes who answers for it.
 spec fn Change.keeps_last_signer(self, tag: Tag, was: Item, now: Item) -> Bool {
   match self {
     :sign_for(_, tags, receipt) if tags.has(tag) => now.last_receipt == receipt
       and (was.last_receipt?.signed_on else receipt.signed_on) <= receipt.signed_on
+    :void_receipt(id, tags, previous) if tags.has(tag) =>
+      was.last_receipt?.id == id and now.last_receipt == previous.get(tag)
     else => now.last_receipt == was.last_receipt
   }
 }
@@ -117,7 +122,7 @@ spec fn Change.keeps_arrival(self, tag: Tag, was: Item, now: Item) -> Bool {
   match self {
     :deliver(_, tags, delivery) if tags.has(tag) =>
       was.came_with is none and now.came_with == delivery
-    :void(id) if was.came_with?.id == id => now.came_with is none
+    :void_delivery(id) if was.came_with?.id == id => now.came_with is none
     else => now.came_with == was.came_with
   }
 }
@@ -128,7 +133,7 @@ spec fn Change.keeps_claim_period(self, was: Item, now: Item) -> Bool {
   match self {
     :deliver(shipment_id, _, delivery) if was.shipment_id == shipment_id and was.due_with is none =>
       now.due_with == delivery
-    :void(id) if was.due_with?.id == id => now.due_with is none
+    :void_delivery(id) if was.due_with?.id == id => now.due_with is none
     else => now.due_with == was.due_with
   }
 }

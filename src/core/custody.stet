@@ -64,8 +64,45 @@ spec fn is_signed_after(item: Item, day: Date) -> Bool {
   item.last_receipt is some(last) and last.signed_on > day
 }
 
+// Undoes a receipt for these tags that was entered by mistake. `previous` has the receipt that each
+// goes back to, unless it had none.
+pub fn void_receipt(
+  edit items: Items,
+  receipt_id: Int,
+  tags: Set<Tag>,
+  previous: Map<Tag, Receipt>,
+) {
+  claim succeeds == every tag in tags {
+    (old items).get(tag) is some(was) and was.last_receipt?.id == receipt_id and is_under_way(was)
+  }
+
+  claim weight.counted(items) == weight.counted(old items)
+  claim every tag, _ in items { (old items).has(tag) }
+  claim if succeeds {
+    every tag, was in old items {
+      items.get(tag)
+        == if tags.has(tag) { Item { ..was, last_receipt: previous.get(tag) } } else { was }
+    }
+  }
+
+  // It never shifts the blame for a loss, or lets off a mover who signed another receipt.
+  claim every tag, was in old items {
+    if was.status() == :missing or was.last_receipt?.id != receipt_id { items.get(tag) == was }
+  }
+
+  // A receipt that's already voided is no item's last, and its items may have been struck since.
+  for tag in tags {
+    if items.get(tag)?.last_receipt?.id != receipt_id { fail Refusal { reason: :not_latest } }
+  }
+
+  for tag in tags { check_under_way(tag, items[tag]) }
+  for tag, edit item in items {
+    if tags.has(tag) { item.last_receipt = previous.get(tag) }
+  }
+}
+
 // Puts items on another shipment, as when they leave storage. Whoever has them still answers for
-// them until the next mover signs. `stored` has the tags that a storage shipment's receipt lists.
+// them until the next mover signs. `stored` has those that were signed for on a storage shipment.
 pub fn transfer(
   edit items: Items,
   shipment_id: Int,
@@ -233,7 +270,7 @@ fn check_delivery(items: Items, shipment_id: Int, tags: Set<Tag>, signed_on: Dat
 }
 
 // Undoes a delivery that was entered by mistake.
-pub fn void(edit items: Items, delivery_id: Int) {
+pub fn void_delivery(edit items: Items, delivery_id: Int) {
   claim weight.counted(items) == weight.counted(old items)
   claim every tag, _ in items { (old items).has(tag) }
   claim every tag, was in old items { items.get(tag) == without_delivery(was, delivery_id) }

@@ -73,7 +73,7 @@ fn void(officer: Officer, edit tx: Tx, move_id: Int, id: Int) {
   }
 
   tx.must_change("update {deliveries} set voided_by = {officer.user.id} where id = {id}")
-  item_store.update(edit tx, move, :void(id))
+  item_store.update(edit tx, move, :void_delivery(id))
 }
 
 // Returns the id of the shipment's latest delivery that hasn't been voided.

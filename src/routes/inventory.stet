@@ -106,6 +106,6 @@ fn find_correctable(
     select * from {access.item_details_of(move)} where shipment_id = {shipment_id} and tag = {tag}
     """))
     .item()
-  access.check_may_correct(edit tx, caller, move, item)
+  access.check_may_correct(edit tx, caller, move, tag, item)
   (move, item)
 }

@@ -1,4 +1,5 @@
-// A mover signs for the items that it picks up, or takes over from another mover.
+// A mover signs for the items that it picks up, or takes over from another mover. An officer can
+// void a receipt that was entered by mistake.
 import error
 import json { Json }
 import sql { Row }
@@ -17,6 +18,7 @@ import /src/wire { Paging, Signature }
 pub fn add_routes(edit router: http.Router<Text>) {
   router.query("GET /moves/:id/receipts", list_receipts)
   router.with(wire.whole_inventory, group => group.change("POST /shipments/:id/receipts", sign))
+  router.change("POST /moves/:move_id/receipts/:id/void", void)
 }
 
 data SignedReceipt is Json, Row {
@@ -26,6 +28,7 @@ data SignedReceipt is Json, Row {
   signed_by: Text,
   signed_on: Date,
   tags: List<Tag>,
+  voided_by: Int?,
 }
 
 data Filter is http.Query { tag: Tag? = none }
@@ -60,13 +63,45 @@ fn sign(mover: Mover, edit tx: Tx, id: Int, new: Signature) -> Created<SignedRec
   Created(signed)
 }
 
-// Returns those of `tags` that a receipt of a storage shipment lists, wherever they are now.
+// A voided receipt stays on record.
+fn void(officer: Officer, edit tx: Tx, move_id: Int, id: Int) {
+  (move, _) = access.open_move(edit tx, officer.user, move_id)
+  receipts = access.receipts_of(move)
+  receipt = error.found(tx.one<SignedReceipt>("select * from {receipts} where id = {id}"))
+  previous = receipts_before(edit tx, move, id)
+  item_store.update(edit tx, move, :void_receipt(id, Set.of(receipt.tags), previous))
+  tx.must_change("update {receipts} set voided_by = {officer.user.id} where id = {id}")
+}
+
+data ReceiptLine is Row { tag: Tag, id: Int, mover_id: Int, signed_on: Date }
+
+// For each of a receipt's tags, returns the latest unvoided receipt before it that lists that tag.
+fn receipts_before(edit tx: Tx, move: OpenMove, receipt_id: Int) -> Map<Tag, Receipt> {
+  receipts = unvoided(move).where("id <= {receipt_id}")
+  lines = tx.all<ReceiptLine>("""
+    select previous.tag, receipt.id, receipt.mover_id, receipt.signed_on
+    from (
+      select tag, max(id) filter (where id < {receipt_id}) as id
+      from (select id, unnest(tags) as tag from {receipts}) line
+      group by tag having max(id) = {receipt_id}) previous
+    join {receipts} on receipt.id = previous.id
+    """)
+  Map.of(lines, ReceiptLine { tag, id, mover_id, signed_on } => {
+    (tag, Receipt { id, mover_id, signed_on })
+  })
+}
+
+// Returns those of `tags` that an unvoided receipt of a storage shipment lists.
 pub fn stored_among(edit tx: Tx, officer: Officer, move: OpenMove, tags: [Tag]) -> Set<Tag> {
   storage = access.shipments(officer.user).where("move_id = {move.id} and kind = 'storage'")
   Set.of(tx.all<Tag>("""
     select unnest({tags}::text[])
     intersect
-    select unnest(tags) from {access.receipts_of(move)}
+    select unnest(tags) from {unvoided(move)}
     where shipment_id in (select shipment.id from {storage})
     """))
+}
+
+fn unvoided(move: OpenMove) -> sql.Writable<Receipts, sql.Everyone> {
+  access.receipts_of(move).where("voided_by is null")
 }
