@@ -154,3 +154,35 @@ test "nothing on a paper can be rewritten, and a loss can't be moved to another 
     expect moved.contains("claim_period_stays")
   })
 }
+
+test "the database lets a receipt be voided once, and holds its items to the one before" {
+  with_server(() => {
+    move = new_move("Ito")
+    load = move.hand_over(move.ship("main", "Atlas", ["RED-1"]), "Local")
+    expect move.void_receipt(load.sign(["RED-1"], "2026-12-30").int_at("id")).status() == 204
+
+    for refusal in [
+      refusal_of("update item set last_receipt_id = 2"),
+      refusal_of("update item set last_receipt_id = null"),
+      refusal_of("update receipt set voided_by = 1 where id = 1"),
+    ] {
+      expect refusal.contains("last_receipt_is_latest_unvoided")
+    }
+
+    for refusal in [
+      refusal_of("update receipt set voided_by = 2 where id = 2"),
+      refusal_of(
+        "update receipt set voided_by = null where id = 2",
+        next: "update item set last_receipt_id = 2",
+      ),
+      refusal_of(
+        "update receipt set voided_by = 1, tags = array['RED-2'] where id = 1",
+        next: "update item set last_receipt_id = null",
+      ),
+    ] {
+      expect refusal.contains("receipts_are_final")
+    }
+
+    expect refusal_of("delete from receipt where id = 2").contains("receipts_stay")
+  })
+}

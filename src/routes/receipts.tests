@@ -1,4 +1,5 @@
 import keys
+import tasks
 import server/scenarios { wait }
 import /src/scene { new_move, refusal, with_server }
 
@@ -130,5 +131,49 @@ test "goods that a storage mover signed for by mistake aren't stored once that's
     expect move.summary().json_at("weight")
       == `{"total_lb":100,"exempt_lb":0,"counted_lb":100,"excess_lb":0}`
     expect move.family.get("/moves/{move.id}/receipts").json_at("items.0.tags") == `["N-1","N-2"]`
+  })
+}
+
+test "when voidings race a hand-over and a loss, the latest unvoided receipt names the mover" {
+  with_server(() => {
+    move = new_move("Ito")
+    load = move.hand_over(move.ship("main", "Vault", ["A-1"]), "Atlas")
+    receipt_id = load.sign(["A-1"], "2026-01-01").int_at("id")
+    onward = move.hand_over(load, "Local")
+    first = each(0..4)
+    replies = tasks.map_index(4, i => match (i + first) % 4 {
+      0 | 1 => ("void", move.void_receipt(receipt_id).status())
+      2 => ("sign", onward.sign(["A-1"], "2026-01-02").status())
+      else => ("lose", move.deliver(load, [], "2026-01-03").status())
+    })
+
+    expect replies.all(((_, status)) => status is 201 | 204 | 409) and replies.has(("lose", 201))
+    voidings = replies.count(reply => reply == ("void", 204))
+    expect move.family.get("/moves/{move.id}/receipts").body.count("voided_by") == voidings
+    expect move.item("A-1").last_mover_name
+      == if replies.has(("sign", 201)) {
+        "Local"
+      } else if voidings == 1 {
+        "Vault"
+      } else {
+        "Atlas"
+      }
+  })
+}
+
+test "when a storage receipt races a transfer to the main load, only one of them stands" {
+  with_server(() => {
+    move = new_move("Ito")
+    (stored, load) = (move.book("storage", "Vault"), move.book("main", "Atlas"))
+    expect stored.list(["N-1"]).status() == 201
+    first = each(0..2)
+    statuses = tasks.map_index(2, i => if i == first {
+      stored.sign(["N-1"], "2022-01-01").status()
+    } else {
+      move.transfer(load, ["N-1"]).status()
+    })
+
+    expect statuses.sorted() is [201, 409] | [204, 409]
+    expect move.item("N-1").shipment_id == if statuses.has(201) { stored.id } else { load.id }
   })
 }
