@@ -231,3 +231,37 @@ test "a transfer's other faults come before stored goods, whichever tag has them
     expect refusal(move.transfer(load, ["N-1"])) == "409 shipment_delivered"
   })
 }
+
+test "each strike stays on record as the line stood, with who struck it" {
+  with_server(() => {
+    move = new_move("Ito", allowance_lb: 150)
+    load = move.book("main", "Atlas")
+    (items, strikes) = ("/shipments/{load.id}/items", "/moves/{move.id}/strikes")
+    bicycle = `{"items":[{"tag":"A-2","description":"Bicycle","weight_lb":100}]}`
+    radio =
+      `{"items":[{"tag":"A-2","description":"Radio","weight_lb":30,"is_work_equipment":true}]}`
+    expect load.list(["A-1"]).status() == 201 and load.mover.post(items, bicycle).status() == 201
+    expect load.mover.delete("{items}/A-2").status() == 204
+    expect load.mover.post(items, radio).status() == 201
+    expect move.officer.delete("{items}/A-2").status() == 204
+    expect load.sign(["A-1"], "2026-01-01").status() == 201
+    expect refusal(move.officer.delete("{items}/A-1")) == "409 signed_for A-1"
+
+    by_atlas = `{"tag":"A-2","shipment_id":1,"description":"Bicycle","weight_lb":100,`
+      + `"is_work_equipment":false,"struck_by":3,"struck_on":"2027-03-01"}`
+    by_officer = `{"tag":"A-2","shipment_id":1,"description":"Radio","weight_lb":30,`
+      + `"is_work_equipment":true,"struck_by":1,"struck_on":"2027-03-01"}`
+    for client in [move.family, move.officer] {
+      expect client.get(strikes).json_at("items") == "[{by_atlas},{by_officer}]"
+      first = client.get("{strikes}?limit=1")
+      second = client.get("{strikes}?limit=1&after={first.text_at("next")}")
+      expect first.json_at("items") == "[{by_atlas}]"
+        and second.json_at("items") == "[{by_officer}]"
+    }
+
+    other = new_move("Diaz")
+    expect other.family.get(strikes).status() == 404 and load.mover.get(strikes).status() == 403
+    expect other.officer.get("/moves/{other.id}/strikes").int_at("items.size") == 0
+    expect move.items().size == 1 and move.summary().int_at("weight.total_lb") == 100
+  })
+}

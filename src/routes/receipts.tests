@@ -130,6 +130,7 @@ test "goods that a storage mover signed for by mistake aren't stored once that's
     expect move.officer.delete("/shipments/{stored.id}/items/N-2").status() == 204
     expect move.summary().json_at("weight")
       == `{"total_lb":100,"exempt_lb":0,"counted_lb":100,"excess_lb":0}`
+    expect move.family.get("/moves/{move.id}/strikes").int_at("items.size") == 1
     expect move.family.get("/moves/{move.id}/receipts").json_at("items.0.tags") == `["N-1","N-2"]`
   })
 }
