@@ -186,3 +186,30 @@ test "the database lets a receipt be voided once, and holds its items to the one
     expect refusal_of("delete from receipt where id = 2").contains("receipts_stay")
   })
 }
+
+test "the database lets no item go without its own strike, and keeps every strike as it was" {
+  with_server(() => {
+    load = new_move("Ito").book("main", "Atlas")
+    expect load.list(["RED-1"]).status() == 201
+    expect load.mover.delete("/shipments/{load.id}/items/RED-1").status() == 204
+    expect load.list(["RED-1", "RED-2"]).status() == 201
+
+    for tag in ["RED-1", "RED-2"] {
+      expect refusal_of("delete from item where tag = {tag}").contains("struck_items_leave_record")
+    }
+
+    misrecorded = refusal_of(
+      """
+        insert into strike (item_id, move_id, shipment_id, tag, description, weight_lb,
+          is_work_equipment, struck_by, struck_on)
+        select id, move_id, shipment_id, tag, 'Rags', weight_lb, is_work_equipment, 3, '2027-03-01'
+        from item
+        """,
+      next: "delete from item",
+    )
+
+    expect misrecorded.contains("struck_items_leave_record")
+    expect refusal_of("update strike set struck_by = 1").contains("strikes_are_final")
+    expect refusal_of("delete from strike").contains("strikes_stay")
+  })
+}

@@ -23,6 +23,7 @@ table Thing | tag: Str | first_leg: Leg | weight_lb: Int | is_picked_up: Bool {
 
 const allowance_lb = 1000
 const claim_days = 10
+const officer_id = 1
 
 type Editor = mover | officer
 type Correction = reweigh | flip_exemption | describe
@@ -62,6 +63,17 @@ data MoverPaper {
 
 data FamilyPaper { id: Int, leg: Leg, day: Int, things: List<Thing> }
 
+data Strike is json.Json {
+  tag: Text,
+  shipment_id: Int,
+  description: Text,
+  weight_lb: Int,
+  is_work_equipment: Bool,
+  struck_by: Int,
+}
+
+data Strikes is json.Json { items: List<Strike> }
+
 data World {
   move: TestMove,
   carriers: Map<Leg, Carrier>,
@@ -72,6 +84,7 @@ data World {
   voided_receipts: List<MoverPaper> = [],
   deliveries: List<FamilyPaper> = [],
   voided_deliveries: List<FamilyPaper> = [],
+  strikes: List<Strike> = [],
 }
 
 fn tags(things: [Thing]) -> List<Str> { things.map(thing => thing.tag) }
@@ -332,6 +345,17 @@ fn World.strike(edit self, thing: Thing, editor: Editor) -> Int {
   status = client.delete(path).status()
   expect status == edit_status(editor, @status(thing), @is_reopened(thing), is_strike: true)
   if status == 204 {
+    line = @lines[thing]
+    shipment = @shipment(line.leg)
+    @strikes.push(Strike {
+      tag: thing.tag,
+      shipment_id: shipment.id,
+      description: line.description,
+      weight_lb: line.weight_lb,
+      is_work_equipment: line.is_work_equipment,
+      struck_by: if editor == :mover { shipment.mover_id } else { officer_id },
+    })
+
     @listed.retain(other => other != thing)
     _ = @lines.swap_remove(thing)
   }
@@ -350,6 +374,8 @@ fn World.compare(self) {
     expect items_in(shipment.mover.get("/shipments/{shipment.id}/items"))
       == items.filter(item => item.shipment_id == shipment.id)
   }
+
+  expect json.decode<Strikes>(@move.family.get("/moves/{@move.id}/strikes").body).items == @strikes
 
   summary = @move.summary()
   for status in ["awaiting_pickup", "in_care", "delivered", "missing"] {
