@@ -1,7 +1,6 @@
 # Notes
 
 ## Open questions for the owner
-- **Should a strike stay on record?** It leaves no row. Before its shipment's first delivery, a mover can strike an item that it took without signing, and the family then has no claim. The alternative is a list of struck lines, with who struck each, for the family and officers.
 - **Should a transfer have a date?** It has none, so that papers can be entered late. If an item is put on a shipment whose delivery isn't entered yet, that older delivery starts its claim period, which may already be over.
 - **May a mover learn how many items the other shipments hold?** Besides `tag_taken`, the move's quota tells it that, in 14 refused requests at most, which save nothing. A quota for each shipment would hide it, but would leave a move's size unbounded, so the move's quota stays. Sequential ids also show how busy the whole service is.
 - **How long is the claim period?** The spec doesn't say. It's 180 calendar days, unless the officer gives the move another.
@@ -18,6 +17,7 @@
 5. The mover named for an item is the one on its latest receipt that hasn't been voided.
 6. A family sees only its own moves, a mover only the shipments it's assigned, and nobody signs in another's name. README.md gives the little that a mover can learn of the other shipments.
 7. Stored goods are never transferred to an `urgent` or `main` shipment, even by way of another.
+8. No item leaves an inventory without a record of who struck it, and that record is never changed or removed.
 
 ## Other rules
 - A tag is a lot of up to 20 letters and digits, a hyphen and a number of up to nine digits. Case and the number's leading zeros don't matter.
@@ -26,6 +26,7 @@
 - A request with one bad or repeated tag is refused whole, since a mistyped tag would otherwise declare a real item missing.
 - An item stays in a mover's care until the next mover or the family signs for it. A mover can't sign again for what it already holds.
 - An item can be struck only while it awaits pickup. Its mover may correct or strike it until any of the move's receipts lists its tag or its shipment has a delivery, even if that paper is voided. An officer may correct it at any time.
+- A strike's record has the line as it stood, and the date in UTC. A struck line is no item: it has no status, and adds nothing to any weight, count or quota. Its tag may be listed again, and each strike has its own record.
 - A `storage` shipment is never delivered. Its goods leave on a `from_storage` one, which takes no new inventory.
 - An item is stored once a receipt of a `storage` shipment lists it, wherever it's transferred later. Its transfer to an `urgent` or `main` shipment gets 409 `stored_goods`, unless the request has another fault. One that's already on such a shipment stays there.
 - A delivery may include tags from the move's other shipments, but needs one of its own. A delivery with no tags reports the loss of a whole shipment, which needs an item that awaits pickup or is in a mover's care.

@@ -62,6 +62,7 @@ api $officer GET /missing-items  # The canoe, last signed for by Vault. Claim by
 | `POST /shipments/:id/items` | mover | Adds `items` to it |
 | `PATCH /shipments/:id/items/:tag` | mover, officer | `description`, `weight_lb` or `is_work_equipment` |
 | `DELETE /shipments/:id/items/:tag` | mover, officer | Strikes an item that awaits pickup |
+| `GET /moves/:id/strikes` | family, officer | Each struck line as it stood, oldest first, with `struck_by` and `struck_on` |
 | `POST /shipments/:id/receipts` | mover | `signed_by`, `signed_on` and the `tags` that it took |
 | `GET /moves/:id/receipts` | family, officer | With `?tag=`, one item's chain of custody. A voided receipt has a `voided_by` |
 | `POST /moves/:move_id/receipts/:id/void` | officer | Undoes a receipt that was entered by mistake. First void its items' later receipts and deliveries |
@@ -105,6 +106,7 @@ Ids, and the `next` of a page, come from counters that the whole service shares.
 - An item's claim period starts at its shipment's first delivery, keeps its length, and is undone only by voiding that delivery.
 - No receipt or delivery is changed or deleted, except that each can be voided once.
 - No item is deleted while it's missing or signed for.
+- No item is deleted without a strike of its own, which has its line as it stood and names an account. No strike is changed or deleted.
 
 **Only tested:**
 - The routes' own refusals: a date in the future, delivering a `storage` shipment, adding to a delivered or `from_storage` one, and voiding any but the latest delivery.

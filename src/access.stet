@@ -222,6 +222,13 @@ pub fn items_of(move: OpenMove) -> sql.Writable<ItemRows, sql.Everyone> {
   ItemRows.rows().restrict_to(move.covers())
 }
 
+pub type Strikes {}
+Strikes is tables.Shared { name = "strike" }
+
+pub fn strikes_of(move: OpenMove) -> sql.Writable<Strikes, sql.Everyone> {
+  Strikes.rows().restrict_to(move.covers())
+}
+
 // All that a mover's list can find out about the move's other shipments. It needs this much to
 // add `tags`, since tags are unique in the whole move, and the quota is the whole move's too.
 pub fn look_elsewhere(edit tx: Tx, move: OpenMove, tags: [Tag]) -> Elsewhere {

@@ -15,6 +15,7 @@ const permissions: List<(Text, Text, Text)> = [
   ("GET", "/moves/1", "family officer"),
   ("PATCH", "/moves/1", "officer"),
   ("GET", "/moves/1/items", "family officer"),
+  ("GET", "/moves/1/strikes", "family officer"),
   ("GET", "/moves/1/receipts", "family officer"),
   ("POST", "/moves/1/receipts/1/void", "officer"),
   ("GET", "/moves/1/deliveries", "family officer"),

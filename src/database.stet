@@ -209,5 +209,38 @@ pub Migrations is db.Schema {
         """,
     ),
     db_rules.drop("receipts_are_final"),
+
+    // A tag may be listed and struck again, so `item_id` says which of those rows was deleted.
+    db.step(
+      "create_strike",
+      """
+        create table strike (
+          id bigserial primary key,
+          item_id bigint not null unique,
+          move_id bigint not null,
+          shipment_id bigint not null,
+          tag text not null,
+          description text not null,
+          weight_lb integer not null,
+          is_work_equipment boolean not null,
+          struck_by bigint not null references account,
+          struck_on date not null,
+          foreign key (move_id, shipment_id) references shipment (move_id, id));
+        create index strike_by_move on strike (move_id, id)
+        """,
+    ),
+    db_rules.on_delete(
+      "struck_items_leave_record",
+      "item",
+      """
+        exists (
+          select 1 from strike
+          where item_id = old.id
+            and (shipment_id, tag, description, weight_lb, is_work_equipment)
+              = (old.shipment_id, old.tag, old.description, old.weight_lb, old.is_work_equipment))
+        """,
+    ),
+    db_rules.on_update("strikes_are_final", "strike", "false"),
+    db_rules.on_delete("strikes_stay", "strike", "false"),
   ]
 }

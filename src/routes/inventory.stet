@@ -2,11 +2,13 @@
 // another shipment.
 import error
 import json { Json }
+import sql { Row }
+import time { Date }
 import server/db { Page, Tx }
 import server/http { Created }
 import server/verbs { Verbs }
-import /src/access { AnyParty, Mover, MoverOrOfficer, Officer, OpenMove }
-import /src/core/item { Item, Pounds }
+import /src/access { AnyParty, FamilyOrOfficer, Mover, MoverOrOfficer, Officer, OpenMove }
+import /src/core/item { Pounds }
 import /src/core/listing
 import /src/core/tag { Tag }
 import /src/item_store
@@ -24,6 +26,7 @@ pub fn add_routes(edit router: http.Router<Text>) {
 
   router.change("PATCH /shipments/:id/items/:tag", correct_item)
   router.change("DELETE /shipments/:id/items/:tag", strike_item)
+  router.query("GET /moves/:id/strikes", list_strikes)
 }
 
 fn list_items(caller: AnyParty, edit tx: Tx, id: Int, paging: Paging) -> Page<ItemView> {
@@ -91,8 +94,34 @@ fn correct_item(caller: MoverOrOfficer, edit tx: Tx, id: Int, tag: Tag, patch: h
 }
 
 fn strike_item(caller: MoverOrOfficer, edit tx: Tx, id: Int, tag: Tag) {
-  (move, _) = find_correctable(edit tx, caller, id, tag)
+  (move, item) = find_correctable(edit tx, caller, id, tag)
   item_store.update(edit tx, move, :strike(tag))
+  tx.execute("""
+    insert into {access.strikes_of(move)} (item_id, move_id, shipment_id, tag,
+      description, weight_lb, is_work_equipment,
+      struck_by, struck_on)
+    values ({item.id}, {move.id}, {id}, {tag},
+      {item.description}, {item.weight_lb}, {item.is_work_equipment},
+      {caller.user.id}, {time.date(Clock.now())})
+    """)
+}
+
+data Strike is Row {
+  id: Int = 0,  // It's only read to page by.
+  tag: Tag,
+  shipment_id: Int,
+  description: Text,
+  weight_lb: Pounds,
+  is_work_equipment: Bool,
+  struck_by: Int,
+  struck_on: Date,
+}
+
+Strike is Json { skip id }
+
+fn list_strikes(caller: FamilyOrOfficer, edit tx: Tx, id: Int, paging: Paging) -> Page<Strike> {
+  (move, _) = access.open_move(edit tx, caller.user, id)
+  tx.page<Strike>(access.strikes_of(move), "id", paging.page())
 }
 
 fn find_correctable(
@@ -100,12 +129,11 @@ fn find_correctable(
   caller: MoverOrOfficer,
   shipment_id: Int,
   tag: Tag,
-) -> (OpenMove, Item) {
+) -> (OpenMove, ItemDetail) {
   (move, _) = access.open_shipment(edit tx, caller.user, shipment_id)
   item = error.found(tx.one<ItemDetail>("""
     select * from {access.item_details_of(move)} where shipment_id = {shipment_id} and tag = {tag}
     """))
-    .item()
-  access.check_may_correct(edit tx, caller, move, tag, item)
+  access.check_may_correct(edit tx, caller, move, tag, item.item())
   (move, item)
 }

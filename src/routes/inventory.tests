@@ -1,6 +1,6 @@
 import keys
 import tasks
-import server/scenarios
+import server/scenarios { move_clock }
 import /src/scene { TestMove, TestShipment, new_move, refusal, with_server }
 
 with scenarios
@@ -263,5 +263,42 @@ test "each strike stays on record as the line stood, with who struck it" {
     expect other.family.get(strikes).status() == 404 and load.mover.get(strikes).status() == 403
     expect other.officer.get("/moves/{other.id}/strikes").int_at("items.size") == 0
     expect move.items().size == 1 and move.summary().int_at("weight.total_lb") == 100
+  })
+}
+
+test "a strike is dated in UTC" {
+  with_server(() => {
+    move = new_move("Ito")
+    load = move.book("main", "Atlas")
+    expect load.list(["A-1", "A-2"]).status() == 201
+    for (tag, delay) in [("A-1", 14h + 55m), ("A-2", 5m)] {
+      move_clock(delay)
+      expect load.mover.delete("/shipments/{load.id}/items/{tag}").status() == 204
+    }
+
+    strikes = move.family.get("/moves/{move.id}/strikes")
+    expect strikes.text_at("items.0.struck_on") == "2027-03-01"
+    expect strikes.text_at("items.1.struck_on") == "2027-03-02"
+  })
+}
+
+test "when a mover and an officer strike an item at once, the record names the one who did" {
+  with_server(() => {
+    move = new_move("Ito")
+    load = move.book("main", "Atlas")
+    expect load.list(["A-1"]).status() == 201
+    parties = [
+      scene.add_party("Reyes", "officer"),
+      scene.Party { id: load.mover_id, client: load.mover },
+    ]
+    first = each(0..2)
+    replies = tasks.map_index(2, i => {
+      party = parties[(i + first) % 2]
+      (party.client.delete("/shipments/{load.id}/items/A-1").status(), party.id)
+    })
+
+    [(204, winner_id), (404, _)] = replies.sorted() else panic("exactly one has to be refused")
+    strikes = move.family.get("/moves/{move.id}/strikes")
+    expect strikes.int_at("items.size") == 1 and strikes.int_at("items.0.struck_by") == winner_id
   })
 }
