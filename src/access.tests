@@ -60,6 +60,7 @@ fn shipments_within_reach(user: User, shipment_id: Int) -> List<List<Int>> {
         tx.all<Int>("select shipment_id from {item_details_of(move)} order by 1"),
         tx.all<Int>("select shipment_id from {receipts_of(move)} order by 1"),
         tx.all<Int>("select shipment_id from {deliveries_of(move)} order by 1"),
+        tx.all<Int>("select shipment_id from {strikes_of(move)} order by 1"),
       ]
     })
   }
@@ -71,6 +72,8 @@ test "a mover's request is handed only its own shipment's items and papers" {
     (urgent, load) =
       (move.ship("urgent", "Airlift", ["AIR-1"]), move.ship("main", "Atlas", ["RED-1"]))
     for shipment in [urgent, load] {
+      expect shipment.list(["X-1"]).status() == 201
+      expect shipment.mover.delete("/shipments/{shipment.id}/items/X-1").status() == 204
       expect move.deliver(shipment, [], "2027-01-01").status() == 201
     }
 

@@ -2,6 +2,7 @@ import keys
 import sql
 import server/scenarios
 import server/test_db
+import ./main
 import ./scene { new_move, with_server }
 
 with scenarios
@@ -211,5 +212,30 @@ test "the database lets no item go without its own strike, and keeps every strik
     expect misrecorded.contains("struck_items_leave_record")
     expect refusal_of("update strike set struck_by = 1").contains("strikes_are_final")
     expect refusal_of("delete from strike").contains("strikes_stay")
+  })
+}
+
+// N-1 was stored, and then put on main shipment 2, as earlier builds allowed.
+const older_move: Sql = """
+  insert into account (name, role) values ('Ito', 'family'), ('Vault', 'mover');
+  insert into move (family_id, allowance_lb, claim_days) values (1, 150, 180);
+  insert into shipment (move_id, kind, mover_id)
+  values (1, 'storage', 2), (1, 'main', 2), (1, 'urgent', 2);
+  with signed as (
+    insert into receipt (move_id, shipment_id, mover_id, signed_by, signed_on, tags)
+    values (1, 1, 2, 'Sam', '2022-01-01', array['N-1']) returning id)
+  insert into item (move_id, tag, shipment_id, description, weight_lb, is_work_equipment, last_receipt_id)
+  select 1, 'N-1', 2, 'Piano', 100, false, id from signed
+  """
+
+test "an older database's stored goods stay where they are, and its receipts can be voided" {
+  before_voiding = Migrations.steps[..21]
+  test_db.run(main.main, before_voiding, inserts: [older_move], () => {
+    officer = scene.add_party("Reyes", "officer").client
+    onward = officer.post("/shipments/3/transfers", `{"tags":["N-1"]}`)
+    expect scene.refusal(onward) == "409 stored_goods N-1"
+    expect officer.get("/shipments/2/items").text_at("items.0.last_mover_name") == "Vault"
+    expect officer.post("/moves/1/receipts/1/void", "").status() == 204
+    expect officer.get("/shipments/2/items").text_at("items.0.status") == "awaiting_pickup"
   })
 }

@@ -111,15 +111,19 @@ def largest_move(officer):
     assert send(vault, "POST", f"{stored}/items", inventory(["X-1"]))[1]["code"] == "too_many_items"
     load, atlas = book(officer, move, "main")
     assert send(atlas, "POST", f"{load}/items", inventory(["X-1"]))[1]["code"] == "too_many_items"
+    call(vault, "DELETE", f"{stored}/items/{tags[-1]}")  # A struck line uses none of the quota.
+    call(vault, "POST", f"{stored}/items", inventory(tags[-1:], "📦" * 200, 1_000_000))
+    assert [strike["tag"] for strike in all_pages(family, f"{move}/strikes")] == tags[-1:]
     correct_at_once(vault, stored, tags[:256])
     call(vault, "POST", f"{stored}/receipts", signature(tags, "2020-01-01"))
+    assert send(officer, "POST", f"{load}/transfers", {"tags": tags})[1]["code"] == "stored_goods"
 
     release, local = book(officer, move, "from_storage")
     call(officer, "POST", f"{release}/transfers", {"tags": tags})
     call(local, "POST", f"{release}/receipts", signature(tags, "2023-01-01"))
     delivery = call(family, "POST", f"{release}/deliveries", signature(tags, "2023-01-01"))
     call(officer, "POST", f"{move}/deliveries/{delivery['id']}/void")
-    call(family, "POST", f"{release}/deliveries", signature([], "2023-01-01"))
+    loss = call(family, "POST", f"{release}/deliveries", signature([], "2023-01-01"))
     call(officer, "PATCH", f"{release}/items/{tags[0]}", {"is_work_equipment": True})
 
     assert call(family, "GET", move)["weight"]["excess_lb"] == (MAX_ITEMS - 1) * 1_000_000 - 8000
@@ -132,6 +136,11 @@ def largest_move(officer):
     copy_papers(20)
     for path in [f"{move}/receipts", f"{move}/deliveries"]:
         assert sum(1 for _ in all_pages(officer, path)) == 22, path
+
+    call(officer, "POST", f"{move}/deliveries/{loss['id']}/void")
+    last_id = max(receipt["id"] for receipt in all_pages(officer, f"{move}/receipts"))
+    call(officer, "POST", f"{move}/receipts/{last_id}/void")
+    assert call(family, "GET", move)["items"]["in_care"] == MAX_ITEMS
 
 
 def ordinary_move(officer):
