@@ -72,10 +72,14 @@ api $officer GET /missing-items  # The canoe, last signed for by Vault. Claim by
 
 A list has up to 200 `items`, or `?limit=`, and a `next` to send as `?after=` if there are more. A page of receipts or deliveries may have fewer, to stay within 100,000 tags. A refusal has an `error`, often a `code`, and a `field` that names the field or the tag at fault. Send an `Idempotency-Key` header to make a write safe to retry.
 
+## Transfers have no date
+If an item is transferred to a shipment that has already arrived, but whose delivery isn't entered yet, that older delivery declares it missing. Its claim period may then be over already. To mend that, an officer voids the delivery and transfers the item away, and the family enters the delivery again.
+
 ## What a mover can learn
 A mover sees the shipments that it's assigned, and everything about the items on them, including the last mover who signed for one, and the day that it came, even with another shipment. Of the move's other shipments it can learn:
 - **Which tags are in use.** Listing one is refused with `tag_taken`. That doesn't say which shipment has it, what it is or what became of it.
 - **How many items they hold in all,** from how long a list has to be for the move's quota of 10,000 to refuse it with `too_many_items`. It needn't save any item to find that out.
+- **Whether a voided receipt lists one of its own tags,** since correcting or striking that item is refused with `officer_only`. That doesn't say whose receipt it was.
 
 Ids, and the `next` of a page, come from counters that the whole service shares. Their gaps show any caller roughly how much else has been entered, but not what or by whom.
 
@@ -83,6 +87,7 @@ Ids, and the `next` of a page, come from counters that the whole service shares.
 **Proved of every change to items that's saved,** whichever route asks for it (src/core/change.stet):
 - Only listing adds an item, and it starts out awaiting pickup. Only its own strike removes one, and only while it awaits pickup.
 - An item's description, weight and exemption change only by its correction, and its shipment only by its transfer.
+- An item that was found to be stored is never transferred to an `urgent` or `main` shipment, wherever it is now.
 - An item's last signer changes only by a receipt that lists it, which is dated no earlier than the one before, or by voiding its last receipt.
 - An item is delivered only by a delivery that lists it, and not again unless that one is voided.
 - An item's claim period starts with the first delivery of its own shipment, and only voiding that delivery undoes it.
@@ -91,13 +96,13 @@ Ids, and the `next` of a page, come from counters that the whole service shares.
 
 **Proved of each rule in src/core/,** for any inventory:
 - An item has one status. It's missing exactly when a delivery should have included it and none did.
-- A list of items, a correction, a strike, a receipt, a transfer or a delivery is accepted exactly when the items allow it. So a valid one isn't refused there, and a missing item is never transferred or struck.
-- A family that's still waiting for a shipment can report it lost, whether or not its mover signed for anything.
+- A list of items, a correction, a strike, a receipt, its voiding, a transfer or a delivery is accepted exactly when the items allow it. So a valid one isn't refused there, and a missing item is never transferred or struck.
+- A shipment that has an outstanding item and no delivery yet can be reported lost, on any date from its items' last receipt on, even if its mover signed for nothing.
 - After a delivery is accepted, each outstanding item of its shipment is delivered if the family listed it, and otherwise missing.
 - Every missing item has a deadline, one whole claim period after the delivery that should have included it.
 - The counted weight has each tag once and no work equipment, and the excess is the part of it over the allowance.
 
-**The proofs stop** at the items in memory. They take on trust that the right rows were loaded, that the SQL saves what it's given, and that a route passes on the paper that it stored. A change loads only the items that it names or may alter. Choosing those, finding that a tag is taken and counting a move's items are only tested. The compiler checks that one function writes all items, apart from what src/access.stet, which declares the tables, might do itself.
+**The proofs stop** at the items in memory. They take on trust that the right rows were loaded, that the SQL saves what it's given, and that a route passes on the paper that it stored. A change loads only the items that it names or may alter. Choosing those, finding that a tag is taken or an item is stored, and counting a move's items are only tested. Finding the receipt that an item goes back to isn't proved either, but the database checks it. The compiler checks that one function writes all items, apart from what src/access.stet, which declares the tables, might do itself.
 
 **Checked by the database before each commit,** whoever writes:
 - A tag is listed once in a move.
@@ -109,8 +114,9 @@ Ids, and the `next` of a page, come from counters that the whole service shares.
 - No item is deleted without a strike of its own, which has its line as it stood and names an account. No strike is changed or deleted.
 
 **Only tested:**
-- The routes' own refusals: a date in the future, delivering a `storage` shipment, adding to a delivered or `from_storage` one, and voiding any but the latest delivery.
-- Reading tags, loading and saving items, and what the replies show. A plain model of the paperwork checks every item's status, mover and dates, and the move's counts and weights, after each step.
+- The routes' own refusals: a date in the future, delivering a `storage` shipment, adding to a delivered or `from_storage` one, voiding any but the latest delivery, and a mover's edit of a line that's left to an officer.
+- Reading tags, loading and saving items, and what the replies show. A plain model of the paperwork checks every item's status, mover and dates, and the move's counts, weights and strikes, after each step.
+- That a strike has today's date, and that it and a voiding name the caller.
 - Who may see and do what. Two tests change what's on another mover's shipment, and compare all that a mover is sent. They stay under the quota, keep the counters out of it and don't compare timing.
 - Races and retries.
 

@@ -164,3 +164,18 @@ test "a family reports the loss of a shipment whose mover signed for nothing" {
     expect move.items().map(item => item.status) == ["awaiting_pickup", "awaiting_pickup"]
   })
 }
+
+test "an item that joined a shipment after it arrived is freed from that delivery's deadline" {
+  with_server(() => {
+    move = new_move("Ito")
+    (urgent, load) =
+      (move.ship("urgent", "Airlift", ["AIR-1"]), move.ship("main", "Atlas", ["RED-1"]))
+    expect move.transfer(urgent, ["RED-1"]).status() == 204
+    delivery_id = move.deliver(urgent, ["AIR-1"], "2025-01-01").int_at("id")
+    expect move.item("RED-1").claim_due_on == "2025-06-30"
+
+    expect move.void(delivery_id).status() == 204 and move.transfer(load, ["RED-1"]).status() == 204
+    expect move.deliver(urgent, ["AIR-1"], "2025-01-01").status() == 201
+    expect move.items().map(item => item.status) == ["delivered", "in_care"]
+  })
+}
