@@ -2,12 +2,12 @@
 import json { Json }
 import sql { Row }
 import time { Date }
-import ./core/item { ClaimDays, Delivery, Item, Pounds, Receipt }
+import ./core/item { ClaimDays, Delivery, Item, Pounds, Receipt, ShipmentKind }
 import ./core/tag { Tag }
 
 pub data Move is Json, Row { id: Int, family_id: Int, allowance_lb: Pounds, claim_days: ClaimDays }
 
-pub data Shipment is Json, Row { id: Int, move_id: Int, kind: item.ShipmentKind, mover_id: Int }
+pub data Shipment is Json, Row { id: Int, move_id: Int, kind: ShipmentKind, mover_id: Int }
 
 // An item's row, joined to its move and the signatures that it refers to.
 pub data ItemDetail is Row {

@@ -1,6 +1,7 @@
 import keys
 import tasks
 import server/scenarios { move_clock }
+import /src/core/item { ShipmentKind }
 import /src/scene { TestMove, TestShipment, new_move, refusal, with_server }
 
 with scenarios
@@ -177,12 +178,12 @@ test "stored goods can't join an urgent or main shipment, where they could be li
 
 // Each kind of shipment, with a mover who signs for an item and one who doesn't.
 fn book_stops(move: TestMove) -> List<Stop> {
-  item.ShipmentKind.all.flat_map(kind => [true, false].map(signs => {
+  ShipmentKind.all.flat_map(kind => [true, false].map(signs => {
     Stop { kind, signs, shipment: move.book(kind.name, kind.name) }
   }))
 }
 
-data Stop { kind: item.ShipmentKind, signs: Bool, shipment: TestShipment }
+data Stop { kind: ShipmentKind, signs: Bool, shipment: TestShipment }
 
 fn travel(move: TestMove, tag: Str, journey: [Stop]) {
   var is_stored = false

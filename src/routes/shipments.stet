@@ -6,9 +6,9 @@ import server/http { Created }
 import server/row
 import server/verbs { Verbs }
 import /src/access { AnyParty, Officer }
+import /src/core/item { ShipmentKind }
 import /src/records { Move, Shipment }
 import /src/wire { Paging }
-import ../core/item
 
 pub fn add_routes(edit router: http.Router<Text>) {
   router.read("GET /shipments", list_shipments)
@@ -24,7 +24,7 @@ fn list_shipments(caller: AnyParty, filter: Filter, paging: Paging) -> Page<Ship
   db.page<Shipment>(rows, "id", paging.page())
 }
 
-data NewShipment is Json { kind: item.ShipmentKind, mover_id: Int }
+data NewShipment is Json { kind: ShipmentKind, mover_id: Int }
 
 fn book_shipment(officer: Officer, edit tx: Tx, id: Int, new: NewShipment) -> Created<Shipment> {
   move = error.found(tx.find<Move>(access.moves(officer.user), id))
