@@ -75,6 +75,9 @@ A list has up to 200 `items`, or `?limit=`, and a `next` to send as `?after=` if
 ## Transfers have no date
 If an item is transferred to a shipment that has already arrived, but whose delivery isn't entered yet, that older delivery declares it missing. Its claim period may then be over already. To mend that, an officer voids the delivery and transfers the item away, and the family enters the delivery again.
 
+## A second warehouse can tag goods again
+A `storage` shipment that takes over stored goods may also list new ones. If its mover lists the stored goods again under new tags, the service can't tell, and they count twice. To mend that, an officer voids any receipt for the second tag, and strikes it.
+
 ## What a mover can learn
 A mover sees the shipments that it's assigned, and everything about the items on them, including the last mover who signed for one, and the day that it came, even with another shipment. Of the move's other shipments it can learn:
 - **Which tags are in use.** Listing one is refused with `tag_taken`. That doesn't say which shipment has it, what it is or what became of it.
