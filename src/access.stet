@@ -12,6 +12,7 @@ import server/row
 import server/row_ids
 import server/tables
 import server/verbs
+import ./core/claiming { Claimant }
 import ./core/item { Item }
 import ./core/listing { Elsewhere }
 import ./core/tag { Tag }
@@ -285,4 +286,17 @@ pub fn check_may_correct(
   if item.status() != :awaiting_pickup or delivery_id is not none or receipt_id is not none {
     fail error.forbidden("Only an officer can change this item now.", code: "officer_only")
   }
+}
+
+// ## Claims
+
+pub type ClaimRows {}
+ClaimRows is tables.Shared { name = "claim" }
+
+pub fn claims_of(move: OpenMove) -> sql.Writable<ClaimRows, sql.Everyone> {
+  ClaimRows.rows().restrict_to(move.covers())
+}
+
+pub fn claimant(caller: FamilyOrOfficer) -> Claimant {
+  if caller.user.role == :officer { :officer } else { :family }
 }

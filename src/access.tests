@@ -21,6 +21,7 @@ const permissions: List<(Text, Text, Text)> = [
   ("GET", "/moves/1/deliveries", "family officer"),
   ("POST", "/moves/1/deliveries/1/void", "officer"),
   ("POST", "/moves/1/shipments", "officer"),
+  ("POST", "/moves/1/claims", "family officer"),
   ("GET", "/missing-items", "family officer"),
   ("GET", "/shipments", "family mover officer"),
   ("PUT", "/shipments/1/mover", "officer"),
@@ -174,13 +175,18 @@ fn set_up(name: Str) -> Customer {
   _ = move.deliver(load, ["{name}-1"], "2027-01-01")
   _ = move.void(move.deliver(load, ["{name}-2"], "2027-01-02").int_at("id"))
   _ = move.deliver(load, ["{name}-2"], "2027-01-03")
+  _ = move.file(move.family, [("{name}-3", 500)])
 
   Customer {
     people: [move.family, stored.mover, load.mover, release.mover],
     staff: [move.officer, scene.admin()],
     staff_only: [
       "/accounts/*",
-      "POST PATCH /moves/*",
+      "POST /moves",
+      "PATCH /moves/:id",
+      "/moves/:id/shipments",
+      "/moves/:move_id/receipts/:id/void",
+      "/moves/:move_id/deliveries/:id/void",
       "/shipments/:id/mover",
       "/shipments/:id/transfers",
     ],

@@ -242,5 +242,34 @@ pub Migrations is db.Schema {
     ),
     db_rules.on_update("strikes_are_final", "strike", "false"),
     db_rules.on_delete("strikes_stay", "strike", "false"),
+
+    // Once its claim is withdrawn an item may be struck, so `item_id` isn't a foreign key.
+    db.step(
+      "create_claim",
+      """
+        create table claim (
+          id bigserial primary key,
+          item_id bigint not null,
+          move_id bigint not null,
+          shipment_id bigint not null,
+          tag text not null,
+          description text not null,
+          mover_id bigint references account,
+          mover_name text,
+          claimed_cents integer not null check (claimed_cents > 0),
+          filed_by bigint not null references account,
+          filed_on date not null,
+          is_late boolean not null,
+          paid_cents integer,
+          settled_by bigint references account,
+          settled_on date,
+          withdrawn_by bigint references account,
+          constraint paid_within_claim check (paid_cents between 0 and claimed_cents),
+          constraint settlement_is_whole check (num_nulls(paid_cents, settled_by, settled_on) in (0, 3)),
+          foreign key (move_id, shipment_id) references shipment (move_id, id));
+        create unique index one_standing_claim on claim (item_id) where withdrawn_by is null;
+        create index claim_by_tag on claim (move_id, tag)
+        """,
+    ),
   ]
 }

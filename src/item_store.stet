@@ -1,14 +1,13 @@
 // Loads a move's items for the rules in core/, and saves what those change. Every write to an item
 // goes through `update`.
-import error
 import sql { Row }
 import server/db { Tx }
 import ./access { OpenMove }
 import ./core/change { Change }
 import ./core/item { Item, Items, Pounds }
-import ./core/refusal { Refusal }
 import ./core/tag { Tag }
 import ./records { ItemDetail }
+import ./wire
 
 pub fn load(edit tx: Tx, rows: sql.Rows<ItemDetail>) -> Items {
   Map.of(tx.all<ItemDetail>("select * from {rows} order by id"), row => (row.tag, row.item()))
@@ -18,7 +17,7 @@ pub fn load(edit tx: Tx, rows: sql.Rows<ItemDetail>) -> Items {
 pub fn update(edit tx: Tx, move: OpenMove, change: Change) {
   before = load(edit tx, access.item_details_of(move).where(concerned_by(change)))
   var after = copy before
-  change.apply(edit after) catch refusal { fail conflict(refusal) }
+  change.apply(edit after) catch refusal { fail wire.error_for(refusal) }
   save(edit tx, move, change, before, after)
 }
 
@@ -62,12 +61,6 @@ fn save(edit tx: Tx, move: OpenMove, change: Change, before: Items, after: Items
       due_with_id = excluded.due_with_id,
       came_with_id = excluded.came_with_id
     """)
-}
-
-// The reply's `field` names the tag at fault.
-fn conflict(refusal: Refusal) -> error.Error {
-  failure = error.conflict("{refusal.reason.message}", code: "{refusal.reason}")
-  if refusal.tag is some(tag) { error.with_field(failure, "{tag}") } else { failure }
 }
 
 data ItemRow is Row {

@@ -19,6 +19,7 @@ import ./routes/inventory
 import ./routes/reports
 import ./routes/receipts
 import ./routes/deliveries
+import ./routes/claims
 
 // Every write to an item is made by the function that's held to the rules in core/change.stet.
 claim never uses access.items_of except [item_store.save]
@@ -31,6 +32,7 @@ fn add_routes(edit router: http.Router<Text>) {
   reports.add_routes(edit router)
   receipts.add_routes(edit router)
   deliveries.add_routes(edit router)
+  claims.add_routes(edit router)
   router.health("/healthz", () => true)
 }
 

@@ -99,6 +99,14 @@ pub fn TestMove.void_receipt(self, receipt_id: Int) -> Reply {
   @officer.post("/moves/{@id}/receipts/{receipt_id}/void", "")
 }
 
+data Demand is json.Json { tag: Text, claimed_cents: Int }
+
+// Claims each tag for that many cents.
+pub fn TestMove.file(self, by: TestClient, amounts: [(Str, Int)]) -> Reply {
+  lines = amounts.map(((tag, claimed_cents)) => Demand { tag, claimed_cents })
+  by.post("/moves/{@id}/claims", json.object().put("items", lines).finish())
+}
+
 // Books a shipment, whose mover lists these tags at 100 lb each and picks them up on 2023-06-01.
 pub fn TestMove.ship(self, kind: Str, mover_name: Str, tags: [Str]) -> TestShipment {
   shipment = @book(kind, mover_name)

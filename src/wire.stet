@@ -6,6 +6,7 @@ import server/db { Page }
 import server/http
 import server/owned
 import ./core/item { Status }
+import ./core/refusal { Refusal }
 import ./core/tag { Tag }
 import ./records { ItemDetail }
 
@@ -26,7 +27,15 @@ pub fn paper_page(paging: Paging, most_tags: Size) -> db.PageRequest {
 pub const whole_inventory = http.Options { max_body: 4 << 20 }
 
 // A repeated tag is refused, since it's likely to be a slip for another.
-pub type Tags = List<Tag> where Set.of(it).size == it.size, "can't repeat a tag"
+pub type Tags = List<Tag> where are_distinct(it), "can't repeat a tag"
+
+pub fn are_distinct(tags: [Tag]) -> Bool { Set.of(tags).size == tags.size }
+
+// The reply's `field` names the tag at fault.
+pub fn error_for(refusal: Refusal) -> error.Error {
+  failure = error.conflict("{refusal.reason.message}", code: "{refusal.reason}")
+  if refusal.tag is some(tag) { error.with_field(failure, "{tag}") } else { failure }
+}
 
 // What a mover or a family sends to sign for some items. The date is the local one on the paper,
 // which may be entered later.

@@ -1,4 +1,4 @@
-// Why a change to a move's items is refused.
+// Why a change to a move's items or claims is refused.
 import ./tag { Tag }
 
 pub table Reason     | message: Literal {
@@ -13,6 +13,9 @@ pub table Reason     | message: Literal {
   not_latest         | "Only the latest receipt for each of its items can be voided."
   out_of_order       | "The date is before the last signature that concerns this item."
   nothing_to_deliver | "The delivery has none of this shipment's items."
+  not_missing        | "Only a missing item can be claimed."
+  already_claimed    | "This item has a standing claim."
+  too_late           | "The deadline has passed, so only an officer can file this claim."
 }
 
 pub data Refusal { reason: Reason, tag: Tag? = none }

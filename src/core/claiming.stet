@@ -1,0 +1,60 @@
+// When a missing item may be claimed, and what may then be done with its claim.
+import time { Date }
+import ./item { ClaimDays, Item, Items }
+import ./refusal { Refusal }
+import ./tag { Tag }
+
+pub type ClaimedCents = Int where 1 <= it <= 100_000_000
+pub type PaidCents = Int where 0 <= it <= 100_000_000
+
+pub data Claim { claimed_cents: ClaimedCents, paid_cents: PaidCents? = none }
+
+// A move's standing claims, which are those that haven't been withdrawn.
+pub type Claims = Map<Tag, Claim>
+
+// Who is filing or withdrawing a claim.
+pub type Claimant = family | officer
+
+// How far behind UTC the last time zone is.
+const max_utc_lag = 12h
+
+fn has_ended_everywhere(day: Date, now: Moment) -> Bool {
+  // That's from 12:00 UTC on the day after.
+  claim result == (now >= day.start_of_day() + 36h)
+
+  now - max_utc_lag >= day.start_of_day() + 24h
+}
+
+// Whether a claim for this item would be late if it were filed now.
+pub fn is_late(item: Item, period: ClaimDays, now: Moment) -> Bool {
+  item.claim_due_on(period) is some(last_day) and has_ended_everywhere(last_day, now)
+}
+
+pub fn check_filing(
+  items: Items,
+  standing: Claims,
+  tags: [Tag],
+  by: Claimant,
+  period: ClaimDays,
+  now: Moment,
+) {
+  claim succeeds == every tag in tags {
+    items.get(tag) is some(item)
+      and item.status() == :missing
+      and not standing.has(tag)
+      and (by == :officer or has_time_somewhere(item, period, now))
+  }
+
+  for tag in tags {
+    item = items.get(tag) else fail Refusal { reason: :unknown_tag, tag }
+    if item.status() != :missing { fail Refusal { reason: :not_missing, tag } }
+    if standing.has(tag) { fail Refusal { reason: :already_claimed, tag } }
+    if is_late(item, period, now) and by == :family { fail Refusal { reason: :too_late, tag } }
+  }
+}
+
+// In the last time zone, the calendar still shows a day of the item's claim period, or one before.
+spec fn has_time_somewhere(item: Item, period: ClaimDays, now: Moment) -> Bool {
+  item.due_with is some(delivery)
+    and time.days_between(delivery.signed_on, time.date(now - 12h)) <= period
+}

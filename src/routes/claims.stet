@@ -1,0 +1,97 @@
+// The family or an officer claims missing items, and an officer settles those claims. One that was
+// a mistake is withdrawn, and stays on record.
+import json { Json }
+import sql { Row }
+import time { Date }
+import server/db { Tx }
+import server/http { Created }
+import server/verbs { Verbs }
+import /src/access { FamilyOrOfficer, OpenMove }
+import /src/core/claiming { Claim, ClaimedCents, Claims, PaidCents }
+import /src/core/tag { Tag }
+import /src/records { ItemDetail }
+import /src/wire
+
+pub fn add_routes(edit router: http.Router<Text>) {
+  router.with(wire.whole_inventory, group => { group.change("POST /moves/:id/claims", file) })
+}
+
+const max_tags = 10_000
+
+data Demand { tag: Tag, claimed_cents: ClaimedCents }
+
+type Demands = List<Demand>
+  where 1 <= it.size <= max_tags, wire.are_distinct(it.map(line => line.tag)), "can't repeat a tag"
+
+data Filing is Json { items: Demands }
+data Filed is Json { filed: Int }
+
+data NewClaim is Row {
+  item_id: Int,
+  move_id: Int,
+  shipment_id: Int,
+  tag: Tag,
+  description: Text,
+  mover_id: Int?,
+  mover_name: Text?,
+  claimed_cents: ClaimedCents,
+  filed_by: Int,
+  filed_on: Date,
+  is_late: Bool,
+}
+
+fn file(caller: FamilyOrOfficer, edit tx: Tx, id: Int, filing: Filing) -> Created<Filed> {
+  (move, terms) = access.open_move(edit tx, caller.user, id)
+  now = Clock.now()
+  tags = filing.items.map(line => line.tag)
+  rows = tx.all<ItemDetail>("select * from {items_among(move, tags)}")
+  items = Map.of(rows, row => (row.tag, row.item()))
+  standing = standing_among(edit tx, move, tags)
+  claiming.check_filing(
+    items,
+    standing,
+    tags,
+    access.claimant(caller),
+    terms.claim_days,
+    now,
+  ) catch refusal {
+    fail wire.error_for(refusal)
+  }
+
+  details = Map.of(rows, row => (row.tag, row))
+  claims = filing.items.map(Demand { tag, claimed_cents } => {
+    detail = details[tag]
+    NewClaim {
+      item_id: detail.id,
+      move_id: move.id,
+      shipment_id: detail.shipment_id,
+      tag,
+      description: detail.description,
+      mover_id: detail.last_mover_id,
+      mover_name: detail.last_mover_name,
+      claimed_cents,
+      filed_by: caller.user.id,
+      filed_on: time.date(now),
+      is_late: claiming.is_late(items[tag], terms.claim_days, now),
+    }
+  })
+
+  Created(Filed { filed: tx.insert_all(access.claims_of(move), claims) })
+}
+
+fn items_among(move: OpenMove, tags: [Tag]) -> sql.Rows<ItemDetail> {
+  access.item_details_of(move).where("tag = any({tags})")
+}
+
+data Amounts is Row { tag: Tag, claimed_cents: ClaimedCents, paid_cents: PaidCents? }
+
+fn standing_among(edit tx: Tx, move: OpenMove, tags: [Tag]) -> Claims {
+  rows = tx.all<Amounts>("""
+    select tag, claimed_cents, paid_cents from {access.claims_of(move)}
+    where withdrawn_by is null and tag = any({tags})
+    """)
+  Map.of(
+    rows,
+    Amounts { tag, claimed_cents, paid_cents } => (tag, Claim { claimed_cents, paid_cents }),
+  )
+}
