@@ -16,7 +16,7 @@ import ./core/claiming { Claimant }
 import ./core/item { Item }
 import ./core/listing { Elsewhere }
 import ./core/tag { Tag }
-import ./records { ItemDetail, Move, Shipment }
+import ./records { ClaimDetail, ItemDetail, Move, Shipment }
 
 // ## Callers
 
@@ -295,6 +295,24 @@ ClaimRows is tables.Shared { name = "claim" }
 
 pub fn claims_of(move: OpenMove) -> sql.Writable<ClaimRows, sql.Everyone> {
   ClaimRows.rows().restrict_to(move.covers())
+}
+
+// The claims of every move that the caller may see. A claim's status isn't stored, so it follows
+// each delivery of its item, and each voiding.
+pub fn claim_details(caller: FamilyOrOfficer) -> sql.Rows<ClaimDetail> {
+  """
+    select claim.*, came.signed_on as recovered_on,
+      case
+        when withdrawn_by is not null then 'withdrawn'
+        when paid_cents is not null then 'settled'
+        when came_with_id is not null then 'recovered'
+        else 'open'
+      end as status
+    from {ClaimRows.rows()}
+    join {moves(caller.user)} on move.id = claim.move_id
+    left join {ItemRows.rows()} on item.id = claim.item_id and withdrawn_by is null
+    left join {Deliveries.rows()} came on came.id = item.came_with_id
+    """
 }
 
 pub fn claimant(caller: FamilyOrOfficer) -> Claimant {

@@ -22,6 +22,7 @@ const permissions: List<(Text, Text, Text)> = [
   ("POST", "/moves/1/deliveries/1/void", "officer"),
   ("POST", "/moves/1/shipments", "officer"),
   ("POST", "/moves/1/claims", "family officer"),
+  ("GET", "/claims", "family officer"),
   ("GET", "/missing-items", "family officer"),
   ("GET", "/shipments", "family mover officer"),
   ("PUT", "/shipments/1/mover", "officer"),

@@ -271,5 +271,12 @@ pub Migrations is db.Schema {
         create index claim_by_tag on claim (move_id, tag)
         """,
     ),
+    db.step(
+      "index_claim_lists",
+      """
+        create index claim_by_move on claim (move_id, id);
+        create index claim_by_mover on claim (mover_id, id)
+        """,
+    ),
   ]
 }

@@ -1,7 +1,8 @@
-// The rows of moves, shipments and items, which several modules read.
+// The rows of moves, shipments, items and claims, which several modules read.
 import json { Json }
 import sql { Row }
 import time { Date }
+import ./core/claiming { ClaimStatus, ClaimedCents, PaidCents }
 import ./core/item { ClaimDays, Delivery, Item, Pounds, Receipt, ShipmentKind }
 import ./core/tag { Tag }
 
@@ -46,3 +47,29 @@ pub fn ItemDetail.item(self) -> Item {
 }
 
 fn joined<T>(take column: T?) -> T { column else panic("a foreign key keeps the joined row") }
+
+// A claim's row, with what has become of its item.
+pub data ClaimDetail is Row {
+  id: Int = 0,  // It's only read to page by.
+  move_id: Int,
+  tag: Tag,
+  status: ClaimStatus,
+  claimed_cents: ClaimedCents,
+  shipment_id: Int,
+  description: Text,
+  mover_id: Int?,
+  mover_name: Text?,
+  filed_by: Int,
+  filed_on: Date,
+  is_late: Bool,
+  paid_cents: PaidCents?,
+  settled_by: Int?,
+  settled_on: Date?,
+  withdrawn_by: Int?,
+  recovered_on: Date?,
+}
+
+pub ClaimDetail is Json {
+  writes_null = true
+  skip id
+}

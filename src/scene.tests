@@ -146,3 +146,27 @@ pub fn TestMove.items(self) -> List<SeenItem> { items_in(@family.get("/moves/{@i
 pub fn TestMove.item(self, tag: Str) -> SeenItem {
   @items().first_where(item => item.tag == tag) else panic("no item has that tag")
 }
+
+pub data SeenClaim is json.Json {
+  tag: Text,
+  status: Text,
+  claimed_cents: Int,
+  shipment_id: Int,
+  description: Text,
+  mover_id: Int?,
+  mover_name: Text?,
+  filed_by: Int,
+  filed_on: Text,
+  is_late: Bool,
+  paid_cents: Int? = none,
+  settled_by: Int? = none,
+  settled_on: Text? = none,
+  withdrawn_by: Int? = none,
+  recovered_on: Text? = none,
+}
+
+data ListedClaims is json.Json { items: List<SeenClaim> }
+
+pub fn claims_in(reply: Reply) -> List<SeenClaim> { json.decode<ListedClaims>(reply.body).items }
+
+pub fn TestMove.claims(self) -> List<SeenClaim> { claims_in(@family.get("/claims")) }

@@ -1,4 +1,6 @@
 // When a missing item may be claimed, and what may then be done with its claim.
+import json { Json }
+import sql
 import time { Date }
 import ./item { ClaimDays, Item, Items }
 import ./refusal { Refusal }
@@ -11,6 +13,10 @@ pub data Claim { claimed_cents: ClaimedCents, paid_cents: PaidCents? = none }
 
 // A move's standing claims, which are those that haven't been withdrawn.
 pub type Claims = Map<Tag, Claim>
+
+pub type ClaimStatus = open | settled | recovered | withdrawn
+pub ClaimStatus is Json
+pub ClaimStatus is sql.Row
 
 // Who is filing or withdrawing a claim.
 pub type Claimant = family | officer

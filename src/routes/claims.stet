@@ -3,17 +3,32 @@
 import json { Json }
 import sql { Row }
 import time { Date }
-import server/db { Tx }
+import server/db { Page, Tx }
 import server/http { Created }
 import server/verbs { Verbs }
 import /src/access { FamilyOrOfficer, OpenMove }
-import /src/core/claiming { Claim, ClaimedCents, Claims, PaidCents }
+import /src/core/claiming { Claim, ClaimStatus, ClaimedCents, Claims, PaidCents }
 import /src/core/tag { Tag }
-import /src/records { ItemDetail }
-import /src/wire
+import /src/records { ClaimDetail, ItemDetail }
+import /src/wire { Paging }
 
 pub fn add_routes(edit router: http.Router<Text>) {
+  router.read("GET /claims", list_claims)
   router.with(wire.whole_inventory, group => { group.change("POST /moves/:id/claims", file) })
+}
+
+data Filter is http.Query {
+  move_id: Int? = none,
+  mover_id: Int? = none,
+  status: ClaimStatus? = none,
+}
+
+fn list_claims(caller: FamilyOrOfficer, filter: Filter, paging: Paging) -> Page<ClaimDetail> {
+  var rows = access.claim_details(caller)
+  if filter.move_id is some(move_id) { rows = rows.where("move_id = {move_id}") }
+  if filter.mover_id is some(mover_id) { rows = rows.where("mover_id = {mover_id}") }
+  if filter.status is some(status) { rows = rows.where("status = {status}") }
+  db.page<ClaimDetail>(rows, "id", paging.page())
 }
 
 const max_tags = 10_000

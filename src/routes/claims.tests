@@ -1,11 +1,14 @@
 import keys
-import server/scenarios { move_clock }
-import /src/scene { TestMove, new_move, refusal, with_server }
+import server/scenarios { TestClient, move_clock }
+import /src/scene { TestMove, TestShipment, claims_in, new_move, refusal, with_server }
 
 with scenarios
 with keys.Keys, keys.KeyChecks = scene.fake_keys()
 
-data Loss { move: TestMove, load: scene.TestShipment, delivery_id: Int }
+const officer_id = 1
+const family_id = 2
+
+data Loss { move: TestMove, load: TestShipment, delivery_id: Int }
 
 // Vault last signed for A-2, Atlas for A-3 and nobody for A-4. Those three are missing, and their
 // claims are due on 2027-07-31.
@@ -24,6 +27,61 @@ fn set_clock(to: Str) {
   move_clock((time.parse(to) else panic("not a time")) - Clock.now())
 }
 
+fn claim_all(move: TestMove) {
+  reply = move.file(move.family, [("a-002", 50_000), ("A-3", 20_000), ("A-4", 100)])
+  expect reply.status() == 201 and reply.body == `{"filed":3}`
+}
+
+fn claimed_tags(client: TestClient, query: Str) -> Text {
+  claims_in(client.get("/claims?{query}")).map(seen => seen.tag).join(" ")
+}
+
+test "each claim names the mover who last signed for its item, and changes nothing about it" {
+  with_server(() => {
+    Loss { move, load, .. } = new_loss()
+    items = move.items()
+    claim_all(move)
+    expect move.claims().map(seen => "{seen.tag} {seen.status} {seen.mover_name else "nobody"}")
+      == ["A-2 open Vault", "A-3 open Atlas", "A-4 open nobody"]
+    for seen in move.claims() {
+      expect seen.filed_by == family_id and seen.filed_on == "2027-03-01"
+      expect not seen.is_late and seen.paid_cents is none
+    }
+
+    expect move.family.get("/claims").json_at("items.2")
+      == `{"move_id":1,"tag":"A-4","status":"open","claimed_cents":100,"shipment_id":1,`
+        + `"description":"Carton A-4","mover_id":null,"mover_name":null,`
+        + `"filed_by":2,"filed_on":"2027-03-01","is_late":false,`
+        + `"paid_cents":null,"settled_by":null,"settled_on":null,`
+        + `"withdrawn_by":null,"recovered_on":null}`
+
+    next = move.family.get("/claims?limit=2").text_at("next")
+    expect claimed_tags(move.family, "limit=2") == "A-2 A-3"
+    expect claimed_tags(move.family, "limit=2&after={next}") == "A-4"
+    expect claimed_tags(move.family, "mover_id={load.mover_id}") == "A-3"
+
+    expect move.items() == items and move.summary().int_at("items.missing") == 3
+    expect move.summary().int_at("weight.counted_lb") == 400
+  })
+}
+
+test "a family has only its own claims, and an officer sees all in the order filed" {
+  with_server(() => {
+    (ito, diaz) = (new_loss().move, new_move("Diaz"))
+    expect diaz.deliver(diaz.ship("main", "Coastal", ["A-2"]), [], "2027-02-01").status() == 201
+    expect ito.file(diaz.family, [("A-2", 100)]).status() == 404
+    expect ito.file(ito.family, [("A-4", 100), ("A-2", 100)]).status() == 201
+    expect diaz.file(diaz.family, [("A-2", 100)]).status() == 201
+    expect ito.file(diaz.officer, [("A-3", 100)]).status() == 201
+
+    expect claimed_tags(ito.officer, "") == "A-4 A-2 A-2 A-3"
+    expect claimed_tags(ito.officer, "move_id={diaz.id}") == "A-2"
+    expect claimed_tags(ito.family, "") == "A-4 A-2 A-3"
+    expect claimed_tags(diaz.family, "move_id={ito.id}") == ""
+    expect ito.family.get("/claims?status=lost").status() == 400
+  })
+}
+
 test "a filing is refused whole, for its first faulty tag" {
   with_server(() => {
     move = new_loss().move
@@ -34,6 +92,7 @@ test "a filing is refused whole, for its first faulty tag" {
     expect move.file(move.family, [("A-2", 0)]).status() == 400
     expect move.file(move.family, [("A-2", 100_000_001)]).status() == 400
     expect move.file(move.family, [("A-2", 1), ("a-02", 2)]).status() == 400
+    expect move.claims().is_empty()
 
     expect move.file(move.family, [("A-2", 100_000_000)]).status() == 201
     expect refusal(move.file(move.family, [("A-3", 1), ("A-2", 1)])) == "409 already_claimed A-2"
@@ -52,5 +111,8 @@ test "a family can file until noon UTC on the day after the deadline, and then o
     expect refusal(move.file(move.family, [("A-1", 100)])) == "409 not_missing A-1"
     expect move.file(move.officer, [("A-3", 100)]).status() == 201
     expect move.item("A-3").claim_due_on == "2027-07-31"
+    expect move.claims().map(seen => (seen.filed_by, seen.is_late))
+      == [(family_id, false), (officer_id, true)]
+    expect move.claims().all(seen => seen.filed_on == "2027-08-01")
   })
 }
