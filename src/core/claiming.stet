@@ -59,8 +59,8 @@ pub fn check_filing(
   }
 }
 
-// In the last time zone, the calendar still shows a day of the item's claim period, or one before.
+// In the last time zone, the day of the delivery and a whole claim period haven't yet gone by.
 spec fn has_time_somewhere(item: Item, period: ClaimDays, now: Moment) -> Bool {
   item.due_with is some(delivery)
-    and time.days_between(delivery.signed_on, time.date(now - 12h)) <= period
+    and now - 12h < delivery.signed_on.start_of_day() + 24h * (period + 1)
 }
