@@ -278,5 +278,40 @@ pub Migrations is db.Schema {
         create index claim_by_mover on claim (mover_id, id)
         """,
     ),
+
+    // A claim starts out true of its item, and only a paper could make it false. One rule about a
+    // claim and its item would say as much, but would slow down every write of items.
+    db_rules.on_insert(
+      "claim_matches_missing_item",
+      "claim",
+      """
+        exists (
+          select 1 from item left join receipt on receipt.id = item.last_receipt_id
+          where item.id = new.item_id and item.due_with_id is not null and item.came_with_id is null
+            and (item.shipment_id, item.tag, item.description)
+              = (new.shipment_id, new.tag, new.description)
+            and receipt.mover_id is not distinct from new.mover_id)
+        """,
+    ),
+    db_rules.on_update(
+      "claimed_loss_stays",
+      "delivery",
+      """
+        exists (
+          select 1 from delivery
+          where shipment_id = new.shipment_id and id <= new.id and voided_by is null)
+        or not exists (
+          select 1 from claim
+          where move_id = new.move_id and shipment_id = new.shipment_id and withdrawn_by is null)
+        """,
+    ),
+    db_rules.on_insert("claimed_item_gains_no_receipt", "receipt", lists_no_claimed_item),
+    db_rules.on_update("claimed_item_loses_no_receipt", "receipt", lists_no_claimed_item),
   ]
 }
+
+const lists_no_claimed_item: Literal = """
+  not exists (
+    select tag from claim where move_id = new.move_id and withdrawn_by is null
+    intersect select unnest(new.tags))
+  """

@@ -215,6 +215,62 @@ test "the database lets no item go without its own strike, and keeps every strik
   })
 }
 
+// Atlas, account 3, signed for RED-1 to RED-3. Only RED-1 came, and RED-2 is claimed for 500 cents.
+fn with_claim(check: fn()) {
+  with_server(() => {
+    move = new_move("Ito")
+    load = move.ship("main", "Atlas", ["RED-1", "RED-2", "RED-3"])
+    expect move.deliver(load, ["RED-1"], "2027-01-01").status() == 201
+    expect move.file(move.family, [("RED-2", 500)]).status() == 201
+    check()
+  })
+}
+
+fn refusal_of_claim(tag: Str, mover_id: Int?) -> Text {
+  refusal_of("""
+    insert into claim (item_id, move_id, shipment_id, tag, description, mover_id,
+      claimed_cents, filed_by, filed_on, is_late)
+    select id, move_id, shipment_id, tag, description, {mover_id}, 1, 2, '2027-03-01', false
+    from item where tag = {tag}
+    """)
+}
+
+test "the database takes one claim for a missing item, against its last signer" {
+  with_claim(() => {
+    for refusal in [
+      refusal_of_claim("RED-1", 3),
+      refusal_of_claim("RED-3", 1),
+      refusal_of_claim("RED-3", none),
+    ] {
+      expect refusal.contains("claim_matches_missing_item")
+    }
+
+    expect refusal_of_claim("RED-2", 3).contains("one_standing_claim")
+    expect refusal_of_claim("RED-3", 3) == "accepted"
+  })
+}
+
+test "the database lets no paper undo a claimed loss, or shift the blame for it" {
+  with_claim(() => {
+    undone = refusal_of(
+      "update delivery set voided_by = 1",
+      next: "update item set due_with_id = null, came_with_id = null",
+    )
+
+    let_off =
+      refusal_of("update receipt set voided_by = 1", next: "update item set last_receipt_id = null")
+    signed_again = refusal_of("""
+      with signed as (
+        insert into receipt (move_id, shipment_id, mover_id, signed_by, signed_on, tags)
+        values (1, 1, 3, 'Sam', '2027-01-02', array['RED-2']) returning id)
+      update item set last_receipt_id = (select id from signed) where tag = 'RED-2'
+      """)
+    expect undone.contains("claimed_loss_stays")
+    expect let_off.contains("claimed_item_loses_no_receipt")
+    expect signed_again.contains("claimed_item_gains_no_receipt")
+  })
+}
+
 // N-1 was stored, and then put on main shipment 2, as earlier builds allowed.
 const older_move: Sql = """
   insert into account (name, role) values ('Ito', 'family'), ('Vault', 'mover');

@@ -116,3 +116,34 @@ test "a family can file until noon UTC on the day after the deadline, and then o
     expect move.claims().all(seen => seen.filed_on == "2027-08-01")
   })
 }
+
+test "a claim keeps the delivery that started its period from being voided, even once recovered" {
+  with_server(() => {
+    Loss { move, delivery_id, .. } = new_loss()
+    expect move.file(move.family, [("A-4", 100)]).status() == 201
+    urgent = move.book("urgent", "Atlas")
+    expect urgent.list(["B-1"]).status() == 201
+    urgent_id = move.deliver(urgent, ["B-1", "A-4"], "2027-02-20").int_at("id")
+    expect move.claims()[0].status == "recovered"
+
+    expect refusal(move.void(delivery_id)) == "409 already_claimed A-4"
+    expect move.void(urgent_id).status() == 204 and move.claims()[0].status == "open"
+    expect refusal(move.void(delivery_id)) == "409 already_claimed A-4"
+  })
+}
+
+test "a claim keeps its line as it was filed, and a voiding's older refusals come first" {
+  with_server(() => {
+    Loss { move, load, delivery_id } = new_loss()
+    claim_all(move)
+    filed = move.claims()
+    path = "/shipments/{load.id}/items/A-2"
+    expect move.officer.patch(path, `{"description":"Rags"}`).status() == 204
+    expect move.hand_over(load, "Local").sign(["A-2"], "2027-02-02").status() == 409
+    expect move.void_receipt(2).status() == 409
+    expect move.claims() == filed
+
+    expect move.deliver(load, ["A-2"], "2027-02-20").status() == 201
+    expect refusal(move.void(delivery_id)) == "409 not_latest"
+  })
+}

@@ -10,6 +10,7 @@ import server/row_ids { Id }
 import server/verbs { Verbs }
 import /src/access { Deliveries, Family, FamilyOrOfficer, Officer, OpenMove }
 import /src/core/item { Delivery }
+import /src/core/refusal { Refusal }
 import /src/core/tag { Tag }
 import /src/item_store
 import /src/wire { Paging, Signature }
@@ -72,8 +73,23 @@ fn void(officer: Officer, edit tx: Tx, move_id: Int, id: Int) {
     fail error.conflict("Only a shipment's latest delivery can be voided.", code: "not_latest")
   }
 
+  check_unclaimed(edit tx, move, id)
   tx.must_change("update {deliveries} set voided_by = {officer.user.id} where id = {id}")
   item_store.update(edit tx, move, :void_delivery(id))
+}
+
+// Without the delivery that started its claim period, a claimed item would be under way again. It
+// could then be struck, or put in another mover's care.
+fn check_unclaimed(edit tx: Tx, move: OpenMove, delivery_id: Int) {
+  claimed = tx.one<Tag>("""
+    select tag from {access.claims_of(move)} where withdrawn_by is null
+    intersect
+    select tag from {access.item_details_of(move)} where due_with_id = {delivery_id}
+    order by tag limit 1
+    """)
+  if claimed is some(tag) {
+    fail wire.error_for(Refusal { reason: :already_claimed, tag })
+  }
 }
 
 // Returns the id of the shipment's latest delivery that hasn't been voided.
