@@ -279,27 +279,37 @@ pub Migrations is db.Schema {
         """,
     ),
 
-    // A claim starts out true of its item, and only a paper could make it false. One rule about a
-    // claim and its item would say as much, but would slow down every write of items.
-    db_rules.on_insert(
+    // A claim starts out true of its item. As one of db_rules, this would put triggers on `item`
+    // too, which makes every large receipt or delivery a fifth slower.
+    db.step(
       "claim_matches_missing_item",
-      "claim",
       """
-        exists (
-          select 1 from item left join receipt on receipt.id = item.last_receipt_id
-          where item.id = new.item_id and item.due_with_id is not null and item.came_with_id is null
-            and (item.shipment_id, item.tag, item.description)
-              = (new.shipment_id, new.tag, new.description)
-            and receipt.mover_id is not distinct from new.mover_id)
+        create function check_new_claim() returns trigger language plpgsql as $$
+        begin
+          if (select (item.shipment_id, item.tag) = (new.shipment_id, new.tag)
+                and item.due_with_id is not null and item.came_with_id is null
+                and receipt.mover_id is not distinct from new.mover_id
+              from item left join receipt on receipt.id = item.last_receipt_id
+              where item.id = new.item_id for share of item) is not true
+          then raise check_violation using constraint = tg_name, message = 'broke ' || tg_name;
+          end if;
+          return null;
+        end $$;
+        create trigger claim_matches_missing_item after insert on claim
+        for each row execute function check_new_claim()
         """,
     ),
+
+    // After that, only a paper could make it false. These rules tie each table to the move, or else
+    // the writes of all moves would take turns.
     db_rules.on_update(
       "claimed_loss_stays",
       "delivery",
       """
         exists (
           select 1 from delivery
-          where shipment_id = new.shipment_id and id <= new.id and voided_by is null)
+          where move_id = new.move_id and shipment_id = new.shipment_id
+            and id <= new.id and voided_by is null)
         or not exists (
           select 1 from claim
           where move_id = new.move_id and shipment_id = new.shipment_id and withdrawn_by is null)
