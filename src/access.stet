@@ -297,6 +297,10 @@ pub fn claims_of(move: OpenMove) -> sql.Writable<ClaimRows, sql.Everyone> {
   ClaimRows.rows().restrict_to(move.covers())
 }
 
+pub fn standing_claims_of(move: OpenMove) -> sql.Writable<ClaimRows, sql.Everyone> {
+  claims_of(move).where("withdrawn_by is null")
+}
+
 // The claims of every move that the caller may see. A claim's status isn't stored, so it follows
 // each delivery of its item, and each voiding.
 pub fn claim_details(caller: FamilyOrOfficer) -> sql.Rows<ClaimDetail> {

@@ -22,6 +22,7 @@ const permissions: List<(Text, Text, Text)> = [
   ("POST", "/moves/1/deliveries/1/void", "officer"),
   ("POST", "/moves/1/shipments", "officer"),
   ("POST", "/moves/1/claims", "family officer"),
+  ("POST", "/moves/1/settlements", "officer"),
   ("GET", "/claims", "family officer"),
   ("GET", "/missing-items", "family officer"),
   ("GET", "/shipments", "family mover officer"),
@@ -177,6 +178,7 @@ fn set_up(name: Str) -> Customer {
   _ = move.void(move.deliver(load, ["{name}-2"], "2027-01-02").int_at("id"))
   _ = move.deliver(load, ["{name}-2"], "2027-01-03")
   _ = move.file(move.family, [("{name}-3", 500)])
+  _ = move.settle(move.officer, [("{name}-3", 400)])
 
   Customer {
     people: [move.family, stored.mover, load.mover, release.mover],
@@ -186,6 +188,7 @@ fn set_up(name: Str) -> Customer {
       "POST /moves",
       "PATCH /moves/:id",
       "/moves/:id/shipments",
+      "/moves/:id/settlements",
       "/moves/:move_id/receipts/:id/void",
       "/moves/:move_id/deliveries/:id/void",
       "/shipments/:id/mover",

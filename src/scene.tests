@@ -107,6 +107,13 @@ pub fn TestMove.file(self, by: TestClient, amounts: [(Str, Int)]) -> Reply {
   by.post("/moves/{@id}/claims", json.object().put("items", lines).finish())
 }
 
+data Payment is json.Json { tag: Text, paid_cents: Int }
+
+pub fn TestMove.settle(self, by: TestClient, amounts: [(Str, Int)]) -> Reply {
+  lines = amounts.map(((tag, paid_cents)) => Payment { tag, paid_cents })
+  by.post("/moves/{@id}/settlements", json.object().put("items", lines).finish())
+}
+
 // Books a shipment, whose mover lists these tags at 100 lb each and picks them up on 2023-06-01.
 pub fn TestMove.ship(self, kind: Str, mover_name: Str, tags: [Str]) -> TestShipment {
   shipment = @book(kind, mover_name)

@@ -64,3 +64,33 @@ spec fn has_time_somewhere(item: Item, period: ClaimDays, now: Moment) -> Bool {
   item.due_with is some(delivery)
     and now - 12h < delivery.signed_on.start_of_day() + 24h * (period + 1)
 }
+
+fn Claim.is_open(self, item: Item) -> Bool { @paid_cents is none and item.status() == :missing }
+
+spec fn has_open_claim(items: Items, standing: Claims, tag: Tag) -> Bool {
+  items.get(tag) is some(item)
+    and item.status() == :missing
+    and standing.get(tag) is some(filed)
+    and filed.paid_cents is none
+}
+
+pub data Payment { tag: Tag, paid_cents: PaidCents }
+
+pub fn check_settlement(items: Items, standing: Claims, payments: [Payment]) {
+  claim succeeds == every payment in payments {
+    has_open_claim(items, standing, payment.tag)
+      and payment.paid_cents <= standing[payment.tag].claimed_cents
+  }
+
+  // Nobody is paid for a thing that they've already got back.
+  claim if succeeds {
+    every payment in payments { items[payment.tag].came_with is none }
+  }
+
+  for Payment { tag, paid_cents } in payments {
+    item = items.get(tag) else fail Refusal { reason: :unknown_tag, tag }
+    filed = standing.get(tag) else fail Refusal { reason: :no_open_claim, tag }
+    if not filed.is_open(item) { fail Refusal { reason: :no_open_claim, tag } }
+    if paid_cents > filed.claimed_cents { fail Refusal { reason: :over_claim, tag } }
+  }
+}

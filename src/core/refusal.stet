@@ -16,6 +16,8 @@ pub table Reason     | message: Literal {
   not_missing        | "Only a missing item can be claimed."
   already_claimed    | "This item has a standing claim."
   too_late           | "The deadline has passed, so only an officer can file this claim."
+  no_open_claim      | "This item has no open claim."
+  over_claim         | "That's more than was claimed."
 }
 
 pub data Refusal { reason: Reason, tag: Tag? = none }

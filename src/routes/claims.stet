@@ -6,15 +6,19 @@ import time { Date }
 import server/db { Page, Tx }
 import server/http { Created }
 import server/verbs { Verbs }
-import /src/access { FamilyOrOfficer, OpenMove }
-import /src/core/claiming { Claim, ClaimStatus, ClaimedCents, Claims, PaidCents }
+import /src/access { FamilyOrOfficer, Officer, OpenMove }
+import /src/core/claiming { Claim, ClaimStatus, ClaimedCents, Claims, PaidCents, Payment }
 import /src/core/tag { Tag }
+import /src/item_store
 import /src/records { ClaimDetail, ItemDetail }
 import /src/wire { Paging }
 
 pub fn add_routes(edit router: http.Router<Text>) {
   router.read("GET /claims", list_claims)
-  router.with(wire.whole_inventory, group => { group.change("POST /moves/:id/claims", file) })
+  router.with(wire.whole_inventory, group => {
+    group.change("POST /moves/:id/claims", file)
+    group.change("POST /moves/:id/settlements", settle)
+  })
 }
 
 data Filter is http.Query {
@@ -94,6 +98,30 @@ fn file(caller: FamilyOrOfficer, edit tx: Tx, id: Int, filing: Filing) -> Create
   Created(Filed { filed: tx.insert_all(access.claims_of(move), claims) })
 }
 
+type Payments = List<Payment>
+  where 1 <= it.size <= max_tags, wire.are_distinct(it.map(line => line.tag)), "can't repeat a tag"
+
+data Settlement is Json { items: Payments }
+
+fn settle(officer: Officer, edit tx: Tx, id: Int, settlement: Settlement) {
+  (move, _) = access.open_move(edit tx, officer.user, id)
+  tags = settlement.items.map(line => line.tag)
+  items = item_store.load(edit tx, items_among(move, tags))
+  standing = standing_among(edit tx, move, tags)
+  claiming.check_settlement(items, standing, settlement.items) catch refusal {
+    fail wire.error_for(refusal)
+  }
+
+  // Postgres finds a key in a jsonb at once, where it would search an array for each claim.
+  cents_by_tag = json.AsText(Map.of(settlement.items, line => (line.tag, line.paid_cents)))
+  tx.execute("""
+    update {access.standing_claims_of(move)}
+    set paid_cents = ({cents_by_tag}::jsonb ->> tag)::int,
+      settled_by = {officer.user.id}, settled_on = {time.date(Clock.now())}
+    where tag = any({tags})
+    """)
+}
+
 fn items_among(move: OpenMove, tags: [Tag]) -> sql.Rows<ItemDetail> {
   access.item_details_of(move).where("tag = any({tags})")
 }
@@ -102,8 +130,8 @@ data Amounts is Row { tag: Tag, claimed_cents: ClaimedCents, paid_cents: PaidCen
 
 fn standing_among(edit tx: Tx, move: OpenMove, tags: [Tag]) -> Claims {
   rows = tx.all<Amounts>("""
-    select tag, claimed_cents, paid_cents from {access.claims_of(move)}
-    where withdrawn_by is null and tag = any({tags})
+    select tag, claimed_cents, paid_cents from {access.standing_claims_of(move)}
+    where tag = any({tags})
     """)
   Map.of(
     rows,

@@ -147,3 +147,54 @@ test "a claim keeps its line as it was filed, and a voiding's older refusals com
     expect refusal(move.void(delivery_id)) == "409 not_latest"
   })
 }
+
+fn statuses(move: TestMove) -> Text { move.claims().map(seen => seen.status).join(" ") }
+
+test "an officer settles an open claim once, for no more than it asks" {
+  with_server(() => {
+    move = new_loss().move
+    claim_all(move)
+    expect refusal(move.settle(move.officer, [("A-3", 0), ("A-2", 50_001)])) == "409 over_claim A-2"
+    expect refusal(move.settle(move.officer, [("A-3", 0), ("Z-9", 0)])) == "409 unknown_tag Z-9"
+    expect refusal(move.settle(move.officer, [("A-1", 0), ("Z-9", 0)])) == "409 no_open_claim A-1"
+    expect move.settle(move.officer, []).status() == 400
+    expect move.settle(move.officer, [("A-2", -1)]).status() == 400
+    expect move.settle(move.officer, [("A-2", 100_000_001)]).status() == 400
+    expect move.settle(move.officer, [("A-2", 1), ("a-02", 2)]).status() == 400
+    expect statuses(move) == "open open open"
+
+    set_clock("2027-03-05T23:30:00Z")
+    amounts: List<(Str, Int)> = [("a-02", 35_000), ("A-3", 0)]
+    expect move.settle(move.family, amounts).status() == 403
+    expect move.settle(move.officer, amounts).status() == 204
+    expect refusal(move.settle(move.officer, amounts)) == "409 no_open_claim A-2"
+    expect refusal(move.settle(move.officer, [("A-3", 20_001)])) == "409 no_open_claim A-3"
+    expect refusal(move.file(move.family, [("A-3", 100)])) == "409 already_claimed A-3"
+
+    expect statuses(move) == "settled settled open"
+    expect move.claims().map(seen => seen.paid_cents) == [35_000, 0, none]
+    for seen in move.claims()[..2] {
+      expect seen.settled_by == officer_id and seen.settled_on == "2027-03-05"
+    }
+  })
+}
+
+test "an item that turns up closes its open claim, and voiding that delivery reopens it" {
+  with_server(() => {
+    Loss { move, load, .. } = new_loss()
+    claim_all(move)
+    expect move.settle(move.officer, [("A-3", 20_000)]).status() == 204
+    before = move.claims()
+
+    set_clock("2027-09-01T09:00:00Z")
+    found_id = move.deliver(load, ["A-2", "A-3"], "2027-09-01").int_at("id")
+    expect statuses(move) == "recovered settled open"
+    expect move.claims().map(seen => seen.recovered_on) == ["2027-09-01", "2027-09-01", none]
+    expect refusal(move.settle(move.officer, [("A-2", 1)])) == "409 no_open_claim A-2"
+    expect refusal(move.file(move.officer, [("A-2", 1)])) == "409 not_missing A-2"
+
+    expect move.void(found_id).status() == 204
+    expect statuses(move) == "open settled open" and move.claims() == before
+    expect move.claims().all(seen => not seen.is_late and seen.recovered_on is none)
+  })
+}

@@ -82,7 +82,7 @@ fn void(officer: Officer, edit tx: Tx, move_id: Int, id: Int) {
 // could then be struck, or put in another mover's care.
 fn check_unclaimed(edit tx: Tx, move: OpenMove, delivery_id: Int) {
   claimed = tx.one<Tag>("""
-    select tag from {access.claims_of(move)} where withdrawn_by is null
+    select tag from {access.standing_claims_of(move)}
     intersect
     select tag from {access.item_details_of(move)} where due_with_id = {delivery_id}
     order by tag limit 1
