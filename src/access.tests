@@ -23,6 +23,7 @@ const permissions: List<(Text, Text, Text)> = [
   ("POST", "/moves/1/shipments", "officer"),
   ("POST", "/moves/1/claims", "family officer"),
   ("POST", "/moves/1/settlements", "officer"),
+  ("POST", "/moves/1/withdrawals", "family officer"),
   ("GET", "/claims", "family officer"),
   ("GET", "/missing-items", "family officer"),
   ("GET", "/shipments", "family mover officer"),
@@ -179,6 +180,10 @@ fn set_up(name: Str) -> Customer {
   _ = move.deliver(load, ["{name}-2"], "2027-01-03")
   _ = move.file(move.family, [("{name}-3", 500)])
   _ = move.settle(move.officer, [("{name}-3", 400)])
+  _ = move.withdraw(move.officer, ["{name}-3"])
+  _ = move.file(move.family, [("{name}-3", 600)])
+  _ = move.withdraw(move.family, ["{name}-3"])
+  _ = move.file(move.family, [("{name}-3", 700)])
 
   Customer {
     people: [move.family, stored.mover, load.mover, release.mover],

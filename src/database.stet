@@ -317,6 +317,22 @@ pub Migrations is db.Schema {
     ),
     db_rules.on_insert("claimed_item_gains_no_receipt", "receipt", lists_no_claimed_item),
     db_rules.on_update("claimed_item_loses_no_receipt", "receipt", lists_no_claimed_item),
+    db_rules.on_update(
+      "claims_are_final",
+      "claim",
+      """
+        old.withdrawn_by is null
+        and (new.id, new.item_id, new.shipment_id, new.tag, new.description)
+          = (old.id, old.item_id, old.shipment_id, old.tag, old.description)
+        and (new.mover_id, new.mover_name) is not distinct from (old.mover_id, old.mover_name)
+        and (new.claimed_cents, new.filed_by, new.filed_on, new.is_late)
+          = (old.claimed_cents, old.filed_by, old.filed_on, old.is_late)
+        and (old.paid_cents is null
+          or (new.paid_cents, new.settled_by, new.settled_on)
+            = (old.paid_cents, old.settled_by, old.settled_on))
+        """,
+    ),
+    db_rules.on_delete("claims_stay", "claim", "false"),
   ]
 }
 

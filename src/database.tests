@@ -271,6 +271,31 @@ test "the database lets no paper undo a claimed loss, or shift the blame for it"
   })
 }
 
+test "the database pays no more than is claimed, and lets a claim be settled and withdrawn once" {
+  with_claim(() => {
+    overpaid =
+      refusal_of("update claim set paid_cents = 501, settled_by = 1, settled_on = filed_on")
+    expect overpaid.contains("paid_within_claim")
+    expect refusal_of("update claim set paid_cents = 1").contains("settlement_is_whole")
+    expect refusal_of("update claim set paid_cents = 500, settled_by = 1, settled_on = filed_on")
+      == "accepted"
+    for refusal in [
+      refusal_of("update claim set paid_cents = 1"),
+      refusal_of("update claim set paid_cents = null, settled_by = null, settled_on = null"),
+      refusal_of("update claim set claimed_cents = 900"),
+      refusal_of("update claim set mover_id = null"),
+      refusal_of("update claim set tag = 'RED-3'"),
+      refusal_of("update claim set withdrawn_by = 1, description = 'Rags'"),
+    ] {
+      expect refusal.contains("claims_are_final")
+    }
+
+    expect refusal_of("update claim set withdrawn_by = 1") == "accepted"
+    expect refusal_of("update claim set withdrawn_by = null").contains("claims_are_final")
+    expect refusal_of("delete from claim").contains("claims_stay")
+  })
+}
+
 // N-1 was stored, and then put on main shipment 2, as earlier builds allowed.
 const older_move: Sql = """
   insert into account (name, role) values ('Ito', 'family'), ('Vault', 'mover');

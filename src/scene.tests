@@ -114,6 +114,10 @@ pub fn TestMove.settle(self, by: TestClient, amounts: [(Str, Int)]) -> Reply {
   by.post("/moves/{@id}/settlements", json.object().put("items", lines).finish())
 }
 
+pub fn TestMove.withdraw(self, by: TestClient, tags: [Str]) -> Reply {
+  by.post("/moves/{@id}/withdrawals", json.object().put("tags", tags).finish())
+}
+
 // Books a shipment, whose mover lists these tags at 100 lb each and picks them up on 2023-06-01.
 pub fn TestMove.ship(self, kind: Str, mover_name: Str, tags: [Str]) -> TestShipment {
   shipment = @book(kind, mover_name)

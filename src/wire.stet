@@ -33,7 +33,8 @@ pub fn are_distinct(tags: [Tag]) -> Bool { Set.of(tags).size == tags.size }
 
 // The reply's `field` names the tag at fault.
 pub fn error_for(refusal: Refusal) -> error.Error {
-  failure = error.conflict("{refusal.reason.message}", code: "{refusal.reason}")
+  status: u16 = if refusal.reason == :officer_only { 403 } else { 409 }
+  failure = error.new(status, "{refusal.reason.message}", code: "{refusal.reason}")
   if refusal.tag is some(tag) { error.with_field(failure, "{tag}") } else { failure }
 }
 

@@ -94,3 +94,22 @@ pub fn check_settlement(items: Items, standing: Claims, payments: [Payment]) {
     if paid_cents > filed.claimed_cents { fail Refusal { reason: :over_claim, tag } }
   }
 }
+
+pub fn check_withdrawal(items: Items, standing: Claims, tags: [Tag], by: Claimant) {
+  claim succeeds == every tag in tags {
+    items.has(tag)
+      and standing.has(tag)
+      and (by == :officer or has_open_claim(items, standing, tag))
+  }
+
+  // A family can't set a payment or a denial aside, and so claim that item a second time.
+  claim if succeeds and by == :family {
+    every tag in tags { standing[tag].paid_cents is none }
+  }
+
+  for tag in tags {
+    item = items.get(tag) else fail Refusal { reason: :unknown_tag, tag }
+    filed = standing.get(tag) else fail Refusal { reason: :no_claim, tag }
+    if by == :family and not filed.is_open(item) { fail Refusal { reason: :officer_only, tag } }
+  }
+}

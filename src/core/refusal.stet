@@ -18,6 +18,8 @@ pub table Reason     | message: Literal {
   too_late           | "The deadline has passed, so only an officer can file this claim."
   no_open_claim      | "This item has no open claim."
   over_claim         | "That's more than was claimed."
+  no_claim           | "This item has no standing claim."
+  officer_only       | "Only an officer can withdraw a claim that isn't open."
 }
 
 pub data Refusal { reason: Reason, tag: Tag? = none }

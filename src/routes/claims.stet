@@ -11,13 +11,14 @@ import /src/core/claiming { Claim, ClaimStatus, ClaimedCents, Claims, PaidCents,
 import /src/core/tag { Tag }
 import /src/item_store
 import /src/records { ClaimDetail, ItemDetail }
-import /src/wire { Paging }
+import /src/wire { Paging, Tags }
 
 pub fn add_routes(edit router: http.Router<Text>) {
   router.read("GET /claims", list_claims)
   router.with(wire.whole_inventory, group => {
     group.change("POST /moves/:id/claims", file)
     group.change("POST /moves/:id/settlements", settle)
+    group.change("POST /moves/:id/withdrawals", withdraw)
   })
 }
 
@@ -61,19 +62,12 @@ data NewClaim is Row {
 
 fn file(caller: FamilyOrOfficer, edit tx: Tx, id: Int, filing: Filing) -> Created<Filed> {
   (move, terms) = access.open_move(edit tx, caller.user, id)
-  now = Clock.now()
+  (by, now) = (access.claimant(caller), Clock.now())
   tags = filing.items.map(line => line.tag)
   rows = tx.all<ItemDetail>("select * from {items_among(move, tags)}")
   items = Map.of(rows, row => (row.tag, row.item()))
   standing = standing_among(edit tx, move, tags)
-  claiming.check_filing(
-    items,
-    standing,
-    tags,
-    access.claimant(caller),
-    terms.claim_days,
-    now,
-  ) catch refusal {
+  claiming.check_filing(items, standing, tags, by, terms.claim_days, now) catch refusal {
     fail wire.error_for(refusal)
   }
 
@@ -118,6 +112,24 @@ fn settle(officer: Officer, edit tx: Tx, id: Int, settlement: Settlement) {
     update {access.standing_claims_of(move)}
     set paid_cents = ({cents_by_tag}::jsonb ->> tag)::int,
       settled_by = {officer.user.id}, settled_on = {time.date(Clock.now())}
+    where tag = any({tags})
+    """)
+}
+
+type WithdrawnTags = Tags where 1 <= it.size <= max_tags
+data Withdrawal is Json { tags: WithdrawnTags }
+
+fn withdraw(caller: FamilyOrOfficer, edit tx: Tx, id: Int, withdrawal: Withdrawal) {
+  (move, _) = access.open_move(edit tx, caller.user, id)
+  tags = withdrawal.tags
+  items = item_store.load(edit tx, items_among(move, tags))
+  standing = standing_among(edit tx, move, tags)
+  claiming.check_withdrawal(items, standing, tags, access.claimant(caller)) catch refusal {
+    fail wire.error_for(refusal)
+  }
+
+  tx.execute("""
+    update {access.standing_claims_of(move)} set withdrawn_by = {caller.user.id}
     where tag = any({tags})
     """)
 }

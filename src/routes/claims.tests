@@ -1,6 +1,6 @@
 import keys
 import server/scenarios { TestClient, move_clock }
-import /src/scene { TestMove, TestShipment, claims_in, new_move, refusal, with_server }
+import /src/scene { SeenClaim, TestMove, TestShipment, claims_in, new_move, refusal, with_server }
 
 with scenarios
 with keys.Keys, keys.KeyChecks = scene.fake_keys()
@@ -117,9 +117,9 @@ test "a family can file until noon UTC on the day after the deadline, and then o
   })
 }
 
-test "a claim keeps the delivery that started its period from being voided, even once recovered" {
+test "a claim keeps the delivery that started its period from being voided, until it's withdrawn" {
   with_server(() => {
-    Loss { move, delivery_id, .. } = new_loss()
+    Loss { move, load, delivery_id } = new_loss()
     expect move.file(move.family, [("A-4", 100)]).status() == 201
     urgent = move.book("urgent", "Atlas")
     expect urgent.list(["B-1"]).status() == 201
@@ -129,6 +129,15 @@ test "a claim keeps the delivery that started its period from being voided, even
     expect refusal(move.void(delivery_id)) == "409 already_claimed A-4"
     expect move.void(urgent_id).status() == 204 and move.claims()[0].status == "open"
     expect refusal(move.void(delivery_id)) == "409 already_claimed A-4"
+
+    expect move.withdraw(move.family, ["A-4"]).status() == 204
+    expect refusal(move.withdraw(move.family, ["A-4"])) == "409 no_claim A-4"
+    expect move.void(delivery_id).status() == 204
+    expect move.officer.delete("/shipments/{load.id}/items/A-4").status() == 204
+    expect refusal(move.withdraw(move.family, ["A-4"])) == "409 unknown_tag A-4"
+    [seen] = move.claims() else panic("there's one claim")
+    expect seen.status == "withdrawn" and seen.withdrawn_by == family_id
+    expect seen.description == "Carton A-4"
   })
 }
 
@@ -196,5 +205,45 @@ test "an item that turns up closes its open claim, and voiding that delivery reo
     expect move.void(found_id).status() == 204
     expect statuses(move) == "open settled open" and move.claims() == before
     expect move.claims().all(seen => not seen.is_late and seen.recovered_on is none)
+  })
+}
+
+test "an officer withdraws a settled claim, which keeps its record and can be filed again" {
+  with_server(() => {
+    move = new_loss().move
+    claim_all(move)
+    expect move.settle(move.officer, [("A-2", 35_000), ("A-3", 0)]).status() == 204
+    settled = move.claims()[0]
+    expect refusal(move.withdraw(move.family, ["A-2"])) == "403 officer_only A-2"
+    expect move.withdraw(move.officer, ["A-2"]).status() == 204
+    expect refusal(move.settle(move.officer, [("A-2", 1)])) == "409 no_open_claim A-2"
+    expect move.file(move.family, [("A-2", 40_000)]).status() == 201
+
+    expect statuses(move) == "withdrawn settled open open"
+    expect move.claims()[0]
+      == SeenClaim { ..settled, status: "withdrawn", withdrawn_by: officer_id }
+    expect claimed_tags(move.family, "status=settled") == "A-3"
+
+    expect move.settle(move.officer, [("A-2", 40_000)]).status() == 204
+    expect move.claims().map(seen => seen.paid_cents) == [35_000, 0, none, 40_000]
+  })
+}
+
+test "a withdrawal is refused whole, and only an officer withdraws a recovered claim" {
+  with_server(() => {
+    Loss { move, load, .. } = new_loss()
+    claim_all(move)
+    expect move.deliver(load, ["A-3"], "2027-02-20").status() == 201
+    expect refusal(move.withdraw(move.family, ["A-2", "A-3", "A-1"])) == "403 officer_only A-3"
+    expect refusal(move.withdraw(move.family, ["A-2", "A-1", "A-3"])) == "409 no_claim A-1"
+    expect refusal(move.withdraw(move.family, ["A-2", "Z-9", "A-1"])) == "409 unknown_tag Z-9"
+    expect move.withdraw(move.family, []).status() == 400
+    expect move.withdraw(move.family, ["A-2", "a-02"]).status() == 400
+    expect move.withdraw(new_move("Diaz").family, ["A-2"]).status() == 404
+    expect statuses(move) == "open recovered open"
+
+    expect move.withdraw(move.officer, ["A-3", "A-2"]).status() == 204
+    expect statuses(move) == "withdrawn withdrawn open"
+    expect move.claims().all(seen => seen.recovered_on is none)
   })
 }
