@@ -163,7 +163,7 @@ fn with_staff(play: fn()) {
 // A customer is a family and its movers. Their tags have the customer's name, so a leak shows.
 fn set_up(name: Str) -> Customer {
   move = new_move(name)
-  load = move.ship("main", "{name} Atlas", ["{name}-1", "{name}-2", "{name}-3"])
+  load = move.ship("main", "{name} Atlas", ["{name}-1", "{name}-2", "{name}-3", "{name}-8"])
 
   stored = move.ship("storage", "{name} Vault", ["{name}-4", "{name}-5"])
   _ = stored.list(["{name}-6", "{name}-7"])
@@ -181,8 +181,8 @@ fn set_up(name: Str) -> Customer {
   _ = move.file(move.family, [("{name}-3", 500)])
   _ = move.settle(move.officer, [("{name}-3", 400)])
   _ = move.withdraw(move.officer, ["{name}-3"])
-  _ = move.file(move.family, [("{name}-3", 600)])
-  _ = move.withdraw(move.family, ["{name}-3"])
+  _ = move.file(move.family, [("{name}-3", 600), ("{name}-8", 600)])
+  _ = move.withdraw(move.family, ["{name}-3", "{name}-8"])
   _ = move.file(move.family, [("{name}-3", 700)])
 
   Customer {

@@ -1,6 +1,8 @@
 import keys
 import server/scenarios { TestClient, move_clock }
-import /src/scene { SeenClaim, TestMove, TestShipment, claims_in, new_move, refusal, with_server }
+import /src/scene {
+  SeenClaim, TestMove, TestShipment, claims_in, items_in, new_move, refusal, with_server,
+}
 
 with scenarios
 with keys.Keys, keys.KeyChecks = scene.fake_keys()
@@ -36,10 +38,21 @@ fn claimed_tags(client: TestClient, query: Str) -> Text {
   claims_in(client.get("/claims?{query}")).map(seen => seen.tag).join(" ")
 }
 
+// Returns the move's `open_cents` and `paid_cents`.
+fn totals(move: TestMove) -> (Int, Int) {
+  summary = move.summary()
+  (summary.int_at("claims.open_cents"), summary.int_at("claims.paid_cents"))
+}
+
+fn missing_tags(client: TestClient, query: Str) -> Text {
+  items_in(client.get("/missing-items?{query}")).map(item => item.tag).join(" ")
+}
+
 test "each claim names the mover who last signed for its item, and changes nothing about it" {
   with_server(() => {
     Loss { move, load, .. } = new_loss()
     items = move.items()
+    expect totals(move) == (0, 0)
     claim_all(move)
     expect move.claims().map(seen => "{seen.tag} {seen.status} {seen.mover_name else "nobody"}")
       == ["A-2 open Vault", "A-3 open Atlas", "A-4 open nobody"]
@@ -60,6 +73,7 @@ test "each claim names the mover who last signed for its item, and changes nothi
     expect claimed_tags(move.family, "limit=2&after={next}") == "A-4"
     expect claimed_tags(move.family, "mover_id={load.mover_id}") == "A-3"
 
+    expect totals(move) == (70_100, 0)
     expect move.items() == items and move.summary().int_at("items.missing") == 3
     expect move.summary().int_at("weight.counted_lb") == 400
   })
@@ -79,6 +93,13 @@ test "a family has only its own claims, and an officer sees all in the order fil
     expect claimed_tags(ito.family, "") == "A-4 A-2 A-3"
     expect claimed_tags(diaz.family, "move_id={ito.id}") == ""
     expect ito.family.get("/claims?status=lost").status() == 400
+    expect totals(ito) == (300, 0) and totals(diaz) == (100, 0)
+
+    expect diaz.withdraw(diaz.family, ["A-2"]).status() == 204
+    expect missing_tags(ito.officer, "claimed=false") == "A-2"
+    expect missing_tags(ito.officer, "claimed=true") == "A-2 A-3 A-4"
+    expect ito.officer.get("/moves/{diaz.id}").json_at("claims")
+      == `{"open_cents":0,"paid_cents":0}`
   })
 }
 
@@ -96,6 +117,9 @@ test "a filing is refused whole, for its first faulty tag" {
 
     expect move.file(move.family, [("A-2", 100_000_000)]).status() == 201
     expect refusal(move.file(move.family, [("A-3", 1), ("A-2", 1)])) == "409 already_claimed A-2"
+    expect missing_tags(move.family, "claimed=false") == "A-3 A-4"
+    expect missing_tags(move.family, "claimed=true") == "A-2"
+    expect missing_tags(move.family, "") == "A-2 A-3 A-4"
     expect move.file(move.family, [("A-3", 1), ("A-4", 1)]).int_at("filed") == 2
   })
 }
@@ -180,7 +204,7 @@ test "an officer settles an open claim once, for no more than it asks" {
     expect refusal(move.settle(move.officer, [("A-3", 20_001)])) == "409 no_open_claim A-3"
     expect refusal(move.file(move.family, [("A-3", 100)])) == "409 already_claimed A-3"
 
-    expect statuses(move) == "settled settled open"
+    expect statuses(move) == "settled settled open" and totals(move) == (100, 35_000)
     expect move.claims().map(seen => seen.paid_cents) == [35_000, 0, none]
     for seen in move.claims()[..2] {
       expect seen.settled_by == officer_id and seen.settled_on == "2027-03-05"
@@ -199,12 +223,14 @@ test "an item that turns up closes its open claim, and voiding that delivery reo
     found_id = move.deliver(load, ["A-2", "A-3"], "2027-09-01").int_at("id")
     expect statuses(move) == "recovered settled open"
     expect move.claims().map(seen => seen.recovered_on) == ["2027-09-01", "2027-09-01", none]
+    expect totals(move) == (100, 20_000)
     expect refusal(move.settle(move.officer, [("A-2", 1)])) == "409 no_open_claim A-2"
     expect refusal(move.file(move.officer, [("A-2", 1)])) == "409 not_missing A-2"
 
     expect move.void(found_id).status() == 204
     expect statuses(move) == "open settled open" and move.claims() == before
     expect move.claims().all(seen => not seen.is_late and seen.recovered_on is none)
+    expect totals(move) == (50_100, 20_000)
   })
 }
 
@@ -223,6 +249,7 @@ test "an officer withdraws a settled claim, which keeps its record and can be fi
     expect move.claims()[0]
       == SeenClaim { ..settled, status: "withdrawn", withdrawn_by: officer_id }
     expect claimed_tags(move.family, "status=settled") == "A-3"
+    expect totals(move) == (40_100, 0)
 
     expect move.settle(move.officer, [("A-2", 40_000)]).status() == 204
     expect move.claims().map(seen => seen.paid_cents) == [35_000, 0, none, 40_000]

@@ -4,6 +4,7 @@ import sql { Row }
 import time { Date }
 import server/db { Page, Tx }
 import server/http
+import server/row
 import server/verbs { Verbs }
 import /src/access { FamilyOrOfficer }
 import /src/core/item { Items, Status }
@@ -19,7 +20,8 @@ pub fn add_routes(edit router: http.Router<Text>) {
 }
 
 data Counts { awaiting_pickup: Int, in_care: Int, delivered: Int, missing: Int }
-data Summary is Json { move: Move, weight: Weights, items: Counts }
+data ClaimTotals is Row { open_cents: Int, paid_cents: Int }
+data Summary is Json { move: Move, weight: Weights, items: Counts, claims: ClaimTotals }
 
 fn summarize_move(caller: FamilyOrOfficer, edit tx: Tx, id: Int) -> Summary {
   (opened, move) = access.open_move(edit tx, caller.user, id)
@@ -33,6 +35,12 @@ fn summarize_move(caller: FamilyOrOfficer, edit tx: Tx, id: Int) -> Summary {
       delivered: count(items, :delivered),
       missing: count(items, :missing),
     },
+    claims: row.required(tx.one<ClaimTotals>("""
+      select
+        coalesce(sum(claimed_cents) filter (where status = 'open'), 0) as open_cents,
+        coalesce(sum(paid_cents) filter (where status <> 'withdrawn'), 0) as paid_cents
+      from {access.claim_details(caller)} where move_id = {id}
+      """)),
   }
 }
 
@@ -43,7 +51,11 @@ fn list_items(caller: FamilyOrOfficer, edit tx: Tx, id: Int, paging: Paging) -> 
   wire.item_page(tx.page<ItemDetail>(access.item_details_of(move), "id", paging.page()))
 }
 
-data MissingFilter is http.Query { move_id: Int? = none, due_from: Date? = none }
+data MissingFilter is http.Query {
+  move_id: Int? = none,
+  due_from: Date? = none,
+  claimed: Bool? = none,
+}
 
 // The database works the deadline out too, but only to sort and filter by it.
 data Missing is Row { detail: ItemDetail, deadline: Date? }
@@ -57,6 +69,15 @@ fn list_missing(caller: FamilyOrOfficer, filter: MissingFilter, paging: Paging) 
     """
   if filter.move_id is some(move_id) { rows = rows.where("move_id = {move_id}") }
   if filter.due_from is some(day) { rows = rows.where("deadline >= {day}") }
+  if filter.claimed is some(claimed) {
+    rows = rows.where("""
+      {claimed} = exists (
+        select 1 from {access.claim_details(caller)} filed
+        where filed.move_id = missing.move_id and filed.tag = missing.tag
+          and filed.withdrawn_by is null)
+      """)
+  }
+
   page = db.page<Missing>(rows, "deadline, id", paging.page())
   wire.item_page(Page { items: page.items.map(missing => missing.detail), next: page.next })
 }
