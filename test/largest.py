@@ -12,6 +12,7 @@ from concurrent.futures import ThreadPoolExecutor
 ADMIN = "the-admin-token-for-this-script"
 PORTS = [int(os.environ["PORT"]), int(os.environ["PORT"]) + 1]
 MAX_ITEMS = 10_000
+MAX_CENTS = 100_000_000
 MAX_PAGE_BYTES = 4 << 20
 
 
@@ -72,10 +73,14 @@ def signature(tags, signed_on):
     return {"signed_by": "Sam", "signed_on": signed_on, "tags": tags}
 
 
-def all_pages(token, path):
+def amounts(tags, **cents):
+    return {"items": [{"tag": tag, **cents} for tag in tags]}
+
+
+def all_pages(token, path, query=""):
     page = {"next": ""}
     while page.get("next") is not None:
-        page = call(token, "GET", f"{path}?after={page['next']}")
+        page = call(token, "GET", f"{path}?after={page['next']}&{query}")
         assert (size := len(json.dumps(page))) <= MAX_PAGE_BYTES, (path, size)
         yield from page["items"]
 
@@ -143,6 +148,43 @@ def largest_move(officer):
     assert call(family, "GET", move)["items"]["in_care"] == MAX_ITEMS
 
 
+def largest_claim(officer):
+    move, family = open_move(officer)
+    load, atlas = book(officer, move, "main")
+    tags = [f"{'L' * 20}-{999_999_999 - n}" for n in range(MAX_ITEMS)]
+    for start in range(0, MAX_ITEMS, 4500):
+        call(atlas, "POST", f"{load}/items", inventory(tags[start:start + 4500], "📦" * 200))
+    call(atlas, "POST", f"{load}/receipts", signature(tags, "2023-01-01"))
+    loss = call(family, "POST", f"{load}/deliveries", signature([], time.strftime("%Y-%m-%d", time.gmtime())))
+    void = f"{move}/deliveries/{loss['id']}/void"
+
+    too_many = tags + ["X-1"]
+    assert send(family, "POST", f"{move}/claims", amounts(too_many, claimed_cents=1))[0] == 400
+    assert send(officer, "POST", f"{move}/settlements", amounts(too_many, paid_cents=1))[0] == 400
+    assert send(family, "POST", f"{move}/withdrawals", {"tags": too_many})[0] == 400
+
+    assert call(family, "POST", f"{move}/claims", amounts(tags, claimed_cents=MAX_CENTS)) == {"filed": MAX_ITEMS}
+    assert call(family, "GET", move)["claims"] == {"open_cents": 10**12, "paid_cents": 0}
+    assert [item["tag"] for item in all_pages(family, "/missing-items", "claimed=true")] == tags
+    assert list(all_pages(family, "/missing-items", "claimed=false")) == []
+    assert list(all_pages(family, "/claims", "status=recovered")) == []
+
+    call(officer, "POST", f"{move}/settlements", amounts(tags, paid_cents=MAX_CENTS))
+    assert call(family, "GET", move)["claims"] == {"open_cents": 0, "paid_cents": 10**12}
+    assert [claim["tag"] for claim in all_pages(family, "/claims", "status=settled")] == tags
+    assert send(officer, "POST", void)[1]["code"] == "already_claimed"
+
+    call(officer, "POST", f"{move}/withdrawals", {"tags": tags})
+    assert call(family, "GET", move)["claims"] == {"open_cents": 0, "paid_cents": 0}
+    call(officer, "POST", void)
+
+
+def race(token, path, body):
+    """Sends one request to both servers at once, and returns their statuses in order."""
+    with ThreadPoolExecutor(2) as pool:
+        return sorted(pool.map(lambda port: send(token, "POST", path, body, port)[0], PORTS))
+
+
 def ordinary_move(officer):
     move, family = open_move(officer)
     load, mover = book(officer, move, "main")
@@ -150,13 +192,11 @@ def ordinary_move(officer):
     call(mover, "POST", f"{load}/items", inventory(tags))
     call(mover, "POST", f"{load}/receipts", signature(tags, "2023-01-01"))
 
-    def deliver(port):
-        return send(family, "POST", f"{load}/deliveries", signature(tags[2:], "2023-02-01"), port)[0]
-
-    with ThreadPoolExecutor(2) as pool:
-        statuses = sorted(pool.map(deliver, PORTS))
-    assert statuses == [201, 409], statuses
+    assert (statuses := race(family, f"{load}/deliveries", signature(tags[2:], "2023-02-01"))) == [201, 409], statuses
     assert call(officer, "GET", move)["items"]["missing"] == 2
+    assert (statuses := race(officer, f"{move}/claims", amounts(tags[:2], claimed_cents=500))) == [201, 409], statuses
+    assert (statuses := race(officer, f"{move}/settlements", amounts(tags[:1], paid_cents=300))) == [204, 409], statuses
+    assert call(officer, "GET", move)["claims"] == {"open_cents": 500, "paid_cents": 300}
 
 
 def main():
@@ -169,6 +209,7 @@ def main():
             wait_until_up(port)
         _, officer = add_party("officer")
         largest_move(officer)
+        largest_claim(officer)
         with ThreadPoolExecutor(8) as pool:
             list(pool.map(ordinary_move, [officer] * 32))
     finally:
