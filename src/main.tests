@@ -2,8 +2,11 @@
 // from them. It calls none of the server's rules.
 import json
 import keys
-import server/scenarios { TestClient, kill, start }
-import ./scene { SeenItem, TestMove, TestShipment, items_in, new_move, refusal, with_server }
+import server/scenarios { Reply, TestClient, kill, start }
+import ./scene {
+  SeenClaim, SeenItem, TestMove, TestShipment, claims_in, items_in, new_move, refusal, set_clock,
+  with_server,
+}
 
 with scenarios
 with Keys, keys.KeyChecks = scene.fake_keys()
@@ -24,9 +27,22 @@ table Thing | tag: Str | first_leg: Leg | weight_lb: Int | is_picked_up: Bool {
 const allowance_lb = 1000
 const claim_days = 10
 const officer_id = 1
+const family_id = 2
 
 type Editor = mover | officer
 type Correction = reweigh | flip_exemption | describe
+
+table Claimant | id: Int {
+  family       | family_id
+  officer      | officer_id
+}
+
+table Hour    | time: Str {
+  before_noon | "11:59:59"
+  noon        | "12:00:00"
+}
+
+type Offer = nothing | half | all | too_much
 
 // How long before today a paper is dated. An action takes a day.
 type DaysAgo = Int where 0 <= it <= 4
@@ -45,6 +61,9 @@ type Action =
   | list(Thing, Leg)
   | correct(Thing, Editor, Correction)
   | strike(Thing, Editor)
+  | file(Thing, Claimant, Hour)
+  | settle(Thing, Offer)
+  | withdraw(Thing, Claimant)
   | restart
 
 type Actions = List<Action> where it.size <= 16
@@ -74,6 +93,9 @@ data Strike is json.Json {
 
 data Strikes is json.Json { items: List<Strike> }
 
+// Its `status` and `recovered_on` aren't kept up, since they follow from the other papers.
+data ClaimPaper { thing: Thing, form: SeenClaim }
+
 data World {
   move: TestMove,
   carriers: Map<Leg, Carrier>,
@@ -85,10 +107,15 @@ data World {
   deliveries: List<FamilyPaper> = [],
   voided_deliveries: List<FamilyPaper> = [],
   strikes: List<Strike> = [],
+  claims: List<ClaimPaper> = [],
 }
 
 fn tags(things: [Thing]) -> List<Str> { things.map(thing => thing.tag) }
-fn january(day: Int) -> Text { "2027-01-{day.zero_pad(2)}" }
+
+// Day 1 is January 1, and day 32 is February 1.
+fn date_of(day: Int) -> Text {
+  if day <= 31 { "2027-01-{day.zero_pad(2)}" } else { "2027-02-{(day - 31).zero_pad(2)}" }
+}
 
 fn World.new() -> World {
   move = new_move("Ito")
@@ -188,15 +215,42 @@ fn World.expected(self, thing: Thing) -> SeenItem {
     status,
     last_mover_id: receipt?.mover_id,
     last_mover_name: receipt?.mover_name,
-    last_signed_on: receipt.map(paper => january(paper.day)),
-    expected_on: due_day.map(january),
-    delivered_on: @arrival_day(thing).map(january),
+    last_signed_on: receipt.map(paper => date_of(paper.day)),
+    expected_on: due_day.map(date_of),
+    delivered_on: @arrival_day(thing).map(date_of),
     claim_due_on: if status == "missing" {
-      due_day.map(day => january(day + claim_days))
+      due_day.map(day => date_of(day + claim_days))
     } else {
       none
     },
   }
+}
+
+// Returns the position of the thing's standing claim.
+fn World.standing(self, thing: Thing) -> Int? {
+  @claims.find_where(paper => paper.thing == thing and paper.form.withdrawn_by is none)
+}
+
+fn World.expected_claim(self, paper: ClaimPaper) -> SeenClaim {
+  if paper.form.withdrawn_by is not none { return SeenClaim { ..paper.form, status: "withdrawn" } }
+  status = match @status(paper.thing) {
+    "missing" | "delivered" if paper.form.settled_by is not none => "settled"
+    "missing" => "open"
+    "delivered" => "recovered"
+    else => panic("a claim stands on an item that's under way")
+  }
+
+  // While a claim stands, it names whoever has last signed for its item by now.
+  SeenClaim {
+    ..paper.form,
+    status,
+    mover_id: @last_receipt(paper.thing)?.mover_id,
+    recovered_on: @arrival_day(paper.thing).map(date_of),
+  }
+}
+
+fn World.has_open_claim(self, thing: Thing) -> Bool {
+  @claims.any(paper => paper.thing == thing and @expected_claim(paper).status == "open")
 }
 
 // ## Actions
@@ -204,6 +258,7 @@ fn World.expected(self, thing: Thing) -> SeenItem {
 
 fn World.act(edit self, action: Action) -> Int? {
   @today += 1
+  set_clock("{date_of(@today)}T09:00:00Z")
   match action {
     :hand_over(leg, overlooked, days_ago) => {
       name = "Mover {@today}"
@@ -223,6 +278,9 @@ fn World.act(edit self, action: Action) -> Int? {
     :list(thing, leg) => @list(thing, leg)
     :correct(thing, editor, correction) => @correct(thing, editor, correction)
     :strike(thing, editor) => @strike(thing, editor)
+    :file(thing, by, hour) => @file(thing, by, hour)
+    :settle(thing, offer) => @settle(thing, offer)
+    :withdraw(thing, by) => @withdraw(thing, by)
     :restart => {
       kill()
       start([])
@@ -250,7 +308,7 @@ fn World.sign(edit self, leg: Leg, things: [Thing], day: Int) -> Int {
     @leg_of(thing) == leg and @is_under_way(thing) and @last_receipt(thing)?.mover_id != mover_id
   })
 
-  reply = @shipment(leg).sign(tags(things), january(day))
+  reply = @shipment(leg).sign(tags(things), date_of(day))
   status = reply.status()
   expect status == if things.is_empty() { 400 } else if is_allowed { 201 } else { 409 }
   if status == 201 {
@@ -262,7 +320,7 @@ fn World.sign(edit self, leg: Leg, things: [Thing], day: Int) -> Int {
 
 fn World.deliver(edit self, leg: Leg, things: [Thing], day: Int) -> Int {
   is_allowed = @may_deliver(leg, things, day)
-  reply = @move.deliver(@shipment(leg), tags(things), january(day))
+  reply = @move.deliver(@shipment(leg), tags(things), date_of(day))
   expect reply.status() == if is_allowed { 201 } else { 409 }
   if is_allowed {
     @deliveries.push(FamilyPaper { id: reply.int_at("id"), leg, day, things })
@@ -282,10 +340,17 @@ fn World.transfer(edit self, thing: Thing, leg: Leg) -> Int {
 
 fn World.void_latest(edit self, leg: Leg) -> Int? {
   at = try @deliveries.find_last_where(paper => paper.leg == leg)
-  status = @move.void(@deliveries[at].id).status()
-  expect status == 204
-  @voided_deliveries.push(@deliveries.remove(at))
-  status
+  is_first = @deliveries.count(paper => paper.leg == leg) == 1
+  claimed = @on(leg).filter(thing => @standing(thing) is not none)
+  reply = @move.void(@deliveries[at].id)
+  if is_first and not claimed.is_empty() {
+    expect claimed.any(thing => refusal(reply) == "409 already_claimed {thing.tag}")
+  } else {
+    expect reply.status() == 204
+    @voided_deliveries.push(@deliveries.remove(at))
+  }
+
+  reply.status()
 }
 
 fn World.void_receipt(edit self, receipts_ago: ReceiptsAgo) -> Int {
@@ -363,13 +428,100 @@ fn World.strike(edit self, thing: Thing, editor: Editor) -> Int {
   status
 }
 
+fn World.client(self, by: Claimant) -> TestClient {
+  if by == :family { @move.family } else { @move.officer }
+}
+
+fn worth(thing: Thing) -> Int { thing.weight_lb * 100 }
+
+// Checks that the reply has the first of these faults that applies. Returns whether none does.
+fn World.is_accepted(self, reply: Reply, thing: Thing, faults: [(Bool, Str)]) -> Bool {
+  first = if @listed.has(thing) {
+    faults.first_where(((applies, _)) => applies)?.1 else return true
+  } else {
+    "409 unknown_tag"
+  }
+
+  expect refusal(reply) == "{first} {thing.tag}"
+  false
+}
+
+fn World.file(edit self, thing: Thing, by: Claimant, hour: Hour) -> Int {
+  is_late = @leg_of(thing) is some(leg)
+    and @first_day(leg) is some(day)
+    and (@today, hour == :noon) >= (day + claim_days + 1, true)
+  set_clock("{date_of(@today)}T{hour.time}Z")
+  reply = @move.file(@client(by), [(thing.tag, worth(thing))])
+  if @is_accepted(reply, thing, [
+    (@status(thing) != "missing", "409 not_missing"),
+    (@standing(thing) is not none, "409 already_claimed"),
+    (is_late and by == :family, "409 too_late"),
+  ]) {
+    expect reply.status() == 201
+    item = @expected(thing)
+    form = SeenClaim {
+      tag: thing.tag,
+      status: "open",
+      claimed_cents: worth(thing),
+      shipment_id: item.shipment_id,
+      description: item.description,
+      mover_id: item.last_mover_id,
+      mover_name: item.last_mover_name,
+      filed_by: by.id,
+      filed_on: date_of(@today),
+      is_late,
+    }
+
+    @claims.push(ClaimPaper { thing, form })
+  }
+
+  reply.status()
+}
+
+fn World.settle(edit self, thing: Thing, offer: Offer) -> Int {
+  cents = match offer {
+    :nothing => 0
+    :half => worth(thing) / 2
+    :all => worth(thing)
+    :too_much => worth(thing) + 1
+  }
+
+  reply = @move.settle(@move.officer, [(thing.tag, cents)])
+  if @is_accepted(reply, thing, [
+    (not @has_open_claim(thing), "409 no_open_claim"),
+    (offer == :too_much, "409 over_claim"),
+  ]) {
+    expect reply.status() == 204
+    edit form = @claims[@standing(thing) else panic("it's open")].form
+    form.paid_cents = cents
+    form.settled_by = officer_id
+    form.settled_on = date_of(@today)
+  }
+
+  reply.status()
+}
+
+fn World.withdraw(edit self, thing: Thing, by: Claimant) -> Int {
+  reply = @move.withdraw(@client(by), [thing.tag])
+  if @is_accepted(reply, thing, [
+    (@standing(thing) is none, "409 no_claim"),
+    (by == :family and not @has_open_claim(thing), "403 officer_only"),
+  ]) {
+    expect reply.status() == 204
+    @claims[@standing(thing) else panic("it stands")].form.withdrawn_by = by.id
+  }
+
+  reply.status()
+}
+
 // ## Comparing
 
 fn World.compare(self) {
   items = @listed.map(thing => @expected(thing))
   expect @move.items() == items
-  expect items_in(@move.officer.get("/missing-items"))
-    == items.filter(item => item.status == "missing").sorted_by(item => item.claim_due_on else "")
+  missing =
+    items.filter(item => item.status == "missing").sorted_by(item => item.claim_due_on else "")
+  expect items_in(@move.officer.get("/missing-items")) == missing
   for _, Carrier { shipment, .. } in @carriers {
     expect items_in(shipment.mover.get("/shipments/{shipment.id}/items"))
       == items.filter(item => item.shipment_id == shipment.id)
@@ -388,12 +540,51 @@ fn World.compare(self) {
   expect summary.int_at("weight.exempt_lb") == exempt_lb
   expect summary.int_at("weight.counted_lb") == counted_lb
   expect summary.int_at("weight.excess_lb") == max(counted_lb - allowance_lb, 0)
+  @compare_claims(missing, summary)
+}
+
+fn World.compare_claims(self, missing: [SeenItem], summary: Reply) {
+  claims = @claims.map(paper => @expected_claim(paper))
+  open = claims.filter(seen => seen.status == "open")
+  standing = claims.filter(seen => seen.status != "withdrawn")
+  expect @move.claims() == claims
+  expect claims_in(@move.officer.get("/claims?status=open")) == open
+  expect summary.int_at("claims.open_cents") == open.sum(seen => seen.claimed_cents)
+  expect summary.int_at("claims.paid_cents") == standing.sum(seen => seen.paid_cents else 0)
+  for claimed in [false, true] {
+    expect items_in(@move.family.get("/missing-items?claimed={claimed}"))
+      == missing.filter(item => standing.any(seen => seen.tag == item.tag) == claimed)
+  }
 }
 
 test "the server agrees with a pile of signed papers" (actions: Actions) {
   set_time_limit(5m)
   with_server(() => {
     var world = World.new()
+    for action in actions {
+      _ = world.act(action)
+      world.compare()
+    }
+  })
+}
+
+test "the server agrees with the papers, starting from claims of every status" (actions: Actions) {
+  set_time_limit(5m)
+  with_server(() => {
+    var world = World.new()
+    opening: List<Action> = [
+      :lose_all(:main, 0),
+      :file(:sofa, :family, :noon),
+      :file(:desk, :family, :noon),
+      :file(:manuals, :officer, :noon),
+      :settle(:manuals, :half),
+      :deliver(:urgent, :crib, :desk, 4),
+      :file(:crib, :family, :noon),
+      :withdraw(:crib, :family),
+    ]
+    for action in opening { _ = world.act(action) }
+    expect world.move.claims().map(seen => seen.status)
+      == ["open", "recovered", "settled", "withdrawn"]
     for action in actions {
       _ = world.act(action)
       world.compare()
@@ -485,5 +676,41 @@ test "a voided receipt stores nothing, but keeps its tags from every mover's edi
     (:correct(:lamp, :mover, :describe), 204),
     (:pick_up(:canoe, :urgent, 0), 201),
     (:void_receipt(0), 204),
+  ])
+}
+
+test "a claim outlasts its deadline and its item's return, but a family can't file it again late" {
+  play([
+    (:lose_all(:main, 1), 201),
+    (:file(:sofa, :family, :noon), 201),
+    (:deliver(:urgent, :crib, :sofa, 0), 201),
+    (:settle(:sofa, :all), 409),
+    (:withdraw(:sofa, :family), 403),
+    (:void_latest(:main), 409),
+    (:void_latest(:urgent), 204),
+    (:void_receipt(2), 409),
+    (:settle(:sofa, :too_much), 409),
+    (:correct(:sofa, :officer, :describe), 204),
+    (:file(:desk, :family, :before_noon), 201),  // It's the day after the deadline.
+    (:withdraw(:sofa, :family), 204),
+    (:file(:sofa, :family, :before_noon), 409),
+    (:file(:sofa, :officer, :noon), 201),
+    (:settle(:sofa, :all), 204),
+  ])
+}
+
+test "a withdrawn claim has nothing to do with a new item that takes its tag" {
+  play([
+    (:lose_all(:main, 0), 201),
+    (:file(:desk, :family, :noon), 201),
+    (:withdraw(:desk, :family), 204),
+    (:void_latest(:main), 204),
+    (:strike(:desk, :officer), 204),
+    (:list(:desk, :urgent), 201),
+    (:pick_up(:desk, :urgent, 0), 201),
+    (:lose_all(:urgent, 0), 201),
+    (:file(:desk, :family, :noon), 201),
+    (:deliver(:main, :sofa, :desk, 0), 201),
+    (:void_latest(:main), 204),
   ])
 }

@@ -2,8 +2,9 @@
 // clock. The clock starts on 2027-03-01, just after 09:00 UTC.
 import json
 import keys { FakeKeys }
+import time
 import server/db { Schema }
-import server/scenarios { Reply, TestClient, as_user }
+import server/scenarios { Reply, TestClient, as_user, move_clock }
 import server/test_db
 import ./database
 import ./main
@@ -16,6 +17,10 @@ pub fn fake_keys() -> FakeKeys {
 }
 
 pub fn with_server(scene: fn()) { test_db.run(main.main, database.Migrations.steps, scene) }
+
+pub fn set_clock(to: Str) {
+  move_clock((time.parse(to) else panic("not a time")) - Clock.now())
+}
 
 fn with_token(name: Str, token: Str) -> TestClient {
   as_user(name).with_header("authorization", "Bearer {token}")

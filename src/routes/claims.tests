@@ -1,7 +1,7 @@
 import keys
-import server/scenarios { TestClient, move_clock }
+import server/scenarios { TestClient }
 import /src/scene {
-  SeenClaim, TestMove, TestShipment, claims_in, items_in, new_move, refusal, with_server,
+  SeenClaim, TestMove, TestShipment, claims_in, items_in, new_move, refusal, set_clock, with_server,
 }
 
 with scenarios
@@ -23,10 +23,6 @@ fn new_loss() -> Loss {
   expect load.sign(["A-1", "A-3"], "2027-01-20").status() == 201
   delivery_id = move.deliver(load, ["A-1"], "2027-02-01").int_at("id")
   Loss { move, load, delivery_id }
-}
-
-fn set_clock(to: Str) {
-  move_clock((time.parse(to) else panic("not a time")) - Clock.now())
 }
 
 fn claim_all(move: TestMove) {
