@@ -65,6 +65,7 @@ fn shipments_within_reach(user: User, shipment_id: Int) -> List<List<Int>> {
         tx.all<Int>("select shipment_id from {receipts_of(move)} order by 1"),
         tx.all<Int>("select shipment_id from {deliveries_of(move)} order by 1"),
         tx.all<Int>("select shipment_id from {strikes_of(move)} order by 1"),
+        tx.all<Int>("select shipment_id from {claims_of(move)} order by 1"),
       ]
     })
   }
@@ -81,6 +82,7 @@ test "a mover's request is handed only its own shipment's items and papers" {
       expect move.deliver(shipment, [], "2027-01-01").status() == 201
     }
 
+    expect move.file(move.family, [("AIR-1", 100), ("RED-1", 100)]).status() == 201
     _ = new_move("Diaz").ship("main", "Coastal", ["RED-1"])
 
     mover = User { id: load.mover_id, role: :mover }

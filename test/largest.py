@@ -179,10 +179,12 @@ def largest_claim(officer):
     call(officer, "POST", void)
 
 
-def race(token, path, body):
-    """Sends one request to both servers at once, and returns their statuses in order."""
+def race(token, path, body, success, refusal):
+    """Sends one request to both servers at once. One has to succeed, and the other to refuse it."""
     with ThreadPoolExecutor(2) as pool:
-        return sorted(pool.map(lambda port: send(token, "POST", path, body, port)[0], PORTS))
+        replies = list(pool.map(lambda port: send(token, "POST", path, body, port), PORTS))
+    outcomes = sorted((status, (reply or {}).get("code", "")) for status, reply in replies)
+    assert outcomes == [(success, ""), (409, refusal)], (path, outcomes)
 
 
 def ordinary_move(officer):
@@ -192,10 +194,10 @@ def ordinary_move(officer):
     call(mover, "POST", f"{load}/items", inventory(tags))
     call(mover, "POST", f"{load}/receipts", signature(tags, "2023-01-01"))
 
-    assert (statuses := race(family, f"{load}/deliveries", signature(tags[2:], "2023-02-01"))) == [201, 409], statuses
+    race(family, f"{load}/deliveries", signature(tags[2:], "2023-02-01"), 201, "already_delivered")
     assert call(officer, "GET", move)["items"]["missing"] == 2
-    assert (statuses := race(officer, f"{move}/claims", amounts(tags[:2], claimed_cents=500))) == [201, 409], statuses
-    assert (statuses := race(officer, f"{move}/settlements", amounts(tags[:1], paid_cents=300))) == [204, 409], statuses
+    race(officer, f"{move}/claims", amounts(tags[:2], claimed_cents=500), 201, "already_claimed")
+    race(officer, f"{move}/settlements", amounts(tags[:1], paid_cents=300), 204, "no_open_claim")
     assert call(officer, "GET", move)["claims"] == {"open_cents": 500, "paid_cents": 300}
 
 

@@ -89,7 +89,12 @@ fn file(caller: FamilyOrOfficer, edit tx: Tx, id: Int, filing: Filing) -> Create
     }
   })
 
-  Created(Filed { filed: tx.insert_all(access.claims_of(move), claims) })
+  // If another filing has just taken one of these items, `on_conflict` has Postgres run this one
+  // again, so that it gets `already_claimed`. Without it, the index would refuse it with a
+  // bare 409.
+  filed = tx.insert_all(access.claims_of(move), claims, on_conflict: "do nothing")
+  if filed != claims.size { panic("none of these items had a standing claim") }
+  Created(Filed { filed })
 }
 
 type Payments = List<Payment>

@@ -1,4 +1,5 @@
 import keys
+import tasks
 import server/scenarios { TestClient }
 import /src/scene {
   SeenClaim, TestMove, TestShipment, claims_in, items_in, new_move, refusal, set_clock, with_server,
@@ -268,5 +269,64 @@ test "a withdrawal is refused whole, and only an officer withdraws a recovered c
     expect move.withdraw(move.officer, ["A-3", "A-2"]).status() == 204
     expect statuses(move) == "withdrawn withdrawn open"
     expect move.claims().all(seen => seen.recovered_on is none)
+  })
+}
+
+test "when two filings race a voiding, one of the three succeeds" {
+  with_server(() => {
+    Loss { move, delivery_id, .. } = new_loss()
+    first = each(0..3)
+    replies = tasks
+      .map_index(3, i => match (i + first) % 3 {
+        0 => refusal(move.file(move.family, [("A-2", 100)]))
+        1 => refusal(move.file(move.officer, [("A-2", 200)]))
+        else => refusal(move.void(delivery_id))
+      })
+      .sorted()
+
+    if move.item("A-2").status == "missing" {
+      expect replies == ["201", "409 already_claimed A-2", "409 already_claimed A-2"]
+      expect statuses(move) == "open"
+    } else {
+      expect replies == ["204", "409 not_missing A-2", "409 not_missing A-2"]
+      expect move.claims().is_empty()
+    }
+  })
+}
+
+test "when two settlements race the family's withdrawal, one of the three succeeds" {
+  with_server(() => {
+    move = new_loss().move
+    expect move.file(move.family, [("A-2", 100)]).status() == 201
+    first = each(0..3)
+    outcomes = tasks.map_index(3, i => match (i + first) % 3 {
+      0 => ("settled 60", move.settle(move.officer, [("A-2", 60)]).status())
+      1 => ("settled 70", move.settle(move.officer, [("A-2", 70)]).status())
+      else => ("withdrawn 0", move.withdraw(move.family, ["A-2"]).status())
+    })
+
+    seen = move.claims()[0]
+    expect outcomes.has(("{seen.status} {seen.paid_cents else 0}", 204))
+    expect outcomes.map(((_, status)) => status).sorted()
+      == if seen.status == "settled" { [204, 403, 409] } else { [204, 409, 409] }
+  })
+}
+
+test "a retried filing or withdrawal gets its first reply, and leaves a later claim alone" {
+  set_time_limit(120s)
+  with_server(() => {
+    move = new_loss().move
+    filer = move.family.with_header("idempotency-key", "file")
+    withdrawer = move.family.with_header("idempotency-key", "withdraw")
+    set_clock("2027-08-01T11:00:00Z")
+    _ = simulate(only: [:lost_reply], () => move.file(filer, [("A-2", 100)]))
+    expect move.file(filer, [("A-2", 100)]).status() == 201
+    expect move.withdraw(withdrawer, ["A-2"]).status() == 204
+    expect move.file(move.family, [("A-2", 200)]).status() == 201
+
+    set_clock("2027-08-01T12:00:00Z")
+    expect move.file(filer, [("A-2", 100)]).status() == 201
+    expect move.withdraw(withdrawer, ["A-2"]).status() == 204
+    expect statuses(move) == "withdrawn open" and totals(move) == (200, 0)
   })
 }
