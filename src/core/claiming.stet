@@ -33,6 +33,8 @@ fn has_ended_everywhere(day: Date, now: Moment) -> Bool {
 
 // Whether a claim for this item would be late if it were filed now.
 pub fn is_late(item: Item, period: ClaimDays, now: Moment) -> Bool {
+  claim result == (item.status() == :missing and not has_time_somewhere(item, period, now))
+
   item.claim_due_on(period) is some(last_day) and has_ended_everywhere(last_day, now)
 }
 
