@@ -1,6 +1,6 @@
 # Household Move Inventory
 
-An HTTP service on Postgres that checks off a military family's belongings across several shipments and years of storage. Movers list and sign for tagged items, and the family signs for deliveries. A relocation officer sees the excess weight, what's missing, which mover last signed for it and when the claim is due. NOTES.md has the rules, and the questions that the spec leaves open.
+An HTTP service on Postgres that checks off a military family's belongings across several shipments and years of storage. Movers list and sign for tagged items, and the family signs for deliveries. A relocation officer sees the excess weight, what's missing, which mover last signed for it and when the claim is due, and follows each claim from filing to settlement. NOTES.md has the rules.
 
 ## Running it
 It needs Postgres 14 or later, and creates its tables as it starts.
@@ -40,6 +40,11 @@ api $family POST /shipments/2/deliveries '{"signed_by": "A. Ito", "signed_on": "
 
 api $officer GET /moves/1        # 550 lb count, so 50 lb are excess.
 api $officer GET /missing-items  # The canoe, last signed for by Vault. Claim by 2027-05-30.
+
+# The canoe is claimed for $900, and settled at $750.
+api $officer POST /moves/1/claims '{"items": [{"tag": "RED-2", "claimed_cents": 90000}]}'
+api $officer POST /moves/1/settlements '{"items": [{"tag": "RED-2", "paid_cents": 75000}]}'
+api $family GET /claims
 ```
 
 ## Routes
@@ -51,9 +56,9 @@ api $officer GET /missing-items  # The canoe, last signed for by Vault. Claim by
 | `POST /moves` | officer | `family_id`, `allowance_lb` and optionally `claim_days` |
 | `PATCH /moves/:id` | officer | `allowance_lb` or `claim_days` |
 | `GET /moves` | family, officer | Lists the moves |
-| `GET /moves/:id` | family, officer | The pooled weight, and how many items have each status |
+| `GET /moves/:id` | family, officer | The pooled weight, how many items have each status, and under `claims`, the `open_cents` and `paid_cents` |
 | `GET /moves/:id/items` | family, officer | Every item, with its status, last mover and dates |
-| `GET /missing-items` | family, officer | Earliest deadline first. Narrow it by `?move_id=` or `?due_from=` |
+| `GET /missing-items` | family, officer | Earliest deadline first. Narrow it by `?move_id=`, `?due_from=` or `?claimed=`, which is `true` or `false` |
 | `POST /moves/:id/shipments` | officer | `mover_id`, and a `kind` of `urgent`, `main`, `storage` or `from_storage` |
 | `PUT /shipments/:id/mover` | officer | Passes a shipment on to another `mover_id` |
 | `POST /shipments/:id/transfers` | officer | Puts `tags` on this shipment, to take them out of storage or split a load. Stored goods can't go on an `urgent` or `main` one |
@@ -68,7 +73,11 @@ api $officer GET /missing-items  # The canoe, last signed for by Vault. Claim by
 | `POST /moves/:move_id/receipts/:id/void` | officer | Undoes a receipt that was entered by mistake. First void its items' later receipts and deliveries |
 | `POST /shipments/:id/deliveries` | family | `signed_by`, `signed_on` and the `tags` that came. The rest are then missing |
 | `GET /moves/:id/deliveries` | family, officer | What the family has signed |
-| `POST /moves/:move_id/deliveries/:id/void` | officer | Undoes a delivery that was entered by mistake |
+| `POST /moves/:move_id/deliveries/:id/void` | officer | Undoes a delivery that was entered by mistake. First withdraw the claims whose period it started |
+| `POST /moves/:id/claims` | family, officer | Claims missing `items`, each a `tag` and `claimed_cents`. From 12:00 UTC on the day after the deadline, only an officer may |
+| `POST /moves/:id/settlements` | officer | Settles the open claims of `items`, each a `tag` and `paid_cents`. 0 is a denial |
+| `POST /moves/:id/withdrawals` | family, officer | Withdraws the claims on `tags`, so that they can be claimed again. A family may withdraw only open ones |
+| `GET /claims` | family, officer | In the order filed. Narrow it by `?move_id=`, `?mover_id=` or a `?status=` of `open`, `settled`, `recovered` or `withdrawn` |
 
 A list has up to 200 `items`, or `?limit=`, and a `next` to send as `?after=` if there are more. A page of receipts or deliveries may have fewer, to stay within 100,000 tags. A refusal has an `error`, often a `code`, and a `field` that names the field or the tag at fault. Send an `Idempotency-Key` header to make a write safe to retry.
 
@@ -104,8 +113,11 @@ Ids, and the `next` of a page, come from counters that the whole service shares.
 - After a delivery is accepted, each outstanding item of its shipment is delivered if the family listed it, and otherwise missing.
 - Every missing item has a deadline, one whole claim period after the delivery that should have included it.
 - The counted weight has each tag once and no work equipment, and the excess is the part of it over the allowance.
+- A filing is accepted exactly when each of its items is missing and has no standing claim, and, for a family, its claim period hasn't ended in the last time zone. A claim is late exactly when it has.
+- A settlement is accepted exactly when each item is still missing, and has an unsettled standing claim for at least that much.
+- A withdrawal is accepted exactly when each item has a standing claim, which for a family has to be open. So a family can't set a settlement aside.
 
-**The proofs stop** at the items in memory. They take on trust that the right rows were loaded, that the SQL saves what it's given, and that a route passes on the paper that it stored. A change loads only the items that it names or may alter. Choosing those, finding that a tag is taken or an item is stored, and counting a move's items are only tested. Finding the receipt that an item goes back to isn't proved either, but the database checks it. The compiler checks that one function writes all items, apart from what src/access.stet, which declares the tables, might do itself.
+**The proofs stop** at the items in memory. They take on trust that the right rows were loaded, that the SQL saves what it's given, and that a route passes on the paper that it stored. A change loads only the items that it names or may alter. Choosing those, finding that a tag is taken or an item is stored or claimed, and counting a move's items are only tested. Finding the receipt that an item goes back to isn't proved either, but the database checks it. The compiler checks that one function writes all items, apart from what src/access.stet, which declares the tables, might do itself.
 
 **Checked by the database before each commit,** whoever writes:
 - A tag is listed once in a move.
@@ -115,11 +127,15 @@ Ids, and the `next` of a page, come from counters that the whole service shares.
 - No receipt or delivery is changed or deleted, except that each can be voided once.
 - No item is deleted while it's missing or signed for.
 - No item is deleted without a strike of its own, which has its line as it stood and names an account. No strike is changed or deleted.
+- An item has at most one standing claim, and no claim is paid more than it asks.
+- A claim is filed for a missing item, and names its last signer, if any. While it stands, the delivery that started its period isn't voided, and no receipt that lists its item is added or voided. So an open claim's item is still missing, and has the same last signer.
+- No claim is changed or deleted, except that it can be settled once and withdrawn once.
 
 **Only tested:**
-- The routes' own refusals: a date in the future, delivering a `storage` shipment, adding to a delivered or `from_storage` one, voiding any but the latest delivery, and a mover's edit of a line that's left to an officer.
-- Reading tags, loading and saving items, and what the replies show. A plain model of the paperwork checks every item's status, mover and dates, and the move's counts, weights and strikes, after each step.
-- That a strike has today's date, and that it and a voiding name the caller.
+- The routes' own refusals: a date in the future, delivering a `storage` shipment, adding to a delivered or `from_storage` one, voiding any but the latest delivery or one that a claim rests on, and a mover's edit of a line that's left to an officer.
+- Reading tags, loading and saving items, and what the replies show. A plain model of the paperwork checks every item's status, mover and dates, and the move's counts, weights, strikes and claims, after each step.
+- Which tag and fault a request about claims is refused for, the status that a claim is listed with, and a move's totals of cents.
+- That a strike, a claim and a settlement have today's date, and that they, a withdrawal and a voiding name the caller.
 - Who may see and do what. Two tests change what's on another mover's shipment, and compare all that a mover is sent. They stay under the quota, keep the counters out of it and don't compare timing.
 - Races and retries.
 
