@@ -117,7 +117,7 @@ Ids, and the `next` of a page, come from counters that the whole service shares.
 - A settlement is accepted exactly when each item is still missing, and has an unsettled standing claim for at least that much.
 - A withdrawal is accepted exactly when each item has a standing claim, which for a family has to be open. So a family can't set a settlement aside.
 
-**The proofs stop** at the items in memory. They take on trust that the right rows were loaded, that the SQL saves what it's given, and that a route passes on the paper that it stored. A change loads only the items that it names or may alter. Choosing those, finding that a tag is taken or an item is stored or claimed, and counting a move's items are only tested. Finding the receipt that an item goes back to isn't proved either, but the database checks it. The compiler checks that one function writes all items, apart from what src/access.stet, which declares the tables, might do itself.
+**The proofs stop** at the items in memory. They take on trust that the right rows were loaded, that the SQL saves what it's given, and that a route passes on the paper that it stored. A change loads only the items that it names or may alter. Choosing those, finding that a tag is taken or an item is stored or claimed, and counting a move's items are only tested. So is that each route for claims asks its rule, with the caller's role and the time. Finding the receipt that an item goes back to isn't proved either, but the database checks it. The compiler checks that one function writes all items, apart from what src/access.stet, which declares the tables, might do itself.
 
 **Checked by the database before each commit,** whoever writes:
 - A tag is listed once in a move.
