@@ -1,7 +1,7 @@
 # Notes
 
 ## Open questions for the owner
-None.
+- Should a late receipt move an unsettled claim to its mover? A claim keeps the signer that it was filed against, so taking the receipt would break rule 10. For now it's refused while the item's claim is `open`, or is `recovered` and so could reopen. The claim has to be withdrawn first and filed again afterwards, which past the deadline takes an officer and marks it late.
 
 ## Rules that must always hold
 1. Every tagged item is awaiting pickup, in a mover's care, delivered or declared missing, and only one of these.
@@ -16,6 +16,8 @@ None.
 10. An open claim is always for a missing item, and names the mover who last signed for it, if any.
 11. A family is never refused as too late before the deadline has passed everywhere, and can never file after that.
 12. A claim is never removed, and withdrawing it erases nothing. Claims change no item's status, weight or deadline.
+13. A receipt never changes the status, the deadline or the weight of an item that's missing or delivered.
+14. No mover is named for an item by a receipt that's dated after the item came, or should have come.
 
 ## Other rules
 - A tag is a lot of up to 20 letters and digits, a hyphen and a number of up to nine digits. Case and the number's leading zeros don't matter.
@@ -31,7 +33,9 @@ None.
 - A move's `open_cents` is what its open claims ask, and its `paid_cents` is what was paid on those that stand.
 - An item stays on the missing list after its claim is filed, paid or overdue. `?claimed=` goes by whether it has a standing claim.
 - A request with one bad or repeated tag is refused whole, since a mistyped tag would otherwise declare a real item missing.
-- An item stays in a mover's care until the next mover or the family signs for it. A mover can't sign again for what it already holds.
+- An item stays in a mover's care until the next mover or the family signs for it. A mover can't sign for an item whose last receipt is its own.
+- A receipt may list a missing or delivered item, if it's dated no later than the item's `expected_on` and `delivered_on`, where it has them. A later date gets 409 `declared_missing` or `already_delivered`, by the item's status. That comes before `already_signed`, and then `out_of_order`.
+- A receipt for an item with an `open` or `recovered` claim gets 409 `already_claimed`, unless the request has another fault. A settled or withdrawn claim doesn't stop it, and still names the mover that it was filed against.
 - An item can be struck only while it awaits pickup. Its mover may correct or strike it until any of the move's receipts lists its tag or its shipment has a delivery, even if that paper is voided. An officer may correct it at any time.
 - A strike's record has the line as it stood, and the date in UTC. A struck line is no item: it has no status, and adds nothing to any weight, count or quota. Its tag may be listed again, and each strike has its own record. A move's strikes have no limit.
 - A `storage` shipment is never delivered. Its goods leave on a `from_storage` one, which takes no new inventory.
