@@ -193,6 +193,28 @@ fn World.may_deliver(self, leg: Leg, things: [Thing], day: Int) -> Bool {
   @on(leg).any(thing => @is_under_way(thing))
 }
 
+// Returns the first fault that a receipt with this date would have for this thing.
+fn World.fault_in_signing(self, thing: Thing, leg: Leg, day: Int) -> Text? {
+  if @leg_of(thing) != leg { return "unknown_tag" }
+  if day > min(@first_day(leg) else day, @arrival_day(thing) else day) {
+    return if @status(thing) == "missing" { "declared_missing" } else { "already_delivered" }
+  }
+
+  if @last_receipt(thing)?.mover_id == @shipment(leg).mover_id { return "already_signed" }
+  if @is_signed_after([thing], day) { return "out_of_order" }
+  none
+}
+
+fn World.answer_to_signing(self, leg: Leg, things: [Thing], day: Int) -> Text {
+  if things.is_empty() { return "400 no_tags" }
+  for thing in things {
+    if @fault_in_signing(thing, leg, day) is some(fault) { return "409 {fault} {thing.tag}" }
+  }
+
+  claimed = things.first_where(thing => @standing(thing) is not none) else return "201"
+  "409 already_claimed {claimed.tag}"
+}
+
 fn World.answer_to_voiding(self, paper: MoverPaper) -> Text {
   if paper.things.any(thing => @last_receipt(thing) != paper) { return "409 not_latest" }
   for thing in paper.things {
@@ -304,13 +326,9 @@ fn World.list(edit self, thing: Thing, leg: Leg) -> Int {
 
 fn World.sign(edit self, leg: Leg, things: [Thing], day: Int) -> Int {
   (mover_id, mover_name) = (@shipment(leg).mover_id, @carriers[leg].name)
-  is_allowed = not @is_signed_after(things, day) and things.all(thing => {
-    @leg_of(thing) == leg and @is_under_way(thing) and @last_receipt(thing)?.mover_id != mover_id
-  })
-
   reply = @shipment(leg).sign(tags(things), date_of(day))
   status = reply.status()
-  expect status == if things.is_empty() { 400 } else if is_allowed { 201 } else { 409 }
+  expect refusal(reply) == @answer_to_signing(leg, things, day)
   if status == 201 {
     @receipts.push(MoverPaper { id: reply.int_at("id"), leg, mover_id, mover_name, day, things })
   }
@@ -619,6 +637,23 @@ test "papers that are entered late keep their own dates, but can't go out of ord
     (:lose_all(:urgent, 0), 201),
     (:deliver(:urgent, :lamp, :sofa, 2), 409),
     (:deliver(:urgent, :lamp, :sofa, 2), 201),
+  ])
+}
+
+test "a receipt that's entered after a delivery counts if it's dated by then" {
+  play([
+    (:deliver(:urgent, :lamp, :desk, 0), 201),
+    (:pick_up(:desk, :main, 0), 409),
+    (:pick_up(:desk, :main, 2), 201),
+    (:pick_up(:lamp, :urgent, 2), 409),
+    (:pick_up(:lamp, :urgent, 4), 201),
+    (:lose_all(:main, 0), 201),
+    (:hand_over(:main, :manuals, 1), 201),
+    (:void_receipt(0), 409),
+    (:file(:sofa, :family, :noon), 201),
+    (:hand_over(:main, :manuals, 4), 409),
+    (:void_latest(:urgent), 204),
+    (:void_receipt(1), 204),
   ])
 }
 

@@ -10,7 +10,7 @@ pub type Change =
   | add(shipment_id: Int, lines: List<Line>, elsewhere: Elsewhere)
   | correct(Tag, Entry)
   | strike(Tag)
-  | sign_for(shipment_id: Int, tags: Set<Tag>, receipt: Receipt)
+  | sign_for(shipment_id: Int, tags: Set<Tag>, receipt: Receipt, claimed: Set<Tag>)
   | void_receipt(receipt_id: Int, tags: Set<Tag>, previous: Map<Tag, Receipt>)
   | transfer(shipment_id: Int, kind: ShipmentKind, tags: Set<Tag>, stored: Set<Tag>)
   | deliver(shipment_id: Int, tags: Set<Tag>, delivery: Delivery)
@@ -23,8 +23,8 @@ pub fn Change.apply(self, edit items: Items) {
     :add(shipment_id, lines, elsewhere) => listing.add(edit items, shipment_id, lines, elsewhere)
     :correct(tag, entry) => listing.correct(edit items, tag, entry)
     :strike(tag) => listing.strike(edit items, tag)
-    :sign_for(shipment_id, tags, receipt) =>
-      custody.sign_for(edit items, shipment_id, tags, receipt)
+    :sign_for(shipment_id, tags, receipt, claimed) =>
+      custody.sign_for(edit items, shipment_id, tags, receipt, claimed)
     :void_receipt(receipt_id, tags, previous) =>
       custody.void_receipt(edit items, receipt_id, tags, previous)
     :transfer(shipment_id, kind, tags, stored) =>
@@ -49,7 +49,7 @@ pub spec fn Change.keeps_rules(self, before: Items, after: Items) -> Bool {
       @keeps_last_signer(tag, was, now)
         and @keeps_arrival(tag, was, now)
         and @keeps_claim_period(was, now)
-        and keeps_blame(was, now)
+        and @keeps_blame(tag, was, now)
     }
   }
 
@@ -109,7 +109,7 @@ spec fn Change.keeps_shipment(self, tag: Tag, was: Item, now: Item) -> Bool {
 // Voiding its last puts the one before back. Nothing else changes who answers for it.
 spec fn Change.keeps_last_signer(self, tag: Tag, was: Item, now: Item) -> Bool {
   match self {
-    :sign_for(_, tags, receipt) if tags.has(tag) => now.last_receipt == receipt
+    :sign_for(_, tags, receipt, _) if tags.has(tag) => now.last_receipt == receipt
       and (was.last_receipt?.signed_on else receipt.signed_on) <= receipt.signed_on
     :void_receipt(id, tags, previous) if tags.has(tag) =>
       was.last_receipt?.id == id and now.last_receipt == previous.get(tag)
@@ -138,9 +138,11 @@ spec fn Change.keeps_claim_period(self, was: Item, now: Item) -> Bool {
   }
 }
 
-// Once an item is missing or delivered, it can't be put on another shipment or another mover.
-spec fn keeps_blame(was: Item, now: Item) -> Bool {
+// Once an item is missing or delivered, it can't be put on another shipment. Only a receipt can put
+// it on another mover, and not while a claim holds it to the last one.
+spec fn Change.keeps_blame(self, tag: Tag, was: Item, now: Item) -> Bool {
+  may_shift = self is :sign_for(_, tags, _, claimed) and tags.has(tag) and not claimed.has(tag)
   if was.status() is :missing | :delivered {
-    now.shipment_id == was.shipment_id and now.last_receipt == was.last_receipt
+    now.shipment_id == was.shipment_id and (may_shift or now.last_receipt == was.last_receipt)
   }
 }

@@ -6,9 +6,19 @@ import ./tag { Tag }
 import ./weight
 
 // A mover takes these items of a shipment into its care, from the family or from the last mover.
-pub fn sign_for(edit items: Items, shipment_id: Int, tags: Set<Tag>, receipt: Receipt) {
+// The paper may be entered after their delivery. `claimed` has those whose claim holds them to
+// their last signer.
+pub fn sign_for(
+  edit items: Items,
+  shipment_id: Int,
+  tags: Set<Tag>,
+  receipt: Receipt,
+  claimed: Set<Tag>,
+) {
   claim succeeds == every tag in tags {
-    (old items).get(tag) is some(was) and may_sign_for(was, shipment_id, receipt)
+    (old items).get(tag) is some(was)
+      and may_sign_for(was, shipment_id, receipt)
+      and not claimed.has(tag)
   }
 
   claim weight.counted(items) == weight.counted(old items)
@@ -21,20 +31,29 @@ pub fn sign_for(edit items: Items, shipment_id: Int, tags: Set<Tag>, receipt: Re
     }
   }
 
-  // No signature shifts the blame for a loss, or touches another shipment.
+  // No signature shifts the blame for a claimed loss, or touches another shipment.
   claim every tag, was in old items {
-    if was.status() == :missing or was.shipment_id != shipment_id { items.get(tag) == was }
+    if claimed.has(tag) or was.shipment_id != shipment_id { items.get(tag) == was }
+  }
+
+  // Nobody takes the blame for a thing that was already lost on the day that they signed.
+  claim every tag, was in old items {
+    if was.due_with is some(due) and due.signed_on < receipt.signed_on { items.get(tag) == was }
   }
 
   for tag in tags {
     item = items.get(tag) else fail Refusal { reason: :unknown_tag, tag }
     if item.shipment_id != shipment_id { fail Refusal { reason: :unknown_tag, tag } }
-    check_under_way(tag, item)
+    check_under_way_on(tag, item, receipt.signed_on)
     if item.last_receipt?.mover_id == receipt.mover_id {
       fail Refusal { reason: :already_signed, tag }
     }
 
     check_date(tag, item, receipt.signed_on)
+  }
+
+  for tag in tags {
+    if claimed.has(tag) { fail Refusal { reason: :already_claimed, tag } }
   }
 
   for tag in tags {
@@ -53,7 +72,8 @@ pub fn sign_for(edit items: Items, shipment_id: Int, tags: Set<Tag>, receipt: Re
 
 spec fn may_sign_for(item: Item, shipment_id: Int, receipt: Receipt) -> Bool {
   item.shipment_id == shipment_id
-    and is_under_way(item)
+    and receipt.signed_on <= (item.due_with?.signed_on else receipt.signed_on)
+    and receipt.signed_on <= (item.came_with?.signed_on else receipt.signed_on)
     and item.last_receipt?.mover_id != receipt.mover_id
     and not is_signed_after(item, receipt.signed_on)
 }
@@ -299,6 +319,13 @@ fn check_under_way(tag: Tag, item: Item) {
     :delivered => fail Refusal { reason: :already_delivered, tag }
     :missing => fail Refusal { reason: :declared_missing, tag }
   }
+}
+
+// An item counts as under way up to and including the day that it came, or should have come.
+fn check_under_way_on(tag: Tag, item: Item, day: Date) {
+  was_due = item.due_with is some(due) and due.signed_on < day
+  had_come = item.came_with is some(came) and came.signed_on < day
+  if was_due or had_come { check_under_way(tag, item) }
 }
 
 fn check_date(tag: Tag, item: Item, signed_on: Date) {

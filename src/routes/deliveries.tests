@@ -61,8 +61,7 @@ test "when several parties act on a shipment at once, each item is accounted for
     expect replies.all(((_, status)) => status is 201 | 409)
     expect replies.count(reply => reply == ("deliver", 201)) == 1
     expect move.summary().int_at("items.missing") == if replies.has(("list", 201)) { 2 } else { 1 }
-    last_mover = if replies.has(("sign", 201)) { "Local" } else { "Atlas" }
-    expect move.item("RED-2").last_mover_name == last_mover
+    expect replies.has(("sign", 201)) and move.item("RED-2").last_mover_name == "Local"
   })
 }
 

@@ -59,8 +59,18 @@ fn sign(mover: Mover, edit tx: Tx, id: Int, new: Signature) -> Created<SignedRec
     returning *
     """))
   receipt = Receipt { id: signed.id.value, mover_id: signed.mover_id, signed_on: signed.signed_on }
-  item_store.update(edit tx, move, :sign_for(id, Set.of(new.tags), receipt))
+  claimed = claimed_among(edit tx, move, new.tags)
+  item_store.update(edit tx, move, :sign_for(id, Set.of(new.tags), receipt, claimed))
   Created(signed)
+}
+
+// Returns those of `tags` that have a standing claim, which names their last signer.
+fn claimed_among(edit tx: Tx, move: OpenMove, tags: [Tag]) -> Set<Tag> {
+  Set.of(tx.all<Tag>("""
+    select unnest({tags}::text[])
+    intersect
+    select tag from {access.standing_claims_of(move)}
+    """))
 }
 
 // A voided receipt stays on record.

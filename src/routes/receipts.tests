@@ -1,7 +1,7 @@
 import keys
 import tasks
 import server/scenarios { wait }
-import /src/scene { new_move, refusal, with_server }
+import /src/scene { TestMove, TestShipment, items_in, new_move, refusal, with_server }
 
 with scenarios
 with keys.Keys, keys.KeyChecks = scene.fake_keys()
@@ -151,14 +151,7 @@ test "when voidings race a hand-over and a loss, the latest unvoided receipt nam
     expect replies.all(((_, status)) => status is 201 | 204 | 409) and replies.has(("lose", 201))
     voidings = replies.count(reply => reply == ("void", 204))
     expect move.family.get("/moves/{move.id}/receipts").body.count("voided_by") == voidings
-    expect move.item("A-1").last_mover_name
-      == if replies.has(("sign", 201)) {
-        "Local"
-      } else if voidings == 1 {
-        "Vault"
-      } else {
-        "Atlas"
-      }
+    expect replies.has(("sign", 201)) and move.item("A-1").last_mover_name == "Local"
   })
 }
 
@@ -176,5 +169,157 @@ test "when a storage receipt races a transfer to the main load, only one of them
 
     expect statuses.sorted() is [201, 409] | [204, 409]
     expect move.item("N-1").shipment_id == if statuses.has(201) { stored.id } else { load.id }
+  })
+}
+
+// ## Receipts that are entered after the delivery
+
+data Release { move: TestMove, stored: TestShipment, load: TestShipment, delivery_id: Int }
+
+// Vault stored N-1 to N-4, and Atlas hasn't signed for them. Only N-1 came, on 2026-12-01.
+fn new_release() -> Release {
+  move = new_move("Ito")
+  stored = move.ship("storage", "Vault", ["N-1", "N-2", "N-3", "N-4"])
+  load = move.book("from_storage", "Atlas")
+  expect move.transfer(load, ["N-1", "N-2", "N-3", "N-4"]).status() == 204
+  delivery_id = move.deliver(load, ["N-1"], "2026-12-01").int_at("id")
+  Release { move, stored, load, delivery_id }
+}
+
+fn signers(move: TestMove) -> Text {
+  move.items().map(item => item.last_mover_name else "nobody").join(" ")
+}
+
+fn statuses_in(move: TestMove) -> Text { move.items().map(item => item.status).join(" ") }
+
+test "a late receipt names its mover, and changes no status, deadline or weight" {
+  with_server(() => {
+    Release { move, stored, load, .. } = new_release()
+    expect load.sign(["N-1", "n-02", "N-3"], "2026-11-28").status() == 201
+    expect signers(move) == "Atlas Atlas Atlas Vault"
+    expect move.items()[..3].all(item => item.last_signed_on == "2026-11-28")
+    expect move.item("N-1").delivered_on == "2026-12-01"
+
+    missing = items_in(move.officer.get("/missing-items"))
+    expect missing.map(item => "{item.tag} {item.last_mover_name else "nobody"}")
+      == ["N-2 Atlas", "N-3 Atlas", "N-4 Vault"]
+    expect missing.all(item => item.claim_due_on == "2027-05-30")
+
+    summary = move.summary()
+    expect summary.json_at("items") == `{"awaiting_pickup":0,"in_care":0,"delivered":1,"missing":3}`
+    expect summary.int_at("weight.counted_lb") == 400
+
+    chain = move.family.get("/moves/{move.id}/receipts?tag=N-2")
+    expect chain.int_at("items.size") == 2 and chain.int_at("items.0.mover_id") == stored.mover_id
+    expect chain.int_at("items.1.mover_id") == load.mover_id
+  })
+}
+
+test "a late receipt is dated from the item's last one to the day of the delivery" {
+  with_server(() => {
+    load = new_release().load
+    expect refusal(load.sign(["N-2"], "2026-12-02")) == "409 declared_missing N-2"
+    expect refusal(load.sign(["N-1"], "2026-12-02")) == "409 already_delivered N-1"
+    expect refusal(load.sign(["N-2"], "2023-05-31")) == "409 out_of_order N-2"
+    expect load.sign(["N-1", "N-2"], "2026-12-01").status() == 201
+    expect refusal(load.sign(["N-2"], "2026-12-01")) == "409 already_signed N-2"
+    expect refusal(load.sign(["N-2"], "2026-12-02")) == "409 declared_missing N-2"
+    expect refusal(load.sign(["N-2"], "2023-05-31")) == "409 already_signed N-2"
+  })
+}
+
+test "a receipt for an item that turned up is dated by the day that it should have come" {
+  with_server(() => {
+    Release { move, load, .. } = new_release()
+    expect move.deliver(load, ["N-2"], "2026-12-20").status() == 201
+    expect refusal(load.sign(["N-2"], "2026-12-10")) == "409 already_delivered N-2"
+    expect load.sign(["N-2"], "2026-11-28").status() == 201
+    found = move.item("N-2")
+    expect found.last_mover_name == "Atlas"
+    expect found.expected_on == "2026-12-01" and found.delivered_on == "2026-12-20"
+  })
+}
+
+test "a late receipt comes from the assigned mover, and is refused whole" {
+  with_server(() => {
+    Release { move, stored, load, .. } = new_release()
+    expect TestShipment { ..copy stored, id: load.id }.sign(["N-2"], "2026-11-28").status() == 404
+    expect refusal(stored.sign(["N-2"], "2026-11-28")) == "409 unknown_tag N-2"
+    expect refusal(load.sign(["N-2", "Z-9"], "2026-11-28")) == "409 unknown_tag Z-9"
+    expect signers(move) == "Vault Vault Vault Vault"
+    expect move.family.get("/moves/{move.id}/receipts").int_at("items.size") == 1
+  })
+}
+
+test "a late receipt is voided only after the delivery is" {
+  with_server(() => {
+    Release { move, load, delivery_id, .. } = new_release()
+    receipt_id = load.sign(["N-2", "N-3"], "2026-11-28").int_at("id")
+    expect refusal(move.void_receipt(receipt_id)) == "409 declared_missing N-2"
+    expect move.void(delivery_id).status() == 204
+    expect statuses_in(move) == "in_care in_care in_care in_care"
+    expect signers(move) == "Vault Atlas Atlas Vault"
+    expect move.void_receipt(receipt_id).status() == 204
+    expect signers(move) == "Vault Vault Vault Vault"
+  })
+}
+
+test "one receipt may list an item that came with another shipment, and one that awaits pickup" {
+  with_server(() => {
+    move = new_move("Ito")
+    (load, urgent) = (move.book("main", "Coast"), move.book("urgent", "Atlas"))
+    expect load.list(["A-1", "A-2"]).status() == 201 and urgent.list(["B-1"]).status() == 201
+    expect move.deliver(urgent, ["B-1", "A-1"], "2026-03-01").status() == 201
+    expect refusal(load.sign(["A-1", "A-2"], "2026-03-02")) == "409 already_delivered A-1"
+    expect move.item("A-2").status == "awaiting_pickup"
+    expect load.sign(["A-1", "A-2"], "2026-02-20").status() == 201
+    expect statuses_in(move) == "delivered in_care delivered"
+    expect signers(move) == "Coast Coast nobody"
+  })
+}
+
+test "an open claim keeps a late receipt out, until it's withdrawn" {
+  with_server(() => {
+    Release { move, load, .. } = new_release()
+    expect move.file(move.family, [("N-2", 100)]).status() == 201
+    expect refusal(load.sign(["N-3", "N-2"], "2026-11-28")) == "409 already_claimed N-2"
+    expect refusal(load.sign(["N-2"], "2026-12-02")) == "409 declared_missing N-2"
+    expect refusal(load.sign(["N-2", "Z-9"], "2026-11-28")) == "409 unknown_tag Z-9"
+    expect signers(move) == "Vault Vault Vault Vault"
+    expect load.sign(["N-3"], "2026-11-28").status() == 201
+
+    expect move.withdraw(move.family, ["N-2"]).status() == 204
+    expect load.sign(["N-2"], "2026-11-28").status() == 201
+    expect move.file(move.family, [("N-2", 100)]).status() == 201
+    expect move.claims().map(seen => "{seen.status} {seen.mover_name else "nobody"}")
+      == ["withdrawn Vault", "open Atlas"]
+  })
+}
+
+test "a recovered claim keeps a late receipt out too, since it may reopen" {
+  with_server(() => {
+    Release { move, load, .. } = new_release()
+    expect move.file(move.family, [("N-2", 100)]).status() == 201
+    found_id = move.deliver(load, ["N-2"], "2026-12-20").int_at("id")
+    expect refusal(load.sign(["N-2"], "2026-11-28")) == "409 already_claimed N-2"
+    expect move.void(found_id).status() == 204
+    expect move.claims()[0].status == "open" and move.claims()[0].mover_name == "Vault"
+    expect move.item("N-2").last_mover_name == "Vault"
+  })
+}
+
+test "when a late receipt races a filing, the claim names whoever has last signed" {
+  with_server(() => {
+    Release { move, load, .. } = new_release()
+    first = each(0..2)
+    replies = tasks.map_index(2, i => if i == first {
+      refusal(load.sign(["N-2"], "2026-11-28"))
+    } else {
+      refusal(move.file(move.family, [("N-2", 100)]))
+    })
+
+    signer = move.item("N-2").last_mover_name
+    expect replies[first] == if signer == "Atlas" { "201" } else { "409 already_claimed N-2" }
+    expect replies[1 - first] == "201" and move.claims()[0].mover_name == signer
   })
 }
