@@ -333,6 +333,19 @@ pub Migrations is db.Schema {
         """,
     ),
     db_rules.on_delete("claims_stay", "claim", "false"),
+
+    // A settled claim never reopens, so its item may take a receipt that's entered late.
+    db_rules.on_insert(
+      "unsettled_item_gains_no_receipt",
+      "receipt",
+      """
+        not exists (
+          select tag from claim
+          where move_id = new.move_id and withdrawn_by is null and paid_cents is null
+          intersect select unnest(new.tags))
+        """,
+    ),
+    db_rules.drop("claimed_item_gains_no_receipt"),
   ]
 }
 

@@ -267,7 +267,7 @@ test "the database lets no paper undo a claimed loss, or shift the blame for it"
       """)
     expect undone.contains("claimed_loss_stays")
     expect let_off.contains("claimed_item_loses_no_receipt")
-    expect signed_again.contains("claimed_item_gains_no_receipt")
+    expect signed_again.contains("unsettled_item_gains_no_receipt")
   })
 }
 

@@ -211,7 +211,7 @@ fn World.answer_to_signing(self, leg: Leg, things: [Thing], day: Int) -> Text {
     if @fault_in_signing(thing, leg, day) is some(fault) { return "409 {fault} {thing.tag}" }
   }
 
-  claimed = things.first_where(thing => @standing(thing) is not none) else return "201"
+  claimed = things.first_where(thing => @has_unsettled_claim(thing)) else return "201"
   "409 already_claimed {claimed.tag}"
 }
 
@@ -262,17 +262,25 @@ fn World.expected_claim(self, paper: ClaimPaper) -> SeenClaim {
     else => panic("a claim stands on an item that's under way")
   }
 
-  // While a claim stands, it names whoever has last signed for its item by now.
+  // Until a claim is settled, it names whoever has last signed for its item by now.
   SeenClaim {
     ..paper.form,
     status,
-    mover_id: @last_receipt(paper.thing)?.mover_id,
+    mover_id: if status == "settled" {
+      paper.form.mover_id
+    } else {
+      @last_receipt(paper.thing)?.mover_id
+    },
     recovered_on: @arrival_day(paper.thing).map(date_of),
   }
 }
 
 fn World.has_open_claim(self, thing: Thing) -> Bool {
   @claims.any(paper => paper.thing == thing and @expected_claim(paper).status == "open")
+}
+
+fn World.has_unsettled_claim(self, thing: Thing) -> Bool {
+  @standing(thing) is some(at) and @claims[at].form.settled_by is none
 }
 
 // ## Actions
@@ -731,6 +739,23 @@ test "a claim outlasts its deadline and its item's return, but a family can't fi
     (:file(:sofa, :family, :before_noon), 409),
     (:file(:sofa, :officer, :noon), 201),
     (:settle(:sofa, :all), 204),
+  ])
+}
+
+test "a late receipt is taken once its items' claims are settled or withdrawn" {
+  play([
+    (:lose_all(:main, 0), 201),
+    (:file(:desk, :family, :noon), 201),
+    (:pick_up(:desk, :main, 2), 409),
+    (:settle(:desk, :half), 204),
+    (:pick_up(:desk, :main, 4), 201),
+    (:void_receipt(0), 409),
+    (:lose_all(:urgent, 0), 201),
+    (:file(:lamp, :family, :noon), 201),
+    (:withdraw(:lamp, :family), 204),
+    (:pick_up(:lamp, :urgent, 3), 201),
+    (:withdraw(:desk, :officer), 204),
+    (:file(:desk, :officer, :noon), 201),
   ])
 }
 

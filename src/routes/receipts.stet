@@ -59,17 +59,15 @@ fn sign(mover: Mover, edit tx: Tx, id: Int, new: Signature) -> Created<SignedRec
     returning *
     """))
   receipt = Receipt { id: signed.id.value, mover_id: signed.mover_id, signed_on: signed.signed_on }
-  claimed = claimed_among(edit tx, move, new.tags)
+  claimed = unsettled_among(edit tx, move, new.tags)
   item_store.update(edit tx, move, :sign_for(id, Set.of(new.tags), receipt, claimed))
   Created(signed)
 }
 
-// Returns those of `tags` that have a standing claim, which names their last signer.
-fn claimed_among(edit tx: Tx, move: OpenMove, tags: [Tag]) -> Set<Tag> {
+// Returns those of `tags` whose claim is open, or could reopen, and so has to name the last signer.
+fn unsettled_among(edit tx: Tx, move: OpenMove, tags: [Tag]) -> Set<Tag> {
   Set.of(tx.all<Tag>("""
-    select unnest({tags}::text[])
-    intersect
-    select tag from {access.standing_claims_of(move)}
+    select tag from {access.standing_claims_of(move)} where paid_cents is null and tag = any({tags})
     """))
 }
 

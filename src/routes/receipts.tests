@@ -308,6 +308,18 @@ test "a recovered claim keeps a late receipt out too, since it may reopen" {
   })
 }
 
+test "a settled claim lets a late receipt in, and stays as it was" {
+  with_server(() => {
+    Release { move, load, .. } = new_release()
+    expect move.file(move.family, [("N-2", 100), ("N-3", 100), ("N-4", 100)]).status() == 201
+    expect move.settle(move.officer, [("N-2", 100), ("N-3", 0)]).status() == 204
+    claims = move.claims()
+    expect refusal(load.sign(["N-2", "N-3", "N-4"], "2026-11-28")) == "409 already_claimed N-4"
+    expect load.sign(["N-2", "N-3"], "2026-11-28").status() == 201
+    expect signers(move) == "Vault Atlas Atlas Vault" and move.claims() == claims
+  })
+}
+
 test "when a late receipt races a filing, the claim names whoever has last signed" {
   with_server(() => {
     Release { move, load, .. } = new_release()
