@@ -179,6 +179,34 @@ def largest_claim(officer):
     call(officer, "POST", void)
 
 
+def largest_late_receipt(officer):
+    move, family = open_move(officer)
+    load, atlas = book(officer, move, "main")
+    tags = [f"{'L' * 20}-{999_999_999 - n}" for n in range(MAX_ITEMS)]
+    for start in range(0, MAX_ITEMS, 4500):
+        call(atlas, "POST", f"{load}/items", inventory(tags[start:start + 4500], "📦" * 200))
+    call(family, "POST", f"{load}/deliveries", signature([], "2026-12-01"))
+
+    def check_all_name(mover_id):
+        missing = all_pages(family, "/missing-items")
+        listed = [(item["tag"], item["last_mover_id"], item["claim_due_on"]) for item in missing]
+        assert listed == [(tag, mover_id, "2027-05-30") for tag in tags]
+
+    check_all_name(None)
+    check_all_name(call(atlas, "POST", f"{load}/receipts", signature(tags, "2026-11-01"))["mover_id"])
+
+    # The next mover's paper waits for the last of the claims to be settled.
+    local_id, local = add_party("mover")
+    call(officer, "PUT", f"{load}/mover", {"mover_id": local_id})
+    call(officer, "POST", f"{move}/claims", amounts(tags, claimed_cents=1))
+    for settled in [tags[:-1], tags[-1:]]:
+        status, refusal = send(local, "POST", f"{load}/receipts", signature(tags, "2026-11-02"))
+        assert (status, refusal["code"], refusal["field"]) == (409, "already_claimed", settled[0]), refusal
+        call(officer, "POST", f"{move}/settlements", amounts(settled, paid_cents=1))
+    call(local, "POST", f"{load}/receipts", signature(tags, "2026-11-02"))
+    check_all_name(local_id)
+
+
 def race(token, path, body, success, refusal):
     """Sends one request to both servers at once. One has to succeed, and the other to refuse it."""
     with ThreadPoolExecutor(2) as pool:
@@ -201,6 +229,20 @@ def ordinary_move(officer):
     assert call(officer, "GET", move)["claims"] == {"open_cents": 500, "paid_cents": 300}
 
 
+def receipt_races_claim(officer):
+    move, family = open_move(officer)
+    load, mover = book(officer, move, "main")
+    call(mover, "POST", f"{load}/items", inventory(["RED-1"]))
+    call(family, "POST", f"{load}/deliveries", signature([], "2023-02-01"))
+    with ThreadPoolExecutor(2) as pool:
+        signing = pool.submit(send, mover, "POST", f"{load}/receipts", signature(["RED-1"], "2023-01-01"), PORTS[1])
+        call(officer, "POST", f"{move}/claims", amounts(["RED-1"], claimed_cents=500))
+    status, reply = signing.result()
+    assert (status, reply.get("code")) in [(201, None), (409, "already_claimed")], reply
+    [item], [claim] = all_pages(family, "/missing-items"), all_pages(family, "/claims")
+    assert claim["mover_id"] == item["last_mover_id"] == reply.get("mover_id"), (claim, item, reply)
+
+
 def main():
     servers = [
         subprocess.Popen(os.environ["PROGRAM"], env={**os.environ, "ADMIN_TOKEN": ADMIN, "PORT": str(port)})
@@ -212,8 +254,10 @@ def main():
         _, officer = add_party("officer")
         largest_move(officer)
         largest_claim(officer)
+        largest_late_receipt(officer)
         with ThreadPoolExecutor(8) as pool:
             list(pool.map(ordinary_move, [officer] * 32))
+            list(pool.map(receipt_races_claim, [officer] * 32))
     finally:
         for server in servers:
             server.terminate()
