@@ -50,6 +50,7 @@ pub spec fn Change.keeps_rules(self, before: Items, after: Items) -> Bool {
         and @keeps_arrival(tag, was, now)
         and @keeps_claim_period(was, now)
         and @keeps_blame(tag, was, now)
+        and (is_signed_too_late(was) or not is_signed_too_late(now))
     }
   }
 
@@ -136,6 +137,13 @@ spec fn Change.keeps_claim_period(self, was: Item, now: Item) -> Bool {
     :void_delivery(id) if was.due_with?.id == id => now.due_with is none
     else => now.due_with == was.due_with
   }
+}
+
+// Its last receipt is dated after it came, or should have come. No change makes that so.
+spec fn is_signed_too_late(item: Item) -> Bool {
+  item.last_receipt is some(last)
+    and ((item.due_with is some(due) and due.signed_on < last.signed_on)
+      or (item.came_with is some(came) and came.signed_on < last.signed_on))
 }
 
 // Once an item is missing or delivered, it can't be put on another shipment. Only a receipt can put

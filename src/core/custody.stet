@@ -36,6 +36,13 @@ pub fn sign_for(
     if claimed.has(tag) or was.shipment_id != shipment_id { items.get(tag) == was }
   }
 
+  // However late the paper comes in, it hides no loss and undoes no delivery.
+  claim every tag, was in old items {
+    if was.status() is :missing | :delivered {
+      items.get(tag) is some(now) and now.status() == was.status() and now.due_with == was.due_with
+    }
+  }
+
   // Nobody takes the blame for a thing that was already lost on the day that they signed.
   claim every tag, was in old items {
     if was.due_with is some(due) and due.signed_on < receipt.signed_on { items.get(tag) == was }
