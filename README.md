@@ -68,7 +68,7 @@ api $family GET /claims
 | `PATCH /shipments/:id/items/:tag` | mover, officer | `description`, `weight_lb` or `is_work_equipment` |
 | `DELETE /shipments/:id/items/:tag` | mover, officer | Strikes an item that awaits pickup |
 | `GET /moves/:id/strikes` | family, officer | Each struck line as it stood, oldest first, with `struck_by` and `struck_on` |
-| `POST /shipments/:id/receipts` | mover | `signed_by`, `signed_on` and the `tags` that it took |
+| `POST /shipments/:id/receipts` | mover | `signed_by`, `signed_on` and the `tags` that it took. They may be missing or delivered already, if it's dated no later than they came or should have come |
 | `GET /moves/:id/receipts` | family, officer | With `?tag=`, one item's chain of custody. A voided receipt has a `voided_by` |
 | `POST /moves/:move_id/receipts/:id/void` | officer | Undoes a receipt that was entered by mistake. First void its items' later receipts and deliveries |
 | `POST /shipments/:id/deliveries` | family | `signed_by`, `signed_on` and the `tags` that came. The rest are then missing |
@@ -84,11 +84,14 @@ A list has up to 200 `items`, or `?limit=`, and a `next` to send as `?after=` if
 ## Transfers have no date
 If an item is transferred to a shipment that has already arrived, but whose delivery isn't entered yet, that older delivery declares it missing. Its claim period may then be over already. To mend that, an officer voids the delivery and transfers the item away, and the family enters the delivery again.
 
+## A claim holds up a late receipt
+A claim names the mover who had last signed when it was filed. So while an item's claim is `open` or `recovered`, a receipt that lists it gets 409 `already_claimed`. To mend that, withdraw the claim, have the mover enter the receipt, and file again. After the deadline only an officer can file, and the new claim is marked late. A settled claim doesn't hold a receipt up, and goes on naming the earlier mover.
+
 ## A second warehouse can tag goods again
 A `storage` shipment that takes over stored goods may also list new ones. If its mover lists the stored goods again under new tags, the service can't tell, and they count twice. To mend that, an officer voids any receipt for the second tag, and strikes it.
 
 ## What a mover can learn
-A mover sees the shipments that it's assigned, and everything about the items on them, including the last mover who signed for one, and the day that it came, even with another shipment. Of the move's other shipments it can learn:
+A mover sees the shipments that it's assigned, and everything about the items on them, including the last mover who signed for one, and the day that it came, even with another shipment. It sees no claims, but a receipt that's refused with `already_claimed` tells it that one of those items has an unsettled one. Of the move's other shipments it can learn:
 - **Which tags are in use.** Listing one is refused with `tag_taken`. That doesn't say which shipment has it, what it is or what became of it.
 - **How many items they hold in all,** from how long a list has to be for the move's quota of 10,000 to refuse it with `too_many_items`. It needn't save any item to find that out.
 - **Whether a voided receipt lists one of its own tags,** since correcting or striking that item is refused with `officer_only`. That doesn't say whose receipt it was.
@@ -103,7 +106,9 @@ Ids, and the `next` of a page, come from counters that the whole service shares.
 - An item's last signer changes only by a receipt that lists it, which is dated no earlier than the one before, or by voiding its last receipt.
 - An item is delivered only by a delivery that lists it, and not again unless that one is voided.
 - An item's claim period starts with the first delivery of its own shipment, and only voiding that delivery undoes it.
-- So a missing item stays missing until the family signs for it, or the delivery that left it out is voided. Meanwhile it keeps its shipment and its last signer.
+- So a missing item stays missing until the family signs for it, or the delivery that left it out is voided. Meanwhile it keeps its shipment.
+- A receipt never changes the status, the deadline or the weight of a missing or delivered item. Nothing else changes such an item's last signer, and a receipt doesn't if the item was found to have an unsettled claim.
+- No change leaves an item with a last receipt that's dated after it came, or should have come, unless that was so already.
 - Only listing, correcting or striking an item changes the counted weight. A receipt, a transfer, a delivery or a voiding never does.
 
 **Proved of each rule in src/core/,** for any inventory:
@@ -117,7 +122,7 @@ Ids, and the `next` of a page, come from counters that the whole service shares.
 - A settlement is accepted exactly when each item is still missing, and has an unsettled standing claim for at least that much.
 - A withdrawal is accepted exactly when each item has a standing claim, which for a family has to be open. So a family can't set a settlement aside.
 
-**The proofs stop** at the items in memory. They take on trust that the right rows were loaded, that the SQL saves what it's given, and that a route passes on the paper that it stored. A change loads only the items that it names or may alter. Choosing those, finding that a tag is taken or an item is stored or claimed, and counting a move's items are only tested. So is that each route for claims asks its rule, with the caller's role and the time. Finding the receipt that an item goes back to isn't proved either, but the database checks it. The compiler checks that one function writes all items, apart from what src/access.stet, which declares the tables, might do itself.
+**The proofs stop** at the items in memory. They take on trust that the right rows were loaded, that the SQL saves what it's given, and that a route passes on the paper that it stored. A change loads only the items that it names or may alter. Choosing those, finding that a tag is taken or an item is stored or claimed, whether that claim is settled, and counting a move's items are only tested. So is that each route for claims asks its rule, with the caller's role and the time. Finding the receipt that an item goes back to isn't proved either, but the database checks it. The compiler checks that one function writes all items, apart from what src/access.stet, which declares the tables, might do itself.
 
 **Checked by the database before each commit,** whoever writes:
 - A tag is listed once in a move.
@@ -128,13 +133,13 @@ Ids, and the `next` of a page, come from counters that the whole service shares.
 - No item is deleted while it's missing or signed for.
 - No item is deleted without a strike of its own, which has its line as it stood and names an account. No strike is changed or deleted.
 - An item has at most one standing claim, and no claim is paid more than it asks.
-- A claim is filed for a missing item, and names its last signer, if any. While it stands, the delivery that started its period isn't voided, and no receipt that lists its item is added or voided. So an open claim's item is still missing, and has the same last signer.
+- A claim is filed for a missing item, and names its last signer, if any. While it stands, the delivery that started its period isn't voided, and no receipt that lists its item is voided. None is added until it's settled or withdrawn. So an open claim's item is still missing, and has the same last signer.
 - No claim is changed or deleted, except that it can be settled once and withdrawn once.
 
 **Only tested:**
 - The routes' own refusals: a date in the future, delivering a `storage` shipment, adding to a delivered or `from_storage` one, voiding any but the latest delivery or one that a claim rests on, and a mover's edit of a line that's left to an officer.
 - Reading tags, loading and saving items, and what the replies show. A plain model of the paperwork checks every item's status, mover and dates, and the move's counts, weights, strikes and claims, after each step.
-- Which tag and fault a request about claims is refused for, the status that a claim is listed with, and a move's totals of cents.
+- Which tag and fault a receipt or a request about claims is refused for, the status that a claim is listed with, and a move's totals of cents.
 - That a strike, a claim and a settlement have today's date, and that they, a withdrawal and a voiding name the caller.
 - Who may see and do what. Two tests change what's on another mover's shipment, and compare all that a mover is sent. They stay under the quota, keep the counters out of it and don't compare timing.
 - Races and retries.
