@@ -102,27 +102,35 @@ Ids, and the `next` of a page, come from counters that the whole service shares.
 **Proved of every change to items that's saved,** whichever route asks for it (src/core/change.stet):
 - Only listing adds an item, and it starts out awaiting pickup. Only its own strike removes one, and only while it awaits pickup.
 - An item's description, weight and exemption change only by its correction, and its shipment only by its transfer.
-- An item that was found to be stored is never transferred to an `urgent` or `main` shipment, wherever it is now.
+- A stored item is never transferred to an `urgent` or `main` shipment, wherever it is now. It counts as stored only once a mover has signed for it on a `storage` shipment. A mover who already has it in its care can't sign again, so this doesn't cover what that mover takes into its own warehouse.
 - An item's last signer changes only by a receipt that lists it, which is dated no earlier than the one before, or by voiding its last receipt.
 - An item is delivered only by a delivery that lists it, and not again unless that one is voided.
 - An item's claim period starts with the first delivery of its own shipment, and only voiding that delivery undoes it.
 - So a missing item stays missing until the family signs for it, or the delivery that left it out is voided. Meanwhile it keeps its shipment.
-- A receipt never changes the status, the deadline or the weight of a missing or delivered item. Nothing else changes such an item's last signer, and a receipt doesn't if the item was found to have an unsettled claim.
-- No change leaves an item with a last receipt that's dated after it came, or should have come, unless that was so already.
+- A receipt never changes the status, the deadline or the weight of a missing or delivered item.
+- Only a receipt changes the last signer of a missing or delivered item, and not while the item's claim is `open` or `recovered`.
+- An item never comes to name a mover who signed after the day that it came, or should have come.
 - Only listing, correcting or striking an item changes the counted weight. A receipt, a transfer, a delivery or a voiding never does.
 
-**Proved of each rule in src/core/,** for any inventory:
+**Proved of each rule in src/core/,** for any inventory. A route may refuse a request that its rule accepts, for the reasons under "Only tested". A claim stands until it's withdrawn.
 - An item has one status. It's missing exactly when a delivery should have included it and none did.
-- A list of items, a correction, a strike, a receipt, its voiding, a transfer or a delivery is accepted exactly when the items allow it. So a valid one isn't refused there, and a missing item is never transferred or struck.
-- A shipment that has an outstanding item and no delivery yet can be reported lost, on any date from its items' last receipt on, even if its mover signed for nothing.
-- After a delivery is accepted, each outstanding item of its shipment is delivered if the family listed it, and otherwise missing.
+- A list of items, a correction, a strike, a receipt, its voiding, a transfer or a delivery is accepted exactly when the items allow it. So the rules refuse no valid one, and a missing item is never transferred or struck.
+- A shipment with no delivery yet, and an item that hasn't come, can be reported lost, even if its mover signed for nothing. The date can't be before its items' last receipt. The route refuses this for a `storage` shipment, so goods lost there have to be transferred to a `from_storage` one first.
+- After a delivery, each of its shipment's items that hadn't come yet is delivered if the family listed it, and otherwise missing.
 - Every missing item has a deadline, one whole claim period after the delivery that should have included it.
 - The counted weight has each tag once and no work equipment, and the excess is the part of it over the allowance.
-- A filing is accepted exactly when each of its items is missing and has no standing claim, and, for a family, its claim period hasn't ended in the last time zone. A claim is late exactly when it has.
+- Claims can be filed exactly when each item is missing and has no standing claim. A family also has to file before 12:00 UTC on the day after the deadline, and a claim is late exactly when it's filed from then on.
 - A settlement is accepted exactly when each item is still missing, and has an unsettled standing claim for at least that much.
 - A withdrawal is accepted exactly when each item has a standing claim, which for a family has to be open. So a family can't set a settlement aside.
 
-**The proofs stop** at the items in memory. They take on trust that the right rows were loaded, that the SQL saves what it's given, and that a route passes on the paper that it stored. A change loads only the items that it names or may alter. Choosing those, finding that a tag is taken or an item is stored or claimed, whether that claim is settled, and counting a move's items are only tested. So is that each route for claims asks its rule, with the caller's role and the time. Finding the receipt that an item goes back to isn't proved either, but the database checks it. The compiler checks that one function writes all items, apart from what src/access.stet, which declares the tables, might do itself.
+**The proofs stop** at the items in memory. They take on trust that the right rows were loaded, that the SQL saves what it's given, and that a route checks the same receipt or delivery that it stores. These jobs are only tested:
+- Choosing which items a change loads, and counting a move's items.
+- Finding that a tag is taken, that an item is stored or claimed, and whether its claim is settled.
+- Finding the receipt that an item goes back to when its last is voided. The database checks this too.
+- Saving a claim, a settlement or a withdrawal, with the right item and amount. What's proved is only whether it's accepted, given the caller's role and the time, which the route supplies.
+- Sorting the missing list by deadline, and narrowing it. The database works the deadline out again for that.
+
+The compiler checks that one function writes all items, apart from what src/access.stet, which declares the tables, might do itself.
 
 **Checked by the database before each commit,** whoever writes:
 - A tag is listed once in a move.
@@ -133,11 +141,11 @@ Ids, and the `next` of a page, come from counters that the whole service shares.
 - No item is deleted while it's missing or signed for.
 - No item is deleted without a strike of its own, which has its line as it stood and names an account. No strike is changed or deleted.
 - An item has at most one standing claim, and no claim is paid more than it asks.
-- A claim is filed for a missing item, and names its last signer, if any. While it stands, the delivery that started its period isn't voided, and no receipt that lists its item is voided. None is added until it's settled or withdrawn. So an open claim's item is still missing, and has the same last signer.
+- A claim is filed for a missing item, and names its last signer, if any. While it stands, the delivery that started its period isn't voided, and no receipt that lists its item is voided. No new receipt lists its item until the claim is settled or withdrawn. So an open claim's item is still missing, and has the same last signer.
 - No claim is changed or deleted, except that it can be settled once and withdrawn once.
 
 **Only tested:**
-- The routes' own refusals: a date in the future, delivering a `storage` shipment, adding to a delivered or `from_storage` one, voiding any but the latest delivery or one that a claim rests on, and a mover's edit of a line that's left to an officer.
+- The routes' own refusals: a repeated tag, a receipt with no tags, a date in the future, delivering a `storage` shipment, adding to a delivered or `from_storage` one, voiding any but the latest delivery or one that a claim rests on, and a mover's edit of a line that's left to an officer.
 - Reading tags, loading and saving items, and what the replies show. A plain model of the paperwork checks every item's status, mover and dates, and the move's counts, weights, strikes and claims, after each step.
 - Which tag and fault a receipt or a request about claims is refused for, the status that a claim is listed with, and a move's totals of cents.
 - That a strike, a claim and a settlement have today's date, and that they, a withdrawal and a voiding name the caller.
