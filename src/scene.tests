@@ -48,7 +48,10 @@ pub fn new_move(name: Str, allowance_lb: Int = 1000) -> TestMove {
 
 // Books a shipment with a new mover.
 pub fn TestMove.book(self, kind: Str, mover_name: Str) -> TestShipment {
-  mover = add_party(mover_name, "mover")
+  @book_with(kind, add_party(mover_name, "mover"))
+}
+
+pub fn TestMove.book_with(self, kind: Str, mover: Party) -> TestShipment {
   body = json.object().put("kind", kind).put("mover_id", mover.id).finish()
   TestShipment {
     id: @officer.post("/moves/{@id}/shipments", body).int_at("id"),

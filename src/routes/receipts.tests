@@ -1,7 +1,7 @@
 import keys
 import tasks
 import server/scenarios { wait }
-import /src/scene { TestMove, TestShipment, items_in, new_move, refusal, with_server }
+import /src/scene { TestMove, TestShipment, add_party, items_in, new_move, refusal, with_server }
 
 with scenarios
 with keys.Keys, keys.KeyChecks = scene.fake_keys()
@@ -169,6 +169,36 @@ test "when a storage receipt races a transfer to the main load, only one of them
 
     expect statuses.sorted() is [201, 409] | [204, 409]
     expect move.item("N-1").shipment_id == if statuses.has(201) { stored.id } else { load.id }
+  })
+}
+
+test "goods that a mover takes into its own warehouse are stored, until that receipt is voided" {
+  with_server(() => {
+    (move, atlas) = (new_move("Ito", allowance_lb: 500), add_party("Atlas", "mover"))
+    (load, stored) = (move.book_with("main", atlas), move.book_with("storage", atlas))
+    expect load.list(["A-1"], weight_lb: 400).status() == 201
+    pickup_id = load.sign(["A-1"], "2024-01-10").int_at("id")
+    expect move.transfer(stored, ["A-1"]).status() == 204
+
+    expect refusal(stored.sign(["A-1"], "2024-01-09")) == "409 out_of_order A-1"
+    intake = stored.sign(["A-1"], "2024-01-12")
+    expect intake.status() == 201
+    expect refusal(stored.sign(["A-1"], "2024-01-12")) == "409 already_signed A-1"
+    expect move.item("A-1").status == "in_care" and move.item("A-1").last_signed_on == "2024-01-12"
+    expect move.family.get("/moves/{move.id}/receipts?tag=A-1").int_at("items.size") == 2
+    expect move.summary().int_at("weight.counted_lb") == 400
+
+    (onward, release) = (move.book("main", "Coast"), move.book_with("from_storage", atlas))
+    expect refusal(move.transfer(onward, ["A-1"])) == "409 stored_goods A-1"
+    expect move.transfer(release, ["A-1"]).status() == 204
+    expect refusal(release.sign(["A-1"], "2026-11-28")) == "409 already_signed A-1"
+    expect move.summary().int_at("weight.counted_lb") == 400
+
+    expect refusal(move.void_receipt(pickup_id)) == "409 not_latest"
+    expect move.void_receipt(intake.int_at("id")).status() == 204
+    expect move.item("A-1").last_mover_name == "Atlas"
+    expect move.item("A-1").last_signed_on == "2024-01-10"
+    expect move.transfer(onward, ["A-1"]).status() == 204
   })
 }
 
