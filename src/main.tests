@@ -52,6 +52,7 @@ type ReceiptsAgo = Int where 0 <= it <= 4
 
 type Action =
   | hand_over(Leg, overlooked: Thing, DaysAgo)
+  | share_mover(Leg, from: Leg)
   | pick_up(Thing, Leg, DaysAgo)
   | deliver(Leg, lost: Thing, stray: Thing?, DaysAgo)
   | lose_all(Leg, DaysAgo)
@@ -200,7 +201,10 @@ fn World.fault_in_signing(self, thing: Thing, leg: Leg, day: Int) -> Text? {
     return if @status(thing) == "missing" { "declared_missing" } else { "already_delivered" }
   }
 
-  if @last_receipt(thing)?.mover_id == @shipment(leg).mover_id { return "already_signed" }
+  if @last_receipt(thing) is some(last) and last.mover_id == @shipment(leg).mover_id {
+    if leg != :storage or last.leg == :storage { return "already_signed" }
+  }
+
   if @is_signed_after([thing], day) { return "out_of_order" }
   none
 }
@@ -295,6 +299,7 @@ fn World.act(edit self, action: Action) -> Int? {
       @carriers[leg] = Carrier { name, shipment: @move.hand_over(@shipment(leg), name) }
       @sign(leg, @still_on(leg, overlooked), @today - days_ago)
     }
+    :share_mover(leg, from) => @share_mover(leg, from)
     :pick_up(thing, leg, days_ago) => @sign(leg, [thing], @today - days_ago)
     :deliver(leg, lost, stray, days_ago) => {
       var things = @still_on(leg, lost)
@@ -317,6 +322,16 @@ fn World.act(edit self, action: Action) -> Int? {
       none
     }
   }
+}
+
+// Assigns a shipment to the mover who has another.
+fn World.share_mover(edit self, leg: Leg, from: Leg) -> Int {
+  shipment = TestShipment { ..copy @shipment(from), id: @shipment(leg).id }
+  body = json.object().put("mover_id", shipment.mover_id).finish()
+  status = @move.officer.put("/shipments/{shipment.id}/mover", body).status()
+  expect status == 200
+  @carriers[leg] = Carrier { name: @carriers[from].name, shipment }
+  status
 }
 
 fn World.list(edit self, thing: Thing, leg: Leg) -> Int {
@@ -719,6 +734,26 @@ test "a voided receipt stores nothing, but keeps its tags from every mover's edi
     (:correct(:lamp, :mover, :describe), 204),
     (:pick_up(:canoe, :urgent, 0), 201),
     (:void_receipt(0), 204),
+  ])
+}
+
+test "a mover signs again for what it holds only to take it into its warehouse" {
+  play([
+    (:share_mover(:storage, :main), 200),
+    (:share_mover(:from_storage, :main), 200),
+    (:transfer(:sofa, :storage), 204),
+    (:pick_up(:sofa, :storage, 0), 201),
+    (:transfer(:sofa, :main), 409),
+    (:transfer(:sofa, :from_storage), 204),
+    (:pick_up(:sofa, :from_storage, 0), 409),
+    (:transfer(:sofa, :storage), 204),
+    (:pick_up(:sofa, :storage, 0), 409),
+    (:hand_over(:storage, :piano, 0), 201),
+    (:void_receipt(0), 204),
+    (:share_mover(:storage, :main), 200),
+    (:pick_up(:sofa, :storage, 0), 409),
+    (:void_receipt(1), 204),
+    (:pick_up(:sofa, :storage, 0), 201),
   ])
 }
 

@@ -2,7 +2,7 @@ import keys
 import tasks
 import server/scenarios { move_clock }
 import /src/core/item { ShipmentKind }
-import /src/scene { TestMove, TestShipment, new_move, refusal, with_server }
+import /src/scene { Party, TestMove, TestShipment, add_party, new_move, refusal, with_server }
 
 with scenarios
 with keys.Keys, keys.KeyChecks = scene.fake_keys()
@@ -176,17 +176,19 @@ test "stored goods can't join an urgent or main shipment, where they could be li
   })
 }
 
-// Each kind of shipment, with a mover who signs for an item and one who doesn't.
-fn book_stops(move: TestMove) -> List<Stop> {
+// Each kind of shipment, with a mover who signs for an item and one who doesn't. Each has a new
+// mover, unless `only_mover` has them all.
+fn book_stops(move: TestMove, only_mover: Party?) -> List<Stop> {
   ShipmentKind.all.flat_map(kind => [true, false].map(signs => {
-    Stop { kind, signs, shipment: move.book(kind.name, kind.name) }
+    mover = only_mover else add_party(kind.name, "mover")
+    Stop { kind, signs, shipment: move.book_with(kind.name, mover) }
   }))
 }
 
 data Stop { kind: ShipmentKind, signs: Bool, shipment: TestShipment }
 
 fn travel(move: TestMove, tag: Str, journey: [Stop]) {
-  var is_stored = false
+  var is_stored = false, holder_id: Int? = none
   for Stop { kind, signs, shipment } in journey {
     reply = move.transfer(shipment, [tag])
     if is_stored and kind is :urgent | :main {
@@ -195,8 +197,14 @@ fn travel(move: TestMove, tag: Str, journey: [Stop]) {
     }
 
     expect reply.status() == 204
-    if signs { expect shipment.sign([tag], "2026-01-01").status() == 201 }
-    if signs and kind == :storage { is_stored = true }
+    if not signs { continue }
+
+    // A warehouse can take in whatever it's sent. Elsewhere, only a change of hands is signed for.
+    is_taken = kind == :storage or holder_id != shipment.mover_id
+    expect refusal(shipment.sign([tag], "2026-01-01"))
+      == if is_taken { "201" } else { "409 already_signed {tag}" }
+    holder_id = shipment.mover_id
+    if kind == :storage { is_stored = true }
   }
 }
 
@@ -205,8 +213,9 @@ test "no journey takes stored goods to an urgent or main shipment, and any other
   with_server(() => {
     move = new_move("Ito")
     origin = move.book("main", "Atlas")
-    (firsts, seconds) = (book_stops(move), book_stops(move))
-    ends = book_stops(move).filter(stop => not stop.signs)
+    only_mover = if each(false, true) { some(add_party("Coast", "mover")) } else { none }
+    (firsts, seconds) = (book_stops(move, only_mover), book_stops(move, only_mover))
+    ends = book_stops(move, only_mover).filter(stop => not stop.signs)
     for i, first in firsts {
       for j, second in seconds {
         tag = "A{i}-{j}"
