@@ -10,7 +10,7 @@
 4. Goods moved out of storage never count against the allowance twice, and work equipment never counts at all.
 5. The mover named for an item is the one on its latest receipt that hasn't been voided.
 6. A family sees only its own moves, a mover only the shipments it's assigned, and nobody signs in another's name. README.md gives the little that a mover can learn of the other shipments.
-7. Stored goods are never transferred to an `urgent` or `main` shipment, even by way of another.
+7. Stored goods are never transferred to an `urgent` or `main` shipment, even by way of another, whichever mover took them into storage.
 8. No item leaves an inventory without a record of who struck it, and that record is never changed or removed.
 9. An item never has two standing claims, and no claim is paid more than it asks.
 10. An open claim is always for a missing item, and names the mover who last signed for it, if any.
@@ -33,7 +33,7 @@
 - A move's `open_cents` is what its open claims ask, and its `paid_cents` is what was paid on those that stand.
 - An item stays on the missing list after its claim is filed, paid or overdue. `?claimed=` goes by whether it has a standing claim.
 - A request with one bad or repeated tag is refused whole, since a mistyped tag would otherwise declare a real item missing.
-- An item stays in a mover's care until the next mover or the family signs for it. A mover can't sign for an item whose last receipt is its own.
+- An item stays in a mover's care until the next mover or the family signs for it. A mover can't sign for an item whose last receipt is its own, except on a `storage` shipment other than that receipt's.
 - A receipt may list a missing or delivered item, if it's dated no later than the item's `expected_on` and `delivered_on`, where it has them. A later date gets 409 `declared_missing` or `already_delivered`, by the item's status. That comes before `already_signed`, and then `out_of_order`.
 - A receipt for an item with an `open` or `recovered` claim gets 409 `already_claimed`, unless the request has another fault. A settled or withdrawn claim doesn't stop it, and still names the mover that it was filed against.
 - An item can be struck only while it awaits pickup. Its mover may correct or strike it until any of the move's receipts lists its tag or its shipment has a delivery, even if that paper is voided. An officer may correct it at any time.

@@ -87,6 +87,9 @@ If an item is transferred to a shipment that has already arrived, but whose deli
 ## A claim holds up a late receipt
 A claim names the mover who had last signed when it was filed. So while an item's claim is `open` or `recovered`, a receipt that lists it gets 409 `already_claimed`. To mend that, withdraw the claim, have the mover enter the receipt, and file again. After the deadline only an officer can file, and the new claim is marked late. A settled claim doesn't hold a receipt up, and goes on naming the earlier mover.
 
+## Goods are stored once the warehouse signs
+A transfer to a `storage` shipment doesn't store anything. Its mover has to sign there, even for goods that it picked up itself. Until it does, they can still be transferred to an `urgent` or `main` shipment.
+
 ## A second warehouse can tag goods again
 A `storage` shipment that takes over stored goods may also list new ones. If its mover lists the stored goods again under new tags, the service can't tell, and they count twice. To mend that, an officer voids any receipt for the second tag, and strikes it.
 
@@ -102,7 +105,7 @@ Ids, and the `next` of a page, come from counters that the whole service shares.
 **Proved of every change to items that's saved,** whichever route asks for it (src/core/change.stet):
 - Only listing adds an item, and it starts out awaiting pickup. Only its own strike removes one, and only while it awaits pickup.
 - An item's description, weight and exemption change only by its correction, and its shipment only by its transfer.
-- A stored item is never transferred to an `urgent` or `main` shipment, wherever it is now. It counts as stored only once a mover has signed for it on a `storage` shipment. A mover who already has it in its care can't sign again, so this doesn't cover what that mover takes into its own warehouse.
+- A stored item is never transferred to an `urgent` or `main` shipment, wherever it is now. It counts as stored only once a mover has signed for it on a `storage` shipment. That may be the mover who already had it in its care.
 - An item's last signer changes only by a receipt that lists it, which is dated no earlier than the one before, or by voiding its last receipt.
 - An item is delivered only by a delivery that lists it, and not again unless that one is voided.
 - An item's claim period starts with the first delivery of its own shipment, and only voiding that delivery undoes it.

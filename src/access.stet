@@ -253,7 +253,7 @@ fn item_details_in(some_moves: sql.Writable<Moves, sql.Everyone>) -> sql.Rows<It
   """
     select item.*, move.claim_days,
       receipt.mover_id as last_mover_id, account.name as last_mover_name,
-      receipt.signed_on as last_signed_on,
+      receipt.shipment_id as last_shipment_id, receipt.signed_on as last_signed_on,
       due.signed_on as expected_on, came.signed_on as delivered_on
     from {ItemRows.rows()}
     join {some_moves} on move.id = item.move_id

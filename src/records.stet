@@ -20,6 +20,7 @@ pub data ItemDetail is Row {
   weight_lb: Pounds,
   is_work_equipment: Bool,
   last_receipt_id: Int?,
+  last_shipment_id: Int?,
   last_mover_id: Int?,
   last_mover_name: Text?,
   last_signed_on: Date?,
@@ -38,6 +39,7 @@ pub fn ItemDetail.item(self) -> Item {
     is_work_equipment: @is_work_equipment,
     last_receipt: @last_receipt_id.map(id => Receipt {
       id,
+      shipment_id: joined(@last_shipment_id),
       mover_id: joined(@last_mover_id),
       signed_on: joined(@last_signed_on),
     }),

@@ -10,7 +10,7 @@ pub type Change =
   | add(shipment_id: Int, lines: List<Line>, elsewhere: Elsewhere)
   | correct(Tag, Entry)
   | strike(Tag)
-  | sign_for(shipment_id: Int, tags: Set<Tag>, receipt: Receipt, claimed: Set<Tag>)
+  | sign_for(kind: ShipmentKind, tags: Set<Tag>, receipt: Receipt, claimed: Set<Tag>)
   | void_receipt(receipt_id: Int, tags: Set<Tag>, previous: Map<Tag, Receipt>)
   | transfer(shipment_id: Int, kind: ShipmentKind, tags: Set<Tag>, stored: Set<Tag>)
   | deliver(shipment_id: Int, tags: Set<Tag>, delivery: Delivery)
@@ -23,8 +23,8 @@ pub fn Change.apply(self, edit items: Items) {
     :add(shipment_id, lines, elsewhere) => listing.add(edit items, shipment_id, lines, elsewhere)
     :correct(tag, entry) => listing.correct(edit items, tag, entry)
     :strike(tag) => listing.strike(edit items, tag)
-    :sign_for(shipment_id, tags, receipt, claimed) =>
-      custody.sign_for(edit items, shipment_id, tags, receipt, claimed)
+    :sign_for(kind, tags, receipt, claimed) =>
+      custody.sign_for(edit items, kind, tags, receipt, claimed)
     :void_receipt(receipt_id, tags, previous) =>
       custody.void_receipt(edit items, receipt_id, tags, previous)
     :transfer(shipment_id, kind, tags, stored) =>

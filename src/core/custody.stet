@@ -5,20 +5,18 @@ import ./refusal { Refusal }
 import ./tag { Tag }
 import ./weight
 
-// A mover takes these items of a shipment into its care, from the family or from the last mover.
-// The paper may be entered after their delivery. `claimed` has those whose claim holds them to
-// their last signer.
+// A mover takes these items of a shipment into its care, from the family or from the last mover, or
+// into its own warehouse. The paper may be entered after their delivery. `kind` is the shipment's,
+// and `claimed` has those whose claim holds them to their last signer.
 pub fn sign_for(
   edit items: Items,
-  shipment_id: Int,
+  kind: ShipmentKind,
   tags: Set<Tag>,
   receipt: Receipt,
   claimed: Set<Tag>,
 ) {
   claim succeeds == every tag in tags {
-    (old items).get(tag) is some(was)
-      and may_sign_for(was, shipment_id, receipt)
-      and not claimed.has(tag)
+    (old items).get(tag) is some(was) and may_sign_for(was, kind, receipt) and not claimed.has(tag)
   }
 
   claim weight.counted(items) == weight.counted(old items)
@@ -33,7 +31,7 @@ pub fn sign_for(
 
   // No signature shifts the blame for a claimed loss, or touches another shipment.
   claim every tag, was in old items {
-    if claimed.has(tag) or was.shipment_id != shipment_id { items.get(tag) == was }
+    if claimed.has(tag) or was.shipment_id != receipt.shipment_id { items.get(tag) == was }
   }
 
   // However late the paper comes in, it hides no loss and undoes no delivery.
@@ -50,9 +48,12 @@ pub fn sign_for(
 
   for tag in tags {
     item = items.get(tag) else fail Refusal { reason: :unknown_tag, tag }
-    if item.shipment_id != shipment_id { fail Refusal { reason: :unknown_tag, tag } }
+    if item.shipment_id != receipt.shipment_id { fail Refusal { reason: :unknown_tag, tag } }
     check_under_way_on(tag, item, receipt.signed_on)
-    if item.last_receipt?.mover_id == receipt.mover_id {
+
+    // Only a warehouse's receipt makes an item stored, so it can sign for what it already holds.
+    is_intake = kind == :storage and item.last_receipt?.shipment_id != receipt.shipment_id
+    if item.last_receipt?.mover_id == receipt.mover_id and not is_intake {
       fail Refusal { reason: :already_signed, tag }
     }
 
@@ -77,11 +78,15 @@ pub fn sign_for(
   }
 }
 
-spec fn may_sign_for(item: Item, shipment_id: Int, receipt: Receipt) -> Bool {
-  item.shipment_id == shipment_id
+spec fn may_sign_for(item: Item, kind: ShipmentKind, receipt: Receipt) -> Bool {
+  is_repeat = item.last_receipt is some(last)
+    and last.mover_id == receipt.mover_id
+    and (kind != :storage or last.shipment_id == receipt.shipment_id)
+
+  item.shipment_id == receipt.shipment_id
     and receipt.signed_on <= (item.due_with?.signed_on else receipt.signed_on)
     and receipt.signed_on <= (item.came_with?.signed_on else receipt.signed_on)
-    and item.last_receipt?.mover_id != receipt.mover_id
+    and not is_repeat
     and not is_signed_after(item, receipt.signed_on)
 }
 

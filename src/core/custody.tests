@@ -8,7 +8,7 @@ const main_load = 2
 
 // Everything was picked up on June 5, except RED-3.
 fn household() -> Items {
-  last_receipt = Receipt { id: 1, mover_id: 7, signed_on: june(5) }
+  last_receipt = Receipt { id: 1, shipment_id: main_load, mover_id: 7, signed_on: june(5) }
   Map.of_pairs([
     (tag("AIR-1"), Item { shipment_id: urgent, weight_lb: 10, last_receipt }),
     (tag("AIR-2"), Item { shipment_id: urgent, weight_lb: 10, last_receipt }),

@@ -11,7 +11,7 @@ pub type Pounds = Int where 1 <= it <= 1_000_000
 pub type ClaimDays = Int where 1 <= it <= 3650
 
 // A mover's signature for the items that it took into its care.
-pub data Receipt { id: Int, mover_id: Int, signed_on: Date }
+pub data Receipt { id: Int, shipment_id: Int, mover_id: Int, signed_on: Date }
 
 // The family's signature for the items that arrived.
 pub data Delivery { id: Int, signed_on: Date }

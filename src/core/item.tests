@@ -9,7 +9,7 @@ test "an item's status follows its signatures" {
   signed_on = date("2027-03-01")
   var item = Item { shipment_id: 1, weight_lb: 40 }
   expect item.status() == :awaiting_pickup
-  item.last_receipt = Receipt { id: 1, mover_id: 7, signed_on }
+  item.last_receipt = Receipt { id: 1, shipment_id: 1, mover_id: 7, signed_on }
   expect item.status() == :in_care
   item.due_with = Delivery { id: 1, signed_on }
   expect item.status() == :missing

@@ -49,7 +49,7 @@ fn list_receipts(
 }
 
 fn sign(mover: Mover, edit tx: Tx, id: Int, new: Signature) -> Created<SignedReceipt> {
-  (move, _) = access.open_shipment(edit tx, mover.user, id)
+  (move, shipment) = access.open_shipment(edit tx, mover.user, id)
   new.check_date()
   error.check(not new.tags.is_empty(), "A receipt needs at least one tag.", code: "no_tags")
 
@@ -58,9 +58,15 @@ fn sign(mover: Mover, edit tx: Tx, id: Int, new: Signature) -> Created<SignedRec
     values ({move.id}, {id}, {mover.user.id}, {new.signed_by}, {new.signed_on}, {new.tags}::text[])
     returning *
     """))
-  receipt = Receipt { id: signed.id.value, mover_id: signed.mover_id, signed_on: signed.signed_on }
+  receipt = Receipt {
+    id: signed.id.value,
+    shipment_id: signed.shipment_id,
+    mover_id: signed.mover_id,
+    signed_on: signed.signed_on,
+  }
+
   claimed = unsettled_among(edit tx, move, new.tags)
-  item_store.update(edit tx, move, :sign_for(id, Set.of(new.tags), receipt, claimed))
+  item_store.update(edit tx, move, :sign_for(shipment.kind, Set.of(new.tags), receipt, claimed))
   Created(signed)
 }
 
@@ -81,21 +87,21 @@ fn void(officer: Officer, edit tx: Tx, move_id: Int, id: Int) {
   tx.must_change("update {receipts} set voided_by = {officer.user.id} where id = {id}")
 }
 
-data ReceiptLine is Row { tag: Tag, id: Int, mover_id: Int, signed_on: Date }
+data ReceiptLine is Row { tag: Tag, id: Int, shipment_id: Int, mover_id: Int, signed_on: Date }
 
 // For each of a receipt's tags, returns the latest unvoided receipt before it that lists that tag.
 fn receipts_before(edit tx: Tx, move: OpenMove, receipt_id: Int) -> Map<Tag, Receipt> {
   receipts = unvoided(move).where("id <= {receipt_id}")
   lines = tx.all<ReceiptLine>("""
-    select previous.tag, receipt.id, receipt.mover_id, receipt.signed_on
+    select previous.tag, receipt.id, receipt.shipment_id, receipt.mover_id, receipt.signed_on
     from (
       select tag, max(id) filter (where id < {receipt_id}) as id
       from (select id, unnest(tags) as tag from {receipts}) line
       group by tag having max(id) = {receipt_id}) previous
     join {receipts} on receipt.id = previous.id
     """)
-  Map.of(lines, ReceiptLine { tag, id, mover_id, signed_on } => {
-    (tag, Receipt { id, mover_id, signed_on })
+  Map.of(lines, ReceiptLine { tag, id, shipment_id, mover_id, signed_on } => {
+    (tag, Receipt { id, shipment_id, mover_id, signed_on })
   })
 }
 
