@@ -1,7 +1,7 @@
 import keys
 import tasks
 import server/scenarios
-import /src/scene { TestMove, new_move, refusal, with_server }
+import /src/scene { TestMove, TestShipment, new_move, refusal, with_server }
 
 with scenarios
 with keys.Keys, keys.KeyChecks = scene.fake_keys()
@@ -176,5 +176,54 @@ test "an item that joined a shipment after it arrived is freed from that deliver
     expect move.void(delivery_id).status() == 204 and move.transfer(load, ["RED-1"]).status() == 204
     expect move.deliver(urgent, ["AIR-1"], "2025-01-01").status() == 201
     expect move.items().map(item => item.status) == ["delivered", "in_care"]
+  })
+}
+
+// ## Goods that are still in storage
+
+// Vault listed N-1 to N-4, and signed for all but N-4. Returns the shipment that has N-1 and N-2.
+fn send_for_two(move: TestMove) -> TestShipment {
+  expect move.ship("storage", "Vault", ["N-1", "N-2", "N-3"]).list(["N-4"]).status() == 201
+  release = move.book("from_storage", "Atlas")
+  expect move.transfer(release, ["N-1", "N-2"]).status() == 204
+  release
+}
+
+test "a delivery that lists something in storage is refused whole, after its other faults" {
+  with_server(() => {
+    move = new_move("Ito", allowance_lb: 500)
+    release = send_for_two(move)
+    for (tags, answer) in [
+      ("N-1 n-03", "409 in_storage N-3"),
+      ("N-1 N-4 N-3", "409 in_storage N-4"),
+      ("N-1 N-3 Z-9", "409 unknown_tag Z-9"),
+      ("N-3", "409 nothing_to_deliver"),
+    ] {
+      expect refusal(move.deliver(release, tags.words().list(), "2026-12-01")) == answer
+    }
+
+    expect refusal(move.deliver(release, ["N-4", "N-1"], "2023-05-31")) == "409 out_of_order N-1"
+    expect move.family.get("/moves/{move.id}/deliveries").int_at("items.size") == 0
+    expect move.summary().int_at("items.missing") == 0
+
+    expect move.deliver(release, ["N-1", "N-2"], "2026-12-01").status() == 201
+    expect move.items().map(item => item.status)
+      == ["delivered", "delivered", "in_care", "awaiting_pickup"]
+    expect move.items().all(item => item.claim_due_on is none)
+  })
+}
+
+test "a stored item that really came is delivered once an officer has transferred it" {
+  with_server(() => {
+    move = new_move("Ito", allowance_lb: 500)
+    expect move.deliver(send_for_two(move), ["N-1", "N-2"], "2026-12-01").status() == 201
+    second = move.book("from_storage", "Atlas")
+    expect move.transfer(second, ["N-3"]).status() == 204
+    expect move.book("main", "Coast").list(["A-1", "A-2"]).status() == 201
+    expect move.deliver(second, ["N-3", "A-1"], "2026-12-01").status() == 201
+
+    summary = move.summary()
+    expect summary.json_at("items") == `{"awaiting_pickup":2,"in_care":0,"delivered":4,"missing":0}`
+    expect summary.int_at("weight.counted_lb") == 600 and summary.int_at("weight.excess_lb") == 100
   })
 }
