@@ -30,7 +30,7 @@ fn concerned_by(change: Change) -> sql.Where<ItemDetail> {
     :sign_for(_, tags, _, _) | :void_receipt(_, tags, _) | :transfer(_, _, tags, _) =>
       "tag = any({tags.keys()})"
     // Postgres hashes a subquery. With `any`, it may search all of the tags for each item.
-    :deliver(shipment_id, tags, _) => """
+    :deliver(shipment_id, tags, _, _) => """
       tag in (select unnest({tags.keys()}::text[]))
       or (shipment_id = {shipment_id} and due_with_id is null)
       """

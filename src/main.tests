@@ -360,10 +360,13 @@ fn World.sign(edit self, leg: Leg, things: [Thing], day: Int) -> Int {
 }
 
 fn World.deliver(edit self, leg: Leg, things: [Thing], day: Int) -> Int {
-  is_allowed = @may_deliver(leg, things, day)
   reply = @move.deliver(@shipment(leg), tags(things), date_of(day))
-  expect reply.status() == if is_allowed { 201 } else { 409 }
-  if is_allowed {
+  if not @may_deliver(leg, things, day) {
+    expect reply.status() == 409 and (reply.text_at("code") == "in_storage") == (leg == :storage)
+  } else if things.first_where(thing => @leg_of(thing) == :storage) is some(stored) {
+    expect refusal(reply) == "409 in_storage {stored.tag}"
+  } else {
+    expect reply.status() == 201
     @deliveries.push(FamilyPaper { id: reply.int_at("id"), leg, day, things })
   }
 
@@ -646,11 +649,12 @@ fn play(story: [(Action, Int)]) {
 
 test "papers that are entered late keep their own dates, but can't go out of order" {
   play([
+    (:transfer(:piano, :from_storage), 204),
     (:pick_up(:desk, :main, 0), 201),
     (:hand_over(:main, :manuals, 2), 409),
     (:hand_over(:main, :manuals, 2), 201),
     (:pick_up(:sofa, :main, 0), 409),
-    (:hand_over(:storage, :canoe, 0), 201),
+    (:hand_over(:from_storage, :canoe, 0), 201),
     (:deliver(:main, :sofa, :piano, 2), 409),
     (:deliver(:main, :sofa, :piano, 2), 201),
     (:lose_all(:urgent, 4), 201),
@@ -754,6 +758,17 @@ test "a mover signs again for what it holds only to take it into its warehouse" 
     (:pick_up(:sofa, :storage, 0), 409),
     (:void_receipt(1), 204),
     (:pick_up(:sofa, :storage, 0), 201),
+  ])
+}
+
+test "an item can come with any shipment, unless it's on a storage one now" {
+  play([
+    (:deliver(:main, :sofa, :piano, 0), 409),
+    (:transfer(:lamp, :storage), 204),
+    (:deliver(:main, :sofa, :lamp, 0), 409),
+    (:transfer(:piano, :from_storage), 204),
+    (:deliver(:main, :sofa, :piano, 0), 201),
+    (:transfer(:piano, :storage), 409),
   ])
 }
 

@@ -13,7 +13,7 @@ pub type Change =
   | sign_for(kind: ShipmentKind, tags: Set<Tag>, receipt: Receipt, claimed: Set<Tag>)
   | void_receipt(receipt_id: Int, tags: Set<Tag>, previous: Map<Tag, Receipt>)
   | transfer(shipment_id: Int, kind: ShipmentKind, tags: Set<Tag>, stored: Set<Tag>)
-  | deliver(shipment_id: Int, tags: Set<Tag>, delivery: Delivery)
+  | deliver(shipment_id: Int, tags: Set<Tag>, delivery: Delivery, storage_ids: Set<Int>)
   | void_delivery(delivery_id: Int)
 
 pub fn Change.apply(self, edit items: Items) {
@@ -29,7 +29,7 @@ pub fn Change.apply(self, edit items: Items) {
       custody.void_receipt(edit items, receipt_id, tags, previous)
     :transfer(shipment_id, kind, tags, stored) =>
       custody.transfer(edit items, shipment_id, kind, tags, stored)
-    :deliver(shipment_id, tags, delivery) =>
+    :deliver(shipment_id, tags, delivery, _) =>
       custody.deliver(edit items, shipment_id, tags, delivery)
     :void_delivery(delivery_id) => custody.void_delivery(edit items, delivery_id)
   }
@@ -119,10 +119,11 @@ spec fn Change.keeps_last_signer(self, tag: Tag, was: Item, now: Item) -> Bool {
 }
 
 // An item is delivered once, by a delivery that lists it, and stays so unless that one is voided.
+// None becomes delivered while it's on a storage shipment.
 spec fn Change.keeps_arrival(self, tag: Tag, was: Item, now: Item) -> Bool {
   match self {
-    :deliver(_, tags, delivery) if tags.has(tag) =>
-      was.came_with is none and now.came_with == delivery
+    :deliver(_, tags, delivery, storage_ids) if tags.has(tag) =>
+      was.came_with is none and now.came_with == delivery and not storage_ids.has(was.shipment_id)
     :void_delivery(id) if was.came_with?.id == id => now.came_with is none
     else => now.came_with == was.came_with
   }
@@ -132,8 +133,8 @@ spec fn Change.keeps_arrival(self, tag: Tag, was: Item, now: Item) -> Bool {
 // delivery undoes it.
 spec fn Change.keeps_claim_period(self, was: Item, now: Item) -> Bool {
   match self {
-    :deliver(shipment_id, _, delivery) if was.shipment_id == shipment_id and was.due_with is none =>
-      now.due_with == delivery
+    :deliver(shipment_id, _, delivery, _)
+      if was.shipment_id == shipment_id and was.due_with is none => now.due_with == delivery
     :void_delivery(id) if was.due_with?.id == id => now.due_with is none
     else => now.due_with == was.due_with
   }

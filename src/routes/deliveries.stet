@@ -59,7 +59,10 @@ fn sign(family: Family, edit tx: Tx, id: Int, new: Signature) -> Created<SignedD
     values ({move.id}, {id}, {new.signed_by}, {new.signed_on}, {new.tags}::text[]) returning *
     """))
   delivery = Delivery { id: signed.id.value, signed_on: signed.signed_on }
-  item_store.update(edit tx, move, :deliver(id, Set.of(new.tags), delivery))
+  storage_ids = Set.of(tx.all<Int>("""
+    select id from {access.shipments(family.user)} where move_id = {move.id} and kind = 'storage'
+    """))
+  item_store.update(edit tx, move, :deliver(id, Set.of(new.tags), delivery, storage_ids))
   Created(signed)
 }
 
