@@ -18,6 +18,7 @@
 12. A claim is never removed, and withdrawing it erases nothing. Claims change no item's status, weight or deadline.
 13. A receipt never changes the status, the deadline or the weight of an item that's missing or delivered.
 14. No mover is named for an item by a receipt that's dated after the item came, or should have come.
+15. No item becomes delivered while it's on a `storage` shipment.
 
 ## Other rules
 - A tag is a lot of up to 20 letters and digits, a hyphen and a number of up to nine digits. Case and the number's leading zeros don't matter.
@@ -44,6 +45,7 @@
 - Storage stays with the move that stored it. It's delivered under that move, however many years later, and counts against no other.
 - A transfer has no date. README.md gives that limit and its remedy.
 - A delivery may include tags from the move's other shipments, but needs one of its own. A delivery with no tags reports the loss of a whole shipment, which needs an item that awaits pickup or is in a mover's care.
+- A delivery that lists an item that's now on a `storage` shipment, signed for or not, gets 409 `in_storage` for the first such tag, unless the request has another fault. One that was entered before this rule stands, and can be voided.
 - An item that no mover signed for is missing once its shipment is delivered without it, and no mover is named.
 - The family may sign for a missing item on a later delivery of any shipment. It can't be transferred or struck, even if no mover signed for it.
 - A shipment that has been delivered takes no more items.

@@ -71,7 +71,7 @@ api $family GET /claims
 | `POST /shipments/:id/receipts` | mover | `signed_by`, `signed_on` and the `tags` that it took. They may be missing or delivered already, if it's dated no later than they came or should have come |
 | `GET /moves/:id/receipts` | family, officer | With `?tag=`, one item's chain of custody. A voided receipt has a `voided_by` |
 | `POST /moves/:move_id/receipts/:id/void` | officer | Undoes a receipt that was entered by mistake. First void its items' later receipts and deliveries |
-| `POST /shipments/:id/deliveries` | family | `signed_by`, `signed_on` and the `tags` that came. The rest are then missing |
+| `POST /shipments/:id/deliveries` | family | `signed_by`, `signed_on` and the `tags` that came. The rest are then missing. None may be on a `storage` shipment |
 | `GET /moves/:id/deliveries` | family, officer | What the family has signed |
 | `POST /moves/:move_id/deliveries/:id/void` | officer | Undoes a delivery that was entered by mistake. First withdraw the claims whose period it started |
 | `POST /moves/:id/claims` | family, officer | Claims missing `items`, each a `tag` and `claimed_cents`. From 12:00 UTC on the day after the deadline, only an officer may |
@@ -83,6 +83,11 @@ A list has up to 200 `items`, or `?limit=`, and a `next` to send as `?after=` if
 
 ## Transfers have no date
 If an item is transferred to a shipment that has already arrived, but whose delivery isn't entered yet, that older delivery declares it missing. Its claim period may then be over already. To mend that, an officer voids the delivery and transfers the item away, and the family enters the delivery again.
+
+## A mistyped tag may be another good one
+A delivery that lists an item on a `storage` shipment is refused with 409 `in_storage`. If that item really came, an officer first transfers it to a `from_storage` shipment that hasn't been delivered, and the family then signs for it.
+
+Tags from the move's other shipments are taken, and a slip onto one of those can't be told from a carton on the wrong truck. To mend one, an officer voids the delivery, and the family enters it again.
 
 ## A claim holds up a late receipt
 A claim names the mover who had last signed when it was filed. So while an item's claim is `open` or `recovered`, a receipt that lists it gets 409 `already_claimed`. To mend that, withdraw the claim, have the mover enter the receipt, and file again. After the deadline only an officer can file, and the new claim is marked late. A settled claim doesn't hold a receipt up, and goes on naming the earlier mover.
@@ -107,7 +112,7 @@ Ids, and the `next` of a page, come from counters that the whole service shares.
 - An item's description, weight and exemption change only by its correction, and its shipment only by its transfer.
 - A stored item is never transferred to an `urgent` or `main` shipment, wherever it is now. It counts as stored only once a mover has signed for it on a `storage` shipment. That may be the mover who already had it in its care.
 - An item's last signer changes only by a receipt that lists it, which is dated no earlier than the one before, or by voiding its last receipt.
-- An item is delivered only by a delivery that lists it, and not again unless that one is voided.
+- An item is delivered only by a delivery that lists it, and not again unless that one is voided. None becomes delivered while it's on a `storage` shipment.
 - An item's claim period starts with the first delivery of its own shipment, and only voiding that delivery undoes it.
 - So a missing item stays missing until the family signs for it, or the delivery that left it out is voided. Meanwhile it keeps its shipment.
 - A receipt never changes the status, the deadline or the weight of a missing or delivered item.
@@ -128,6 +133,7 @@ Ids, and the `next` of a page, come from counters that the whole service shares.
 
 **The proofs stop** at the items in memory. They take on trust that the right rows were loaded, that the SQL saves what it's given, and that a route checks the same receipt or delivery that it stores. These jobs are only tested:
 - Choosing which items a change loads, and counting a move's items.
+- Finding a shipment's kind, and which of a move's shipments are `storage` ones.
 - Finding that a tag is taken, that an item is stored or claimed, and whether its claim is settled.
 - Finding the receipt that an item goes back to when its last is voided. The database checks this too.
 - Saving a claim, a settlement or a withdrawal, with the right item and amount. What's proved is only whether it's accepted, given the caller's role and the time, which the route supplies.

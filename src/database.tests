@@ -320,3 +320,25 @@ test "an older database's stored goods stay where they are, and its receipts can
     expect officer.get("/shipments/2/items").text_at("items.0.status") == "awaiting_pickup"
   })
 }
+
+// A delivery of A-1 also listed N-1, which is on storage shipment 1, as earlier builds allowed.
+const delivered_from_storage: Sql = """
+  insert into account (name, role) values ('Ito', 'family'), ('Vault', 'mover');
+  insert into move (family_id, allowance_lb, claim_days) values (1, 150, 180);
+  insert into shipment (move_id, kind, mover_id) values (1, 'storage', 2), (1, 'main', 2);
+  with signed as (
+    insert into delivery (move_id, shipment_id, signed_by, signed_on, tags)
+    values (1, 2, 'Sam', '2026-12-01', array['N-1', 'A-1']) returning id)
+  insert into item (move_id, tag, shipment_id, description, weight_lb, is_work_equipment, due_with_id, came_with_id)
+  select 1, 'N-1', 1, 'Piano', 100, false, null, id from signed
+  union all select 1, 'A-1', 2, 'Sofa', 100, false, id, id from signed
+  """
+
+test "an older database's delivery of an item in storage stands, until it's voided" {
+  test_db.run(main.main, Migrations.steps[..21], inserts: [delivered_from_storage], () => {
+    officer = scene.add_party("Reyes", "officer").client
+    expect officer.get("/shipments/1/items").text_at("items.0.status") == "delivered"
+    expect officer.post("/moves/1/deliveries/1/void", "").status() == 204
+    expect officer.get("/shipments/1/items").text_at("items.0.status") == "awaiting_pickup"
+  })
+}

@@ -124,6 +124,9 @@ def largest_move(officer):
     assert send(officer, "POST", f"{load}/transfers", {"tags": tags})[1]["code"] == "stored_goods"
 
     release, local = book(officer, move, "from_storage")
+    call(officer, "POST", f"{release}/transfers", {"tags": tags[:1]})
+    status, refusal = send(family, "POST", f"{release}/deliveries", signature(tags, "2023-01-01"))
+    assert (status, refusal["code"], refusal["field"]) == (409, "in_storage", tags[1]), refusal
     call(officer, "POST", f"{release}/transfers", {"tags": tags})
     call(local, "POST", f"{release}/receipts", signature(tags, "2023-01-01"))
     delivery = call(family, "POST", f"{release}/deliveries", signature(tags, "2023-01-01"))

@@ -29,8 +29,8 @@ pub fn Change.apply(self, edit items: Items) {
       custody.void_receipt(edit items, receipt_id, tags, previous)
     :transfer(shipment_id, kind, tags, stored) =>
       custody.transfer(edit items, shipment_id, kind, tags, stored)
-    :deliver(shipment_id, tags, delivery, _) =>
-      custody.deliver(edit items, shipment_id, tags, delivery)
+    :deliver(shipment_id, tags, delivery, storage_ids) =>
+      custody.deliver(edit items, shipment_id, tags, delivery, storage_ids)
     :void_delivery(delivery_id) => custody.void_delivery(edit items, delivery_id)
   }
 }

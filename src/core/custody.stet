@@ -178,10 +178,19 @@ pub fn transfer(
   }
 }
 
-// The family signs for the tags that came with a shipment. Any of the move's tags will match, since
-// a carton may be put on the wrong truck. The rest of the shipment is then missing.
-pub fn deliver(edit items: Items, shipment_id: Int, tags: Set<Tag>, delivery: Delivery) {
-  claim succeeds == may_deliver(old items, shipment_id, tags, delivery.signed_on)
+// The family signs for the tags that came with a shipment. A carton may be put on the wrong truck,
+// so another shipment's tags will match too, unless it's one of `storage_ids`. The rest of the
+// shipment is then missing.
+pub fn deliver(
+  edit items: Items,
+  shipment_id: Int,
+  tags: Set<Tag>,
+  delivery: Delivery,
+  storage_ids: Set<Int>,
+) {
+  claim succeeds
+    == (may_deliver(old items, shipment_id, tags, delivery.signed_on)
+      and every tag in tags { not storage_ids.has((old items)[tag].shipment_id) })
   claim weight.counted(items) == weight.counted(old items)
   claim every tag, _ in items { (old items).has(tag) }
   claim if succeeds {
@@ -229,6 +238,10 @@ pub fn deliver(edit items: Items, shipment_id: Int, tags: Set<Tag>, delivery: De
   }
 
   check_delivery(items, shipment_id, tags, delivery.signed_on)
+  for tag in tags {
+    if storage_ids.has(items[tag].shipment_id) { fail Refusal { reason: :in_storage, tag } }
+  }
+
   for tag, edit item in items {
     // The prover can do without this, but only by a long search.
     invariant every other, was in old items {

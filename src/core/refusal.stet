@@ -10,6 +10,7 @@ pub table Reason     | message: Literal {
   already_delivered  | "The family has already signed for this item."
   declared_missing   | "This item stays missing until the family signs for it."
   stored_goods       | "Stored goods leave storage on a from_storage shipment."
+  in_storage         | "This item is in storage. If it came, an officer has to transfer it first."
   not_latest         | "Only the latest receipt for each of its items can be voided."
   out_of_order       | "The date is before the last signature that concerns this item."
   nothing_to_deliver | "The delivery has none of this shipment's items."

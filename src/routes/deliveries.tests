@@ -213,6 +213,29 @@ test "a delivery that lists something in storage is refused whole, after its oth
   })
 }
 
+test "when a delivery races a transfer into storage, only one of them stands" {
+  with_server(() => {
+    move = new_move("Ito")
+    (load, stored) = (move.ship("main", "Atlas", ["A-1"]), move.book("storage", "Vault"))
+    _ = move.ship("urgent", "Airlift", ["B-1"])
+    first = each(0..2)
+    replies = tasks.map_index(2, i => if i == first {
+      refusal(move.deliver(load, ["A-1", "B-1"], "2026-12-01"))
+    } else {
+      refusal(move.transfer(stored, ["B-1"]))
+    })
+
+    item = move.item("B-1")
+    expect (item.status == "delivered") != (item.shipment_id == stored.id)
+    expect replies.sorted()
+      == if item.status == "delivered" {
+        ["201", "409 already_delivered B-1"]
+      } else {
+        ["204", "409 in_storage B-1"]
+      }
+  })
+}
+
 test "a stored item that really came is delivered once an officer has transferred it" {
   with_server(() => {
     move = new_move("Ito", allowance_lb: 500)
