@@ -276,11 +276,15 @@ test "when two filings race a voiding, one of the three succeeds" {
   with_server(() => {
     Loss { move, delivery_id, .. } = new_loss()
     first = each(0..3)
+    lag = each(0ms, 5ms)  // The voiding seldom wins without a head start.
     replies = tasks
-      .map_index(3, i => match (i + first) % 3 {
-        0 => refusal(move.file(move.family, [("A-2", 100)]))
-        1 => refusal(move.file(move.officer, [("A-2", 200)]))
-        else => refusal(move.void(delivery_id))
+      .map_index(3, i => {
+        if (i + first) % 3 < 2 { _ = tasks.sleep(lag) }
+        match (i + first) % 3 {
+          0 => refusal(move.file(move.family, [("A-2", 100)]))
+          1 => refusal(move.file(move.officer, [("A-2", 200)]))
+          else => refusal(move.void(delivery_id))
+        }
       })
       .sorted()
 
