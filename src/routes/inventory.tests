@@ -312,3 +312,43 @@ test "when a mover and an officer strike an item at once, the record names the o
     expect strikes.int_at("items.size") == 1 and strikes.int_at("items.0.struck_by") == winner_id
   })
 }
+
+// ## An officer's corrections
+
+fn line_path(shipment: TestShipment, tag: Str) -> Text { "/shipments/{shipment.id}/items/{tag}" }
+
+fn expect_left_to_officer(shipment: TestShipment, tag: Str) {
+  path = line_path(shipment, tag)
+  for patch in [`{"is_work_equipment":true}`, `{"weight_lb":1}`, `{"weight_lb":0}`] {
+    expect refusal(shipment.mover.patch(path, patch)) == "403 officer_only"
+  }
+
+  expect refusal(shipment.mover.delete(path)) == "403 officer_only"
+}
+
+test "a mover can't undo an officer's correction, but may sign for the item" {
+  with_server(() => {
+    (move, atlas) = (new_move("Ito", allowance_lb: 500), add_party("Atlas", "mover"))
+    (load, urgent) = (move.book_with("main", atlas), move.book_with("urgent", atlas))
+    expect load.list(["A-1"], weight_lb: 900, is_work_equipment: true).status() == 201
+    expect load.list(["A-2"]).status() == 201
+    expect move.officer.patch(line_path(load, "A-1"), `{"is_work_equipment":false}`).status() == 204
+    expect move.summary().int_at("weight.excess_lb") == 500
+    expect_left_to_officer(load, "A-1")
+    expect move.transfer(urgent, ["A-1"]).status() == 204
+    expect_left_to_officer(urgent, "A-1")
+
+    for client in [atlas.client, move.officer] {
+      expect client.patch(line_path(load, "A-2"), `{"weight_lb":150}`).status() == 204
+    }
+
+    expect_left_to_officer(load, "A-2")
+    expect load.sign(["A-2"], "2026-11-28").status() == 201
+    expect move.summary().int_at("weight.excess_lb") == 550
+
+    expect move.officer.delete(line_path(urgent, "A-1")).status() == 204
+    expect load.list(["A-1"], weight_lb: 200).status() == 201
+    expect atlas.client.patch(line_path(load, "A-1"), `{"weight_lb":300}`).status() == 204
+    expect move.summary().int_at("weight.counted_lb") == 450
+  })
+}
