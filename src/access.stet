@@ -14,7 +14,7 @@ import server/tables
 import server/verbs
 import ./core/claiming { Claimant }
 import ./core/item { Item }
-import ./core/listing { Elsewhere }
+import ./core/listing { Editor, Elsewhere }
 import ./core/tag { Tag }
 import ./records { ClaimDetail, ItemDetail, Move, Shipment }
 
@@ -286,6 +286,10 @@ pub fn check_may_correct(
   if item.status() != :awaiting_pickup or delivery_id is not none or receipt_id is not none {
     fail error.forbidden("Only an officer can change this item now.", code: "officer_only")
   }
+}
+
+pub fn editor(caller: MoverOrOfficer) -> Editor {
+  if caller.user.role == :officer { :officer } else { :mover }
 }
 
 // ## Claims

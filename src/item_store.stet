@@ -26,7 +26,7 @@ pub fn update(edit tx: Tx, move: OpenMove, change: Change) {
 fn concerned_by(change: Change) -> sql.Where<ItemDetail> {
   match change {
     :add(_, _, _) => "false"  // Its `elsewhere` stands for all of them.
-    :correct(tag, _) | :strike(tag) => "tag = {tag}"
+    :correct(tag, _, _) | :strike(tag, _) => "tag = {tag}"
     :sign_for(_, tags, _, _) | :void_receipt(_, tags, _) | :transfer(_, _, tags, _) =>
       "tag = any({tags.keys()})"
     // Postgres hashes a subquery. With `any`, it may search all of the tags for each item.

@@ -69,7 +69,14 @@ type Action =
 
 type Actions = List<Action> where it.size <= 16
 
-data Line { leg: Leg, description: Text, weight_lb: Int, is_work_equipment: Bool }
+data Line {
+  leg: Leg,
+  description: Text,
+  weight_lb: Int,
+  is_work_equipment: Bool,
+  editors: List<Editor> = [],
+}
+
 data Carrier { name: Text, shipment: TestShipment }
 
 data MoverPaper {
@@ -170,8 +177,9 @@ fn World.is_stored(self, thing: Thing) -> Bool {
   @receipts.any(paper => paper.leg == :storage and paper.things.has(thing))
 }
 
-fn World.is_reopened(self, thing: Thing) -> Bool {
-  @voided_deliveries.any(paper => @leg_of(thing) == paper.leg)
+fn World.is_left_to_officer(self, thing: Thing) -> Bool {
+  (@lines.get(thing) is some(line) and line.editors.has(:officer))
+    or @voided_deliveries.any(paper => @leg_of(thing) == paper.leg)
     or @voided_receipts.any(paper => paper.things.has(thing))
 }
 
@@ -417,7 +425,7 @@ fn World.line_for(self, editor: Editor, thing: Thing) -> (TestClient, Text) {
 }
 
 // What an editor is told, given the status of the line that they edit.
-table edit_status(editor: Editor, status: Str, is_reopened: Bool, is_strike: Bool) -> Int {
+table edit_status(editor: Editor, status: Str, is_left_to_officer: Bool, is_strike: Bool) -> Int {
   _        | "unlisted"        | _    | _     => 404
   :mover   | _                 | true | _     => 403
   _        | "awaiting_pickup" | _    | _     => 204
@@ -437,8 +445,9 @@ fn World.correct(edit self, thing: Thing, editor: Editor, correction: Correction
   }
 
   status = client.patch(path, patch.finish()).status()
-  expect status == edit_status(editor, @status(thing), @is_reopened(thing), is_strike: false)
+  expect status == edit_status(editor, @status(thing), @is_left_to_officer(thing), is_strike: false)
   if status == 204 {
+    @lines[thing].editors.push(editor)
     match correction {
       :reweigh => @lines[thing].weight_lb = weight_lb
       :flip_exemption => @lines[thing].is_work_equipment = is_work_equipment
@@ -452,7 +461,7 @@ fn World.correct(edit self, thing: Thing, editor: Editor, correction: Correction
 fn World.strike(edit self, thing: Thing, editor: Editor) -> Int {
   (client, path) = @line_for(editor, thing)
   status = client.delete(path).status()
-  expect status == edit_status(editor, @status(thing), @is_reopened(thing), is_strike: true)
+  expect status == edit_status(editor, @status(thing), @is_left_to_officer(thing), is_strike: true)
   if status == 204 {
     line = @lines[thing]
     shipment = @shipment(line.leg)
@@ -702,6 +711,20 @@ test "corrections and strikes change the weight, and never hide a loss" {
     (:strike(:desk, :officer), 204),
     (:transfer(:piano, :from_storage), 204),
     (:lose_all(:from_storage, 0), 201),
+  ])
+}
+
+test "an officer's correction follows its line, and ends with it" {
+  play([
+    (:correct(:lamp, :officer, :describe), 204),
+    (:correct(:lamp, :mover, :reweigh), 403),
+    (:correct(:desk, :mover, :reweigh), 204),
+    (:transfer(:lamp, :storage), 204),
+    (:strike(:lamp, :mover), 403),
+    (:correct(:lamp, :officer, :reweigh), 204),
+    (:strike(:lamp, :officer), 204),
+    (:list(:lamp, :storage), 201),
+    (:strike(:lamp, :mover), 204),
   ])
 }
 

@@ -2,14 +2,14 @@
 // route can only ask for one of these, and a new case has to be proved to keep the rules too.
 import ./custody
 import ./item { Delivery, Item, Items, Receipt, ShipmentKind }
-import ./listing { Elsewhere, Entry, Line }
+import ./listing { Editor, Elsewhere, Entry, Line }
 import ./tag { Tag }
 import ./weight
 
 pub type Change =
   | add(shipment_id: Int, lines: List<Line>, elsewhere: Elsewhere)
-  | correct(Tag, Entry)
-  | strike(Tag)
+  | correct(Tag, Entry, Editor)
+  | strike(Tag, Editor)
   | sign_for(kind: ShipmentKind, tags: Set<Tag>, receipt: Receipt, claimed: Set<Tag>)
   | void_receipt(receipt_id: Int, tags: Set<Tag>, previous: Map<Tag, Receipt>)
   | transfer(shipment_id: Int, kind: ShipmentKind, tags: Set<Tag>, stored: Set<Tag>)
@@ -21,8 +21,8 @@ pub fn Change.apply(self, edit items: Items) {
 
   match self {
     :add(shipment_id, lines, elsewhere) => listing.add(edit items, shipment_id, lines, elsewhere)
-    :correct(tag, entry) => listing.correct(edit items, tag, entry)
-    :strike(tag) => listing.strike(edit items, tag)
+    :correct(tag, entry, _) => listing.correct(edit items, tag, entry)
+    :strike(tag, _) => listing.strike(edit items, tag)
     :sign_for(kind, tags, receipt, claimed) =>
       custody.sign_for(edit items, kind, tags, receipt, claimed)
     :void_receipt(receipt_id, tags, previous) =>
@@ -59,7 +59,7 @@ pub spec fn Change.keeps_rules(self, before: Items, after: Items) -> Bool {
     :add(_, lines, _) => (every line in lines { after.has(line.tag) })
       and (every tag, _ in before { after.has(tag) })
       and every tag, _ in after { before.has(tag) or lines.any(line => line.tag == tag) }
-    :strike(struck) => (every tag, _ in before { after.has(tag) == (tag != struck) })
+    :strike(struck, _) => (every tag, _ in before { after.has(tag) == (tag != struck) })
       and every tag, _ in after { before.has(tag) }
     else => (every tag, _ in before { after.has(tag) })
       and every tag, _ in after { before.has(tag) }
@@ -71,8 +71,10 @@ pub spec fn Change.keeps_rules(self, before: Items, after: Items) -> Bool {
     }
   }
 
+  rulings_are_kept = every tag, was in before { @keeps_ruling(tag, was, after.get(tag)) }
+
   // However often goods are moved, only a change to the inventory itself changes their weight.
-  weight_is_kept = self is :add(_, _, _) | :correct(_, _) | :strike(_)
+  weight_is_kept = self is :add(_, _, _) | :correct(_, _, _) | :strike(_, _)
     or weight.counted(after) == weight.counted(before)
 
   new_items_are_unsigned
@@ -80,14 +82,26 @@ pub spec fn Change.keeps_rules(self, before: Items, after: Items) -> Bool {
     and signatures_are_kept
     and tags_are_kept
     and lines_are_kept
+    and rulings_are_kept
     and weight_is_kept
 }
 
 // An item's description, weight and exemption change only by a correction of that item.
 spec fn Change.keeps_entry(self, tag: Tag, was: Item, now: Item) -> Bool {
   match self {
-    :correct(corrected, entry) if corrected == tag => entry_of(now) == entry
+    :correct(corrected, entry, _) if corrected == tag => entry_of(now) == entry
     else => entry_of(now) == entry_of(was)
+  }
+}
+
+// An officer's correction marks a line for good, and nothing else does. Only an officer can then
+// change what it says, or strike it.
+spec fn Change.keeps_ruling(self, tag: Tag, was: Item, after: Item?) -> Bool {
+  now = after else return not was.is_officer_corrected or self is :strike(_, :officer)
+  match self {
+    :correct(corrected, _, :officer) if corrected == tag => now.is_officer_corrected
+    else => now.is_officer_corrected == was.is_officer_corrected
+      and (not was.is_officer_corrected or entry_of(now) == entry_of(was))
   }
 }
 

@@ -21,6 +21,7 @@ pub data Item {
   description: Text = "",
   weight_lb: Pounds,
   is_work_equipment: Bool = false,
+  is_officer_corrected: Bool = false,
   last_receipt: Receipt? = none,
   due_with: Delivery? = none,   // The delivery that should have included it.
   came_with: Delivery? = none,  // The delivery that did.

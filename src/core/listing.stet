@@ -10,6 +10,9 @@ const max_items = 10_000
 pub data Entry { description: Text, weight_lb: Pounds, is_work_equipment: Bool }
 pub data Line { tag: Tag, entry: Entry }
 
+// Who is correcting or striking a line.
+pub type Editor = mover | officer
+
 // Stands for the move's items that aren't loaded: how many there are, and which of the tags that
 // are being listed they already have.
 pub data Elsewhere { item_count: Size, taken_tags: Set<Tag> }

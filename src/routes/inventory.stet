@@ -86,16 +86,13 @@ fn correct_item(caller: MoverOrOfficer, edit tx: Tx, id: Int, tag: Tag, patch: h
     is_work_equipment: item.is_work_equipment,
   })
 
-  item_store.update(edit tx, move, :correct(tag, listing.Entry {
-    description,
-    weight_lb,
-    is_work_equipment,
-  }))
+  entry = listing.Entry { description, weight_lb, is_work_equipment }
+  item_store.update(edit tx, move, :correct(tag, entry, access.editor(caller)))
 }
 
 fn strike_item(caller: MoverOrOfficer, edit tx: Tx, id: Int, tag: Tag) {
   (move, item) = find_correctable(edit tx, caller, id, tag)
-  item_store.update(edit tx, move, :strike(tag))
+  item_store.update(edit tx, move, :strike(tag, access.editor(caller)))
   tx.execute("""
     insert into {access.strikes_of(move)} (item_id, move_id, shipment_id, tag,
       description, weight_lb, is_work_equipment,
