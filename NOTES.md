@@ -19,6 +19,7 @@
 13. A receipt never changes the status, the deadline or the weight of an item that's missing or delivered.
 14. No mover is named for an item by a receipt that's dated after the item came, or should have come.
 15. No item becomes delivered while it's on a `storage` shipment.
+16. A mover never changes or strikes a line that an officer has corrected.
 
 ## Other rules
 - A tag is a lot of up to 20 letters and digits, a hyphen and a number of up to nine digits. Case and the number's leading zeros don't matter.
@@ -38,6 +39,7 @@
 - A receipt may list a missing or delivered item, if it's dated no later than the item's `expected_on` and `delivered_on`, where it has them. A later date gets 409 `declared_missing` or `already_delivered`, by the item's status. That comes before `already_signed`, and then `out_of_order`.
 - A receipt for an item with an `open` or `recovered` claim gets 409 `already_claimed`, unless the request has another fault. A settled or withdrawn claim doesn't stop it, and still names the mover that it was filed against.
 - An item can be struck only while it awaits pickup. Its mover may correct or strike it until any of the move's receipts lists its tag or its shipment has a delivery, even if that paper is voided. An officer may correct it at any time.
+- Once an officer has corrected an item, even if that changed nothing, a mover's correction or strike gets 403 `officer_only`, wherever the item is transferred. The mover may still sign for it. Corrections from before this rule weren't recorded, and don't count. If an officer strikes the item, a new line with its tag counts as uncorrected, though a voided paper still keeps it from a mover as above.
 - A strike's record has the line as it stood, and the date in UTC. A struck line is no item: it has no status, and adds nothing to any weight, count or quota. Its tag may be listed again, and each strike has its own record. A move's strikes have no limit.
 - A `storage` shipment is never delivered. Its goods leave on a `from_storage` one, which takes no new inventory.
 - An item is stored once an unvoided receipt of a `storage` shipment lists it, wherever it's transferred later. Its transfer to an `urgent` or `main` shipment gets 409 `stored_goods`, unless the request has another fault. One that's already on such a shipment stays there.

@@ -65,7 +65,7 @@ api $family GET /claims
 | `GET /shipments` | family, mover, officer | Narrow it by `?move_id=` |
 | `GET /shipments/:id/items` | family, mover, officer | One shipment's inventory |
 | `POST /shipments/:id/items` | mover | Adds `items` to it |
-| `PATCH /shipments/:id/items/:tag` | mover, officer | `description`, `weight_lb` or `is_work_equipment` |
+| `PATCH /shipments/:id/items/:tag` | mover, officer | `description`, `weight_lb` or `is_work_equipment`. Once an officer has corrected an item, a mover can't correct or strike it |
 | `DELETE /shipments/:id/items/:tag` | mover, officer | Strikes an item that awaits pickup |
 | `GET /moves/:id/strikes` | family, officer | Each struck line as it stood, oldest first, with `struck_by` and `struck_on` |
 | `POST /shipments/:id/receipts` | mover | `signed_by`, `signed_on` and the `tags` that it took. They may be missing or delivered already, if it's dated no later than they came or should have come |
@@ -99,7 +99,7 @@ A transfer to a `storage` shipment doesn't store anything. Its mover has to sign
 A `storage` shipment that takes over stored goods may also list new ones. If its mover lists the stored goods again under new tags, the service can't tell, and they count twice. To mend that, an officer voids any receipt for the second tag, and strikes it.
 
 ## What a mover can learn
-A mover sees the shipments that it's assigned, and everything about the items on them, including the last mover who signed for one, and the day that it came, even with another shipment. It sees no claims, but a receipt that's refused with `already_claimed` tells it that one of those items has an unsettled one. Of the move's other shipments it can learn:
+A mover sees the shipments that it's assigned, and everything about the items on them, including the last mover who signed for one, and the day that it came, even with another shipment. It sees no claims, but a receipt that's refused with `already_claimed` tells it that one of those items has an unsettled one. An edit that's refused can tell it that an officer has corrected that item. Of the move's other shipments it can learn:
 - **Which tags are in use.** Listing one is refused with `tag_taken`. That doesn't say which shipment has it, what it is or what became of it.
 - **How many items they hold in all,** from how long a list has to be for the move's quota of 10,000 to refuse it with `too_many_items`. It needn't save any item to find that out.
 - **Whether a voided receipt lists one of its own tags,** since correcting or striking that item is refused with `officer_only`. That doesn't say whose receipt it was.
@@ -110,6 +110,7 @@ Ids, and the `next` of a page, come from counters that the whole service shares.
 **Proved of every change to items that's saved,** whichever route asks for it (src/core/change.stet):
 - Only listing adds an item, and it starts out awaiting pickup. Only its own strike removes one, and only while it awaits pickup.
 - An item's description, weight and exemption change only by its correction, and its shipment only by its transfer.
+- Once an officer has corrected an item, only an officer changes its description, weight or exemption, or strikes it.
 - A stored item is never transferred to an `urgent` or `main` shipment, wherever it is now. It counts as stored only once a mover has signed for it on a `storage` shipment. That may be the mover who already had it in its care.
 - An item's last signer changes only by a receipt that lists it, which is dated no earlier than the one before, or by voiding its last receipt.
 - An item is delivered only by a delivery that lists it, and not again unless that one is voided. None becomes delivered while it's on a `storage` shipment.
@@ -133,6 +134,7 @@ Ids, and the `next` of a page, come from counters that the whole service shares.
 
 **The proofs stop** at the items in memory. They take on trust that the right rows were loaded, that the SQL saves what it's given, and that a route checks the same receipt or delivery that it stores. These jobs are only tested:
 - Choosing which items a change loads, and counting a move's items.
+- Telling a correction or a strike whether its caller is an officer.
 - Finding a shipment's kind, and which of a move's shipments are `storage` ones.
 - Finding that a tag is taken, that an item is stored or claimed, and whether its claim is settled.
 - Finding the receipt that an item goes back to when its last is voided. The database checks this too.
@@ -154,7 +156,7 @@ The compiler checks that one function writes all items, apart from what src/acce
 - No claim is changed or deleted, except that it can be settled once and withdrawn once.
 
 **Only tested:**
-- The routes' own refusals: a repeated tag, a receipt with no tags, a date in the future, delivering a `storage` shipment, adding to a delivered or `from_storage` one, voiding any but the latest delivery or one that a claim rests on, and a mover's edit of a line that's left to an officer.
+- The routes' own refusals: a repeated tag, a receipt with no tags, a date in the future, delivering a `storage` shipment, adding to a delivered or `from_storage` one, voiding any but the latest delivery or one that a claim rests on, and a mover's edit of a line after its pickup or its shipment's delivery.
 - Reading tags, loading and saving items, and what the replies show. A plain model of the paperwork checks every item's status, mover and dates, and the move's counts, weights, strikes and claims, after each step.
 - Which tag and fault a receipt or a request about claims is refused for, the status that a claim is listed with, and a move's totals of cents.
 - That a strike, a claim and a settlement have today's date, and that they, a withdrawal and a voiding name the caller.

@@ -346,6 +346,10 @@ pub Migrations is db.Schema {
         """,
     ),
     db_rules.drop("claimed_item_gains_no_receipt"),
+    db.step(
+      "mark_officer_corrections",
+      "alter table item add is_officer_corrected boolean not null default false",
+    ),
   ]
 }
 

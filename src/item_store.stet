@@ -13,7 +13,7 @@ pub fn load(edit tx: Tx, rows: sql.Rows<ItemDetail>) -> Items {
   Map.of(tx.all<ItemDetail>("select * from {rows} order by id"), row => (row.tag, row.item()))
 }
 
-// Applies `change` to the move's items. If it's refused, this fails with 409 and saves nothing.
+// Applies `change` to the move's items. If it's refused, this fails and saves nothing.
 pub fn update(edit tx: Tx, move: OpenMove, change: Change) {
   before = load(edit tx, access.item_details_of(move).where(concerned_by(change)))
   var after = copy before
@@ -57,6 +57,7 @@ fn save(edit tx: Tx, move: OpenMove, change: Change, before: Items, after: Items
       description = excluded.description,
       weight_lb = excluded.weight_lb,
       is_work_equipment = excluded.is_work_equipment,
+      is_officer_corrected = excluded.is_officer_corrected,
       last_receipt_id = excluded.last_receipt_id,
       due_with_id = excluded.due_with_id,
       came_with_id = excluded.came_with_id
@@ -70,6 +71,7 @@ data ItemRow is Row {
   description: Text,
   weight_lb: Pounds,
   is_work_equipment: Bool,
+  is_officer_corrected: Bool,
   last_receipt_id: Int?,
   due_with_id: Int?,
   came_with_id: Int?,
@@ -83,6 +85,7 @@ fn row_of(move_id: Int, tag: Tag, item: Item) -> ItemRow {
     description: item.description,
     weight_lb: item.weight_lb,
     is_work_equipment: item.is_work_equipment,
+    is_officer_corrected: item.is_officer_corrected,
     last_receipt_id: item.last_receipt?.id,
     due_with_id: item.due_with?.id,
     came_with_id: item.came_with?.id,

@@ -19,6 +19,7 @@ pub data ItemDetail is Row {
   description: Text,
   weight_lb: Pounds,
   is_work_equipment: Bool,
+  is_officer_corrected: Bool,
   last_receipt_id: Int?,
   last_shipment_id: Int?,
   last_mover_id: Int?,
@@ -37,6 +38,7 @@ pub fn ItemDetail.item(self) -> Item {
     description: @description,
     weight_lb: @weight_lb,
     is_work_equipment: @is_work_equipment,
+    is_officer_corrected: @is_officer_corrected,
     last_receipt: @last_receipt_id.map(id => Receipt {
       id,
       shipment_id: joined(@last_shipment_id),

@@ -33,8 +33,12 @@ pub fn are_distinct(tags: [Tag]) -> Bool { Set.of(tags).size == tags.size }
 
 // The reply's `field` names the tag at fault.
 pub fn error_for(refusal: Refusal) -> error.Error {
-  status: u16 = if refusal.reason == :officer_only { 403 } else { 409 }
-  failure = error.new(status, "{refusal.reason.message}", code: "{refusal.reason}")
+  failure = match refusal.reason {
+    :officer_only | :officer_corrected =>
+      error.new(403, "{refusal.reason.message}", code: "officer_only")
+    else => error.new(409, "{refusal.reason.message}", code: "{refusal.reason}")
+  }
+
   if refusal.tag is some(tag) { error.with_field(failure, "{tag}") } else { failure }
 }
 

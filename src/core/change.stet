@@ -21,8 +21,8 @@ pub fn Change.apply(self, edit items: Items) {
 
   match self {
     :add(shipment_id, lines, elsewhere) => listing.add(edit items, shipment_id, lines, elsewhere)
-    :correct(tag, entry, _) => listing.correct(edit items, tag, entry)
-    :strike(tag, _) => listing.strike(edit items, tag)
+    :correct(tag, entry, by) => listing.correct(edit items, tag, entry, by)
+    :strike(tag, by) => listing.strike(edit items, tag, by)
     :sign_for(kind, tags, receipt, claimed) =>
       custody.sign_for(edit items, kind, tags, receipt, claimed)
     :void_receipt(receipt_id, tags, previous) =>

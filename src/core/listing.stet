@@ -55,17 +55,18 @@ spec fn unsigned(shipment_id: Int, entry: Entry) -> Item {
 }
 
 // A new weight replaces the last one, so weighing stored goods again adds nothing.
-pub fn correct(edit items: Items, tag: Tag, entry: Entry) {
-  claim succeeds == (old items).has(tag)
+pub fn correct(edit items: Items, tag: Tag, entry: Entry, by: Editor) {
+  claim succeeds == ((old items).get(tag) is some(was) and may_edit(was, by))
   claim every other, _ in items { (old items).has(other) }
   claim every other, was in old items {
     items.get(other)
-      == if other == tag {
+      == if succeeds and other == tag {
         Item {
           ..was,
           description: entry.description,
           weight_lb: entry.weight_lb,
           is_work_equipment: entry.is_work_equipment,
+          is_officer_corrected: was.is_officer_corrected or by == :officer,
         }
       } else {
         was
@@ -73,14 +74,19 @@ pub fn correct(edit items: Items, tag: Tag, entry: Entry) {
   }
 
   edit item = items.get(tag) else fail Refusal { reason: :unknown_tag, tag }
+  check_editor(item, by)
   item.description = entry.description
   item.weight_lb = entry.weight_lb
   item.is_work_equipment = entry.is_work_equipment
+  if by == :officer { item.is_officer_corrected = true }
 }
 
 // Removes an item that was listed by mistake, or stayed behind.
-pub fn strike(edit items: Items, tag: Tag) {
-  claim succeeds == ((old items).get(tag) is some(was) and was.status() == :awaiting_pickup)
+pub fn strike(edit items: Items, tag: Tag, by: Editor) {
+  claim succeeds
+    == ((old items).get(tag) is some(was)
+      and was.status() == :awaiting_pickup
+      and may_edit(was, by))
   claim if succeeds { not items.has(tag) }
   claim every other, _ in items { (old items).has(other) }
 
@@ -90,10 +96,17 @@ pub fn strike(edit items: Items, tag: Tag) {
   }
 
   item = items.get(tag) else fail Refusal { reason: :unknown_tag, tag }
+  check_editor(item, by)
   if item.last_receipt is not none or item.came_with is not none {
     fail Refusal { reason: :signed_for, tag }
   }
 
   if item.status() == :missing { fail Refusal { reason: :declared_missing, tag } }
   _ = items.swap_remove(tag)
+}
+
+spec fn may_edit(item: Item, by: Editor) -> Bool { by == :officer or not item.is_officer_corrected }
+
+pub fn check_editor(item: Item, by: Editor) {
+  if by == :mover and item.is_officer_corrected { fail Refusal { reason: :officer_corrected } }
 }

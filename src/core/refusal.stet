@@ -6,6 +6,7 @@ pub table Reason     | message: Literal {
   tag_taken          | "This tag is already on the move's inventory."
   too_many_items     | "The move has as many items as it can hold."
   signed_for         | "An item that someone has signed for stays on the inventory."
+  officer_corrected  | "An officer has corrected this item, so only an officer can change it."
   already_signed     | "This item is already in your care."
   already_delivered  | "The family has already signed for this item."
   declared_missing   | "This item stays missing until the family signs for it."

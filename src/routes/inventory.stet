@@ -79,6 +79,10 @@ data Entry is Json { description: Name, weight_lb: Pounds, is_work_equipment: Bo
 
 fn correct_item(caller: MoverOrOfficer, edit tx: Tx, id: Int, tag: Tag, patch: http.Patch<Entry>) {
   (move, item) = find_correctable(edit tx, caller, id, tag)
+  by = access.editor(caller)
+
+  // The change would refuse this too, but only after a bad patch had got 400.
+  listing.check_editor(item.item(), by) catch refusal { fail wire.error_for(refusal) }
   Entry { description, weight_lb, is_work_equipment } = patch.applied_to(Entry {
     // allow(slow-guard): It checks one short description.
     description: item.description,
@@ -87,7 +91,7 @@ fn correct_item(caller: MoverOrOfficer, edit tx: Tx, id: Int, tag: Tag, patch: h
   })
 
   entry = listing.Entry { description, weight_lb, is_work_equipment }
-  item_store.update(edit tx, move, :correct(tag, entry, access.editor(caller)))
+  item_store.update(edit tx, move, :correct(tag, entry, by))
 }
 
 fn strike_item(caller: MoverOrOfficer, edit tx: Tx, id: Int, tag: Tag) {

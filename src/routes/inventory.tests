@@ -352,3 +352,42 @@ test "a mover can't undo an officer's correction, but may sign for the item" {
     expect move.summary().int_at("weight.counted_lb") == 450
   })
 }
+
+test "an officer's correction counts if it's accepted, even if it's empty" {
+  with_server(() => {
+    move = new_move("Ito")
+    load = move.book("main", "Atlas")
+    expect load.list(["A-1"]).status() == 201
+    path = line_path(load, "A-1")
+    expect move.officer.patch(path, `{"weight_lb":0}`).status() == 400
+    expect load.mover.patch(path, `{"weight_lb":5}`).status() == 204
+    expect move.officer.patch(path, `{}`).status() == 204
+    expect_left_to_officer(load, "A-1")
+
+    // Nor does the line go back to a mover when its shipment changes hands.
+    expect_left_to_officer(move.hand_over(load, "Local"), "A-1")
+  })
+}
+
+test "when a mover's edit races an officer's correction, it comes first or is refused" {
+  with_server(() => {
+    move = new_move("Ito")
+    load = move.book("main", "Atlas")
+    expect load.list(["A-1"]).status() == 201
+    path = line_path(load, "A-1")
+    first = each(0..2)
+    is_strike = each(false, true)
+    replies = tasks.map_index(2, i => if i == first {
+      refusal(move.officer.patch(path, `{"weight_lb":900}`))
+    } else if is_strike {
+      refusal(load.mover.delete(path))
+    } else {
+      refusal(load.mover.patch(path, `{"weight_lb":1}`))
+    })
+
+    expect replies[1 - first] is "204" | "403 officer_only"
+    is_struck = is_strike and replies[1 - first] == "204"
+    expect replies[first].starts_with(if is_struck { "404" } else { "204" })
+    expect move.summary().int_at("weight.counted_lb") == if is_struck { 0 } else { 900 }
+  })
+}
