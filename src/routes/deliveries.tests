@@ -179,6 +179,32 @@ test "an item that joined a shipment after it arrived is freed from that deliver
   })
 }
 
+test "no paper is dated before 1980" {
+  with_server(() => {
+    move = new_move("Ito", allowance_lb: 500)
+    (load, stored) = (move.book("main", "Atlas"), move.book("storage", "Vault"))
+    expect load.list(["A-1", "A-2"]).status() == 201
+    for day in ["0026-12-01", "1979-12-31"] {
+      for reply in [
+        move.deliver(load, ["A-1"], day),
+        move.deliver(load, ["Z-9"], day),
+        move.deliver(stored, [], day),
+        load.sign(["A-1"], day),
+        load.sign([], day),
+      ] {
+        expect refusal(reply) == "400 ancient_date"
+      }
+
+      expect TestShipment { ..copy load, id: stored.id }.sign(["A-1"], day).status() == 404
+    }
+
+    expect move.summary().int_at("items.awaiting_pickup") == 2
+    expect load.sign(["A-1", "A-2"], "1980-01-01").status() == 201
+    expect move.deliver(load, ["A-1"], "2026-12-01").status() == 201
+    expect move.item("A-2").status == "missing" and move.item("A-2").claim_due_on == "2027-05-30"
+  })
+}
+
 // ## Goods that are still in storage
 
 // Vault listed N-1 to N-4, and signed for all but N-4. Returns the shipment that has N-1 and N-2.
