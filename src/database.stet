@@ -350,6 +350,10 @@ pub Migrations is db.Schema {
       "mark_officer_corrections",
       "alter table item add is_officer_corrected boolean not null default false",
     ),
+
+    // A check constraint would also stop the voiding of a paper that was entered before this.
+    db_rules.on_insert("receipt_is_not_ancient", "receipt", "new.signed_on >= '1980-01-01'"),
+    db_rules.on_insert("delivery_is_not_ancient", "delivery", "new.signed_on >= '1980-01-01'"),
   ]
 }
 

@@ -156,6 +156,24 @@ test "nothing on a paper can be rewritten, and a loss can't be moved to another 
   })
 }
 
+test "the database takes no new paper that's dated before 1980" {
+  with_papers(() => {
+    for (day, is_ancient) in [("1979-12-31", true), ("1980-01-01", false)] {
+      receipt = refusal_of("""
+        insert into receipt (move_id, shipment_id, mover_id, signed_by, signed_on, tags)
+        values (1, 1, 4, 'Sam', {day}::text::date, array[]::text[])
+        """)
+      delivery = refusal_of("""
+        insert into delivery (move_id, shipment_id, signed_by, signed_on, tags)
+        values (1, 1, 'Sam', {day}::text::date, array[]::text[])
+        """)
+      for answer in [receipt, delivery] {
+        expect answer.contains(if is_ancient { "_is_not_ancient" } else { "accepted" })
+      }
+    }
+  })
+}
+
 test "the database lets a receipt be voided once, and holds its items to the one before" {
   with_server(() => {
     move = new_move("Ito")

@@ -205,6 +205,33 @@ test "no paper is dated before 1980" {
   })
 }
 
+test "whichever digit of the year slips, a paper is taken only if it's from 1980 to today" {
+  set_time_limit(120s)
+  with_server(() => {
+    move = new_move("Ito")
+    load = move.book("main", "Atlas")
+    expect load.list(["A-1"]).status() == 201
+    meant = each(1986, 2026)
+    for place in [1, 10, 100, 1000] {
+      for digit in 0..10 {
+        year = meant + (digit - meant / place % 10) * place
+        day = "{year.zero_pad(4)}-12-01"
+        (receipt, delivery) = (load.sign(["A-1"], day), move.deliver(load, [], day))
+        answer = match year {
+          0..=1979 => "400 ancient_date"
+          1980..=2026 => "201"
+          else => "400 future_date"
+        }
+
+        expect refusal(receipt) == answer and refusal(delivery) == answer
+        if answer != "201" { continue }
+        expect move.void(delivery.int_at("id")).status() == 204
+        expect move.void_receipt(receipt.int_at("id")).status() == 204
+      }
+    }
+  })
+}
+
 // ## Goods that are still in storage
 
 // Vault listed N-1 to N-4, and signed for all but N-4. Returns the shipment that has N-1 and N-2.
