@@ -51,7 +51,8 @@
 - An item that no mover signed for is missing once its shipment is delivered without it, and no mover is named.
 - The family may sign for a missing item on a later delivery of any shipment. It can't be transferred or struck, even if no mover signed for it.
 - A shipment that has been delivered takes no more items.
-- A signature's date is the local one on the paper. It can't be later than today in the earliest time zone, or earlier than its items' last receipt or its shipment's first delivery.
+- A signature's date is the local one on the paper. It can't be later than today in the earliest time zone, or earlier than its items' last receipt. A delivery's can't be earlier than its shipment's first.
+- A receipt or a delivery that's dated before 1980-01-01 gets 400 `ancient_date`, which ranks as `future_date` does. One that was entered before this rule stands, and can be voided.
 - Only a shipment's latest delivery can be voided. It stays on record, and no longer counts for any rule here but the one on a mover's corrections.
 - The delivery that started an item's claim period can't be voided while a claim on that item stands, even a settled or recovered one.
 - An officer can void a receipt once, unless an unvoided one that was entered later lists any of its tags, or one of its items is delivered or missing. Each item goes back to its previous unvoided receipt, or else awaits pickup, and keeps its shipment and weight.

@@ -89,6 +89,9 @@ A delivery that lists an item on a `storage` shipment is refused with 409 `in_st
 
 Tags from the move's other shipments are taken, and a slip onto one of those can't be told from a carton on the wrong truck. To mend one, an officer voids the delivery, and the family enters it again.
 
+## A wrong year may be a possible one
+A receipt or a delivery that's dated before 1980-01-01 is refused with 400 `ancient_date`. A wrong year from 1980 on can't be told from an old paper, so such a delivery's claim period may be over already. To mend that, an officer voids the paper, and it's entered again.
+
 ## A claim holds up a late receipt
 A claim names the mover who had last signed when it was filed. So while an item's claim is `open` or `recovered`, a receipt that lists it gets 409 `already_claimed`. To mend that, withdraw the claim, have the mover enter the receipt, and file again. After the deadline only an officer can file, and the new claim is marked late. A settled claim doesn't hold a receipt up, and goes on naming the earlier mover.
 
@@ -148,6 +151,7 @@ The compiler checks that one function writes all items, apart from what src/acce
 - An item's last receipt is the latest unvoided one that lists its tag, and a receipt is from the shipment's assigned mover.
 - An item is delivered exactly when a delivery that hasn't been voided lists it, and only one such delivery does.
 - An item's claim period starts at its shipment's first delivery, keeps its length, and is undone only by voiding that delivery.
+- No new receipt or delivery is dated before 1980.
 - No receipt or delivery is changed or deleted, except that each can be voided once.
 - No item is deleted while it's missing or signed for.
 - No item is deleted without a strike of its own, which has its line as it stood and names an account. No strike is changed or deleted.
@@ -156,7 +160,7 @@ The compiler checks that one function writes all items, apart from what src/acce
 - No claim is changed or deleted, except that it can be settled once and withdrawn once.
 
 **Only tested:**
-- The routes' own refusals: a repeated tag, a receipt with no tags, a date in the future, delivering a `storage` shipment, adding to a delivered or `from_storage` one, voiding any but the latest delivery or one that a claim rests on, and a mover's edit of a line after its pickup or its shipment's delivery.
+- The routes' own refusals: a repeated tag, a receipt with no tags, a date in the future or before 1980, delivering a `storage` shipment, adding to a delivered or `from_storage` one, voiding any but the latest delivery or one that a claim rests on, and a mover's edit of a line after its pickup or its shipment's delivery.
 - Reading tags, loading and saving items, and what the replies show. A plain model of the paperwork checks every item's status, mover and dates, and the move's counts, weights, strikes and claims, after each step.
 - Which tag and fault a receipt or a request about claims is refused for, the status that a claim is listed with, and a move's totals of cents.
 - That a strike, a claim and a settlement have today's date, and that they, a withdrawal and a voiding name the caller.

@@ -360,3 +360,31 @@ test "an older database's delivery of an item in storage stands, until it's void
     expect officer.get("/shipments/1/items").text_at("items.0.status") == "awaiting_pickup"
   })
 }
+
+// A-1 was signed for and reported lost in the year 26, as earlier builds allowed.
+const ancient_papers: Sql = """
+  insert into account (name, role) values ('Ito', 'family'), ('Atlas', 'mover');
+  insert into move (family_id, allowance_lb, claim_days) values (1, 150, 180);
+  insert into shipment (move_id, kind, mover_id) values (1, 'main', 2);
+  with signed as (
+    insert into receipt (move_id, shipment_id, mover_id, signed_by, signed_on, tags)
+    values (1, 1, 2, 'Sam', '0026-11-28', array['A-1']) returning id),
+  lost as (
+    insert into delivery (move_id, shipment_id, signed_by, signed_on, tags)
+    values (1, 1, 'Sam', '0026-12-01', '\{}') returning id)
+  insert into item (move_id, tag, shipment_id, description, weight_lb, is_work_equipment, last_receipt_id, due_with_id)
+  select 1, 'A-1', 1, 'Sofa', 100, false, signed.id, lost.id from signed, lost
+  """
+
+test "an older database's papers from before 1980 can be read and voided" {
+  test_db.run(main.main, Migrations.steps[..21], inserts: [ancient_papers], () => {
+    officer = scene.add_party("Reyes", "officer").client
+    expect officer.get("/missing-items").text_at("items.0.claim_due_on") == "0027-05-30"
+    for (papers, day) in [("deliveries", "0026-12-01"), ("receipts", "0026-11-28")] {
+      expect officer.get("/moves/1/{papers}").text_at("items.0.signed_on") == day
+      expect officer.post("/moves/1/{papers}/1/void", "").status() == 204
+    }
+
+    expect officer.get("/moves/1/items").text_at("items.0.status") == "awaiting_pickup"
+  })
+}

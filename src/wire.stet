@@ -56,6 +56,13 @@ pub fn Signature.check_date(self) {
     "A signature can't be dated in the future.",
     code: "future_date",
   )
+
+  // A slip in the year would start a claim period that's long over.
+  error.check(
+    @signed_on.year >= 1980,
+    "A signature can't be dated before 1980.",
+    code: "ancient_date",
+  )
 }
 
 pub data ItemView {
