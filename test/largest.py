@@ -1,80 +1,17 @@
 #!/usr/bin/env python3
 """Runs the largest move through two real servers, and then races many ordinary ones."""
 import json
-import os
-import subprocess
 import time
-import urllib.error
-import urllib.request
 from collections import Counter
 from concurrent.futures import ThreadPoolExecutor
 
-ADMIN = "the-admin-token-for-this-script"
-PORTS = [int(os.environ["PORT"]), int(os.environ["PORT"]) + 1]
-MAX_ITEMS = 10_000
+from client import (
+    MAX_ITEMS, PORT, add_party, amounts, book, call, inventory, open_move, run_sql, send, serving, signature,
+)
+
+PORTS = [PORT, PORT + 1]
 MAX_CENTS = 100_000_000
 MAX_PAGE_BYTES = 4 << 20
-
-
-def send(token, method, path, body=None, port=PORTS[0]):
-    request = urllib.request.Request(
-        f"http://127.0.0.1:{port}{path}",
-        data=None if body is None else json.dumps(body, ensure_ascii=False).encode(),
-        headers={"Authorization": f"Bearer {token}", "Content-Type": "application/json"},
-        method=method,
-    )
-    try:
-        reply = urllib.request.urlopen(request, timeout=60)
-    except urllib.error.HTTPError as refusal:
-        reply = refusal
-    return reply.status, json.loads(reply.read() or "null")
-
-
-def call(token, method, path, body=None):
-    started = time.monotonic()
-    status, reply = send(token, method, path, body)
-    assert status < 300, (method, path, status, reply)
-    if (seconds := time.monotonic() - started) > 0.5:
-        print(f"{seconds:.1f} s: {method} {path}")
-    return reply
-
-
-def wait_until_up(port):
-    for _ in range(300):
-        try:
-            return urllib.request.urlopen(f"http://127.0.0.1:{port}/healthz", timeout=5)
-        except OSError:
-            time.sleep(0.1)
-    raise SystemExit("the server didn't start")
-
-
-def add_party(role):
-    party_id = call(ADMIN, "POST", "/accounts", {"name": role, "role": role})["id"]
-    return party_id, call(ADMIN, "POST", f"/accounts/{party_id}/token")["token"]
-
-
-def open_move(officer):
-    family_id, family = add_party("family")
-    move = call(officer, "POST", "/moves", {"family_id": family_id, "allowance_lb": 8000})
-    return f"/moves/{move['id']}", family
-
-
-def book(officer, move, kind):
-    mover_id, mover = add_party("mover")
-    shipment = call(officer, "POST", f"{move}/shipments", {"kind": kind, "mover_id": mover_id})
-    return f"/shipments/{shipment['id']}", mover
-
-
-def inventory(tags, description="Carton", weight_lb=40):
-    return {"items": [{"tag": tag, "description": description, "weight_lb": weight_lb} for tag in tags]}
-
-
-def signature(tags, signed_on):
-    return {"signed_by": "Sam", "signed_on": signed_on, "tags": tags}
-
-
-def amounts(tags, **cents):
-    return {"items": [{"tag": tag, **cents} for tag in tags]}
 
 
 def all_pages(token, path, query=""):
@@ -96,7 +33,7 @@ def correct_at_once(mover, shipment, tags):
 
 def copy_papers(copies):
     """Adds the papers of that many more hand-overs and voidings, which would take minutes to send."""
-    subprocess.run(["psql", "--no-psqlrc", "--quiet", os.environ["DATABASE_URL"], "--command", f"""
+    run_sql(f"""
         insert into receipt (move_id, shipment_id, mover_id, signed_by, signed_on, tags)
         select move_id, shipment_id, mover_id, signed_by, signed_on, tags
         from receipt, generate_series(1, {copies}) where id = (select max(id) from receipt);
@@ -104,7 +41,7 @@ def copy_papers(copies):
         insert into delivery (move_id, shipment_id, signed_by, signed_on, tags, voided_by)
         select move_id, shipment_id, signed_by, signed_on, tags, voided_by
         from delivery, generate_series(1, {copies}) where voided_by is not null
-        """], check=True)
+        """)
 
 
 def largest_move(officer):
@@ -247,13 +184,7 @@ def receipt_races_claim(officer):
 
 
 def main():
-    servers = [
-        subprocess.Popen(os.environ["PROGRAM"], env={**os.environ, "ADMIN_TOKEN": ADMIN, "PORT": str(port)})
-        for port in PORTS
-    ]
-    try:
-        for port in PORTS:
-            wait_until_up(port)
+    with serving(PORTS):
         _, officer = add_party("officer")
         largest_move(officer)
         largest_claim(officer)
@@ -261,10 +192,6 @@ def main():
         with ThreadPoolExecutor(8) as pool:
             list(pool.map(ordinary_move, [officer] * 32))
             list(pool.map(receipt_races_claim, [officer] * 32))
-    finally:
-        for server in servers:
-            server.terminate()
-            server.wait()
 
 
 main()
