@@ -1,12 +1,18 @@
 #!/usr/bin/env python3
-"""Times the missing list of one very large loss, in a database whose other moves are small."""
+"""Times the lists of one very large loss, in databases whose other moves are small. Postgres then
+expects a few rows for each move, so a plan that reads all of its rows for each of them looks cheap."""
 import time
+from itertools import product
 
-from client import MAX_ITEMS, add_party, amounts, book, call, inventory, open_move, run_sql, serving, signature, PORT
+from client import MAX_ITEMS, PORT, add_party, amounts, book, call, inventory, open_move, run_sql, serving, signature
 
 MAX_SECONDS = 2
 TAGS = [f"A-{n}" for n in range(MAX_ITEMS)]
 TABLES = ["move", "shipment", "delivery", "item", "claim"]
+
+
+def analyze():
+    run_sql(f"analyze account, receipt, {', '.join(TABLES)}")
 
 
 def add_small_moves(count, items_each):
@@ -32,27 +38,47 @@ def add_small_moves(count, items_each):
         select id, move_id, shipment_id, tag, description, 100, {family_id}, '2026-12-02', false
         from items where came_with_id is null;
         {"".join(f"alter table {table} enable trigger user;" for table in TABLES)}
-        analyze
         """)
+    analyze()
 
 
-def first_page(token, path):
+def get(token, path):
     started = time.monotonic()
-    page = call(token, "GET", path)
+    reply = call(token, "GET", path)
     assert (seconds := time.monotonic() - started) < MAX_SECONDS, (path, seconds)
-    return [entry["tag"] for entry in page["items"]], page.get("next") is not None
+    return reply
 
 
-def check_lists(callers, move_id, is_claimed):
-    for token in callers:
-        for claimed in [False, True]:
-            page = first_page(token, f"/missing-items?move_id={move_id}&claimed={str(claimed).lower()}")
-            assert page == ((TAGS[:200], True) if claimed == is_claimed else ([], False)), page
+def check_pages(token, path, tags):
+    """Checks the first two pages of a list that should have these tags."""
+    after = ""
+    for start in [0, 200]:
+        page = get(token, f"{path}&after={after}")
+        assert [entry["tag"] for entry in page["items"]] == tags[start:start + 200], path
+        assert (page.get("next") is not None) == bool(tags), path
+        after = page.get("next") or ""
+
+
+def check_lists(family, officer, move, load, is_claimed):
+    of_move = f"move_id={move.removeprefix('/moves/')}"
+    claimed, unclaimed = (TAGS, []) if is_claimed else ([], TAGS)
+    by_claim = [("false", unclaimed), ("true", claimed), ("", TAGS)]
+    for token in [family, officer]:
+        for (answer, tags), due_from in product(by_claim, ["", "2027-05-30"]):
+            check_pages(token, f"/missing-items?{of_move}&claimed={answer}&due_from={due_from}", tags)
+        for status, tags in [("", TAGS), ("open", claimed), ("withdrawn", TAGS), ("settled", []), ("recovered", [])]:
+            check_pages(token, f"/claims?{of_move}&status={status}", tags)
+        for path in [move, load]:
+            check_pages(token, f"{path}/items?", TAGS)
+        assert get(token, move)["claims"]["open_cents"] == 100 * len(claimed)
+
+    # A family needn't name its move.
+    for answer, tags in by_claim:
+        check_pages(family, f"/missing-items?claimed={answer}", tags)
 
 
 def large_loss(officer):
     move, family = open_move(officer)
-    move_id = move.removeprefix("/moves/")
     load, atlas = book(officer, move, "main")
     call(atlas, "POST", f"{load}/items", inventory(TAGS))
     call(family, "POST", f"{load}/deliveries", signature([], "2026-12-01"))
@@ -60,16 +86,19 @@ def large_loss(officer):
     # An officer files, so that this still runs after the deadline.
     call(officer, "POST", f"{move}/claims", amounts(TAGS, claimed_cents=100))
     call(family, "POST", f"{move}/withdrawals", {"tags": TAGS})
-    check_lists([family, officer], move_id, is_claimed=False)
+    check_lists(family, officer, move, load, is_claimed=False)
     call(officer, "POST", f"{move}/claims", amounts(TAGS, claimed_cents=100))
-    check_lists([family, officer], move_id, is_claimed=True)
+    check_lists(family, officer, move, load, is_claimed=True)
+    analyze()
+    check_lists(family, officer, move, load, is_claimed=True)
 
 
 def main():
     with serving([PORT]):
         _, officer = add_party("officer")
-        add_small_moves(400, items_each=40)
-        large_loss(officer)
+        for count, items_each in [(400, 40), (120_000, 2)]:
+            add_small_moves(count, items_each)
+            large_loss(officer)
 
 
 main()
