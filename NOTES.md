@@ -34,6 +34,7 @@
 - A claim keeps the item's shipment, description and last signer as they stood at filing. Its dates are in UTC, but for `recovered_on`, which is the item's `delivered_on` while the claim stands.
 - A move's `open_cents` is what its open claims ask, and its `paid_cents` is what was paid on those that stand.
 - An item stays on the missing list after its claim is filed, paid or overdue. `?claimed=` goes by whether it has a standing claim.
+- A page of one move's missing list comes within two seconds, however it's narrowed, even for 10,000 items among 120,000 moves.
 - A request with one bad or repeated tag is refused whole, since a mistyped tag would otherwise declare a real item missing.
 - An item stays in a mover's care until the next mover or the family signs for it. A mover can't sign for an item whose last receipt is its own, except on a `storage` shipment other than that receipt's.
 - A receipt may list a missing or delivered item, if it's dated no later than the item's `expected_on` and `delivered_on`, where it has them. A later date gets 409 `declared_missing` or `already_delivered`, by the item's status. That comes before `already_signed`, and then `out_of_order`.

@@ -166,5 +166,6 @@ The compiler checks that one function writes all items, apart from what src/acce
 - That a strike, a claim and a settlement have today's date, and that they, a withdrawal and a voiding name the caller.
 - Who may see and do what. Two tests change what's on another mover's shipment, and compare all that a mover is sent. They stay under the quota, keep the counters out of it and don't compare timing.
 - Races and retries.
+- How fast a list is. A script times those of a 10,000-item loss, among 400 and 120,000 small moves.
 
 The service can't tell if someone puts a second tag on the same carton and lists it as new.

@@ -305,6 +305,17 @@ pub fn standing_claims_of(move: OpenMove) -> sql.Writable<ClaimRows, sql.Everyon
   claims_of(move).where("withdrawn_by is null")
 }
 
+// The condition that an item has a standing claim, or that it has none. This goes by the item's id
+// alone. Given its move too, Postgres may expect a few claims there, and read them all for each
+// item.
+pub fn is_claimed(wanted: Bool) -> sql.Where<ItemDetail> {
+  """
+    {wanted} = exists (
+      select 1 from {ClaimRows.rows()}
+      where claim.item_id = item_detail.id and claim.withdrawn_by is null)
+    """
+}
+
 // The claims of every move that the caller may see. A claim's status isn't stored, so it follows
 // each delivery of its item, and each voiding.
 pub fn claim_details(caller: FamilyOrOfficer) -> sql.Rows<ClaimDetail> {

@@ -6,7 +6,6 @@ from itertools import product
 
 from client import MAX_ITEMS, PORT, add_party, amounts, book, call, inventory, open_move, run_sql, serving, signature
 
-MAX_SECONDS = 2
 TAGS = [f"A-{n}" for n in range(MAX_ITEMS)]
 TABLES = ["move", "shipment", "delivery", "item", "claim"]
 
@@ -16,7 +15,7 @@ def analyze():
 
 
 def add_small_moves(count, items_each):
-    """Each has one item missing and claimed. The rows keep the rules, which would take minutes to check."""
+    """Each has one item missing and claimed. The rows keep the database's rules, which are off for speed."""
     (family_id, _), (mover_id, _) = add_party("family"), add_party("mover")
     run_sql(f"""
         {"".join(f"alter table {table} disable trigger user;" for table in TABLES)}
@@ -45,7 +44,8 @@ def add_small_moves(count, items_each):
 def get(token, path):
     started = time.monotonic()
     reply = call(token, "GET", path)
-    assert (seconds := time.monotonic() - started) < MAX_SECONDS, (path, seconds)
+    max_seconds = 2 if path.startswith("/missing-items") else 5  # Only that list has a promised time.
+    assert (seconds := time.monotonic() - started) < max_seconds, (path, seconds)
     return reply
 
 

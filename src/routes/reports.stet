@@ -62,22 +62,15 @@ data Missing is Row { detail: ItemDetail, deadline: Date? }
 
 // The earliest deadline comes first.
 fn list_missing(caller: FamilyOrOfficer, filter: MissingFilter, paging: Paging) -> Page<ItemView> {
+  var items = access.item_details(caller)
+  if filter.claimed is some(claimed) { items = items.where(access.is_claimed(claimed)) }
   var rows: sql.Rows<Missing> = """
     select detail.*, expected_on + claim_days as deadline
-    from {access.item_details(caller)} detail
+    from {items} detail
     where due_with_id is not null and came_with_id is null
     """
   if filter.move_id is some(move_id) { rows = rows.where("move_id = {move_id}") }
   if filter.due_from is some(day) { rows = rows.where("deadline >= {day}") }
-  if filter.claimed is some(claimed) {
-    rows = rows.where("""
-      {claimed} = exists (
-        select 1 from {access.claim_details(caller)} filed
-        where filed.move_id = missing.move_id and filed.tag = missing.tag
-          and filed.withdrawn_by is null)
-      """)
-  }
-
   page = db.page<Missing>(rows, "deadline, id", paging.page())
   wire.item_page(Page { items: page.items.map(missing => missing.detail), next: page.next })
 }
