@@ -1,8 +1,5 @@
 # Notes
 
-## Open questions for the owner
-- Should a late receipt move an unsettled claim to its mover? A claim keeps the signer that it was filed against, so taking the receipt would break rule 10. For now it's refused while the item's claim is `open`, or is `recovered` and so could reopen. The claim has to be withdrawn first and filed again afterwards, which past the deadline takes an officer and marks it late.
-
 ## Rules that must always hold
 1. Every tagged item is awaiting pickup, in a mover's care, delivered or declared missing, and only one of these.
 2. Nothing goes missing unnoticed: once a shipment is delivered, each of its items is one that the family signed for, or is declared missing. A missing item stays missing until the family signs for it, or the delivery that left it out is voided.
@@ -38,7 +35,7 @@
 - A request with one bad or repeated tag is refused whole, since a mistyped tag would otherwise declare a real item missing.
 - An item stays in a mover's care until the next mover or the family signs for it. A mover can't sign for an item whose last receipt is its own, except on a `storage` shipment other than that receipt's.
 - A receipt may list a missing or delivered item, if it's dated no later than the item's `expected_on` and `delivered_on`, where it has them. A later date gets 409 `declared_missing` or `already_delivered`, by the item's status. That comes before `already_signed`, and then `out_of_order`.
-- A receipt for an item with an `open` or `recovered` claim gets 409 `already_claimed`, unless the request has another fault. A settled or withdrawn claim doesn't stop it, and still names the mover that it was filed against.
+- A late receipt never moves a claim to its mover. One for an item with an `open` or `recovered` claim gets 409 `already_claimed`, unless the request has another fault. A settled or withdrawn claim doesn't stop it, and still names the mover that it was filed against.
 - An item can be struck only while it awaits pickup. Its mover may correct or strike it until any of the move's receipts lists its tag or its shipment has a delivery, even if that paper is voided. An officer may correct it at any time.
 - Once an officer has corrected an item, even if that changed nothing, a mover's correction or strike gets 403 `officer_only`, wherever the item is transferred. The mover may still sign for it. Corrections from before this rule weren't recorded, and don't count. If an officer strikes the item, a new line with its tag counts as uncorrected, though a voided paper still keeps it from a mover as above.
 - A strike's record has the line as it stood, and the date in UTC. A struck line is no item: it has no status, and adds nothing to any weight, count or quota. Its tag may be listed again, and each strike has its own record. A move's strikes have no limit.
