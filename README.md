@@ -71,7 +71,7 @@ api $family GET /claims
 | `POST /shipments/:id/receipts` | mover | `signed_by`, `signed_on` and the `tags` that it took. They may be missing or delivered already, if it's dated no later than they came or should have come |
 | `GET /moves/:id/receipts` | family, officer | With `?tag=`, one item's chain of custody. A voided receipt has a `voided_by` |
 | `POST /moves/:move_id/receipts/:id/void` | officer | Undoes a receipt that was entered by mistake. First void its items' later receipts and deliveries |
-| `POST /shipments/:id/deliveries` | family | `signed_by`, `signed_on` and the `tags` that came. The rest are then missing. None may be on a `storage` shipment |
+| `POST /shipments/:id/deliveries` | family | `signed_by`, `signed_on` and the `tags` that came, none of which may be on a `storage` shipment. The rest of this shipment is then missing |
 | `GET /moves/:id/deliveries` | family, officer | What the family has signed |
 | `POST /moves/:move_id/deliveries/:id/void` | officer | Undoes a delivery that was entered by mistake. First withdraw the claims whose period it started |
 | `POST /moves/:id/claims` | family, officer | Claims missing `items`, each a `tag` and `claimed_cents`. From 12:00 UTC on the day after the deadline, only an officer may |
