@@ -100,6 +100,32 @@ test "a family has only its own claims, and an officer sees all in the order fil
   })
 }
 
+test "claims are narrowed by move, mover and status at once" {
+  with_server(() => {
+    move = new_move("Ito", allowance_lb: 500)
+    vault = move.book("main", "Vault")
+    expect vault.list(["A-1", "A-2", "A-3"]).status() == 201
+    expect vault.sign(["A-1", "A-2", "A-3"], "2026-11-01").status() == 201
+    atlas = move.hand_over(vault, "Atlas")
+    expect atlas.sign(["A-2", "A-3"], "2026-11-02").status() == 201
+    expect move.deliver(atlas, [], "2026-12-01").status() == 201
+    expect move.file(move.officer, [("A-1", 500), ("A-2", 500), ("A-3", 500)]).status() == 201
+    expect move.settle(move.officer, [("A-3", 200)]).status() == 204
+
+    for (mover_id, status, tags) in [
+      (atlas.mover_id, "open", "A-2"),
+      (atlas.mover_id, "settled", "A-3"),
+      (vault.mover_id, "open", "A-1"),
+      (vault.mover_id, "settled", ""),
+    ] {
+      query = "move_id={move.id}&mover_id={mover_id}&status={status}"
+      expect claimed_tags(move.officer, query) == tags
+    }
+
+    expect totals(move) == (1000, 200)
+  })
+}
+
 test "a filing is refused whole, for its first faulty tag" {
   with_server(() => {
     move = new_loss().move

@@ -1,6 +1,6 @@
 import keys
 import tasks
-import server/scenarios { move_clock }
+import server/scenarios { Reply, move_clock }
 import /src/core/item { ShipmentKind }
 import /src/scene { Party, TestMove, TestShipment, add_party, new_move, refusal, with_server }
 
@@ -50,6 +50,37 @@ test "an inventory needs real tags and weights" {
     for weight_lb in [-1, 0, 1_000_001] { expect load.list(["RED-1"], weight_lb).status() == 400 }
     expect load.list(["sofa"]).status() == 400 and load.list([]).status() == 400
   })
+}
+
+fn expect_bad_field(reply: Reply, field: Str) {
+  expect reply.status() == 400 and reply.text_at("field") == field
+}
+
+test "a description has up to 200 characters and isn't blank, as it's listed or corrected" {
+  with_server(() => {
+    move = new_move("Ito", allowance_lb: 500)
+    load = move.book("main", "Atlas")
+    (longest, unfit) = ("é".repeat(200), [" ", "é".repeat(201)])
+    for description in unfit {
+      expect_bad_field(list_described(load, description), "items[0].description")
+    }
+
+    expect list_described(load, longest).status() == 201
+
+    path = line_path(load, "A-1")
+    for description in unfit {
+      patch = json.object().put("description", description).finish()
+      expect_bad_field(load.mover.patch(path, patch), "description")
+    }
+
+    expect load.mover.patch(path, `{"weight_lb":120}`).status() == 204
+    expect move.item("A-1").description == longest and move.item("A-1").weight_lb == 120
+  })
+}
+
+fn list_described(shipment: TestShipment, description: Str) -> Reply {
+  line = json.object().put("tag", "A-1").put("description", description).put("weight_lb", 100)
+  shipment.mover.post("/shipments/{shipment.id}/items", `{"items":[` + line.finish() + "]}")
 }
 
 test "a mover strikes its own lines, and can't reach another mover's" {
@@ -389,5 +420,36 @@ test "when a mover's edit races an officer's correction, it comes first or is re
     is_struck = is_strike and replies[1 - first] == "204"
     expect replies[first].starts_with(if is_struck { "404" } else { "204" })
     expect move.summary().int_at("weight.counted_lb") == if is_struck { 0 } else { 900 }
+  })
+}
+
+test "a mover's edit is refused for a pickup, then for an officer's correction, then for its body" {
+  with_server(() => {
+    move = new_move("Ito", allowance_lb: 500)
+    load = move.book("main", "Atlas")
+    expect load.list(["A-1", "A-2", "A-3"]).status() == 201
+    for tag in ["A-1", "A-2"] {
+      expect move.officer.patch(line_path(load, tag), `{"weight_lb":150}`).status() == 204
+    }
+
+    expect load.sign(["A-2", "A-3"], "2026-11-01").status() == 201
+
+    weightless = `{"weight_lb":0}`
+    for (tag, message) in [
+      ("A-1", "An officer has corrected this item, so only an officer can change it."),
+      ("A-2", "Only an officer can change this item now."),
+      ("A-3", "Only an officer can change this item now."),
+    ] {
+      path = line_path(load, tag)
+      for reply in [load.mover.patch(path, weightless), load.mover.delete(path)] {
+        expect refusal(reply) == "403 officer_only" and reply.text_at("error") == message
+      }
+    }
+
+    unlisted = line_path(load, "Z-9")
+    expect load.mover.patch(unlisted, weightless).status() == 404
+    expect load.mover.delete(unlisted).status() == 404
+    expect_bad_field(move.officer.patch(line_path(load, "A-3"), weightless), "weight_lb")
+    expect move.summary().int_at("weight.counted_lb") == 400
   })
 }

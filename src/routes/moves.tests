@@ -1,6 +1,6 @@
 import keys
 import server/scenarios
-import /src/scene { admin, new_move, with_server }
+import /src/scene { TestMove, admin, new_move, with_server }
 
 with scenarios
 with keys.Keys, keys.KeyChecks = scene.fake_keys()
@@ -34,5 +34,27 @@ test "a move has to be a family's" {
       body = json.object().put("family_id", id).put("allowance_lb", 1000).finish()
       expect officer.client.post("/moves", body).text_at("code") == "unknown_family"
     }
+  })
+}
+
+fn set_claim_days(move: TestMove, days: Int) -> Int {
+  move.officer.patch("/moves/{move.id}", json.object().put("claim_days", days).finish()).status()
+}
+
+test "a claim period is 1 to 3,650 days, and can't change while a delivery stands" {
+  with_server(() => {
+    move = new_move("Ito", allowance_lb: 500)
+    load = move.book("main", "Atlas")
+    expect load.list(["A-1", "A-2"]).status() == 201
+    expect set_claim_days(move, 0) == 400 and set_claim_days(move, 3651) == 400
+    expect set_claim_days(move, 3650) == 200
+
+    delivery_id = move.deliver(load, ["A-1"], "2026-12-01").int_at("id")
+    expect move.item("A-2").claim_due_on == "2036-11-28"
+    expect set_claim_days(move, 3650) == 200 and set_claim_days(move, 1) == 409
+
+    expect move.void(delivery_id).status() == 204 and set_claim_days(move, 1) == 200
+    expect move.deliver(load, ["A-1"], "2026-12-01").status() == 201
+    expect move.item("A-2").claim_due_on == "2026-12-02"
   })
 }

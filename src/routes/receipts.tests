@@ -1,6 +1,6 @@
 import keys
 import tasks
-import server/scenarios { wait }
+import server/scenarios { Reply, TestClient, wait }
 import /src/scene { TestMove, TestShipment, add_party, items_in, new_move, refusal, with_server }
 
 with scenarios
@@ -199,6 +199,57 @@ test "goods that a mover takes into its own warehouse are stored, until that rec
     expect move.item("A-1").last_mover_name == "Atlas"
     expect move.item("A-1").last_signed_on == "2024-01-10"
     expect move.transfer(onward, ["A-1"]).status() == 204
+  })
+}
+
+test "a mover signs each time that goods go from one of its warehouses to the other" {
+  with_server(() => {
+    (move, vault) = (new_move("Ito", allowance_lb: 500), add_party("Vault", "mover"))
+    (first, second) = (move.book_with("storage", vault), move.book_with("storage", vault))
+    expect first.list(["N-1"]).status() == 201 and first.sign(["N-1"], "2023-06-01").status() == 201
+    expect move.transfer(second, ["N-1"]).status() == 204
+    expect second.sign(["N-1"], "2024-06-01").status() == 201
+    expect move.transfer(first, ["N-1"]).status() == 204
+    back = first.sign(["N-1"], "2025-06-01")
+    expect back.status() == 201
+
+    expect move.void_receipt(back.int_at("id")).status() == 204
+    expect move.item("N-1").last_signed_on == "2024-06-01"
+    expect first.sign(["N-1"], "2025-06-02").status() == 201
+    expect refusal(first.sign(["N-1"], "2025-06-02")) == "409 already_signed N-1"
+    expect refusal(move.transfer(move.book("main", "Coast"), ["N-1"])) == "409 stored_goods N-1"
+    expect move.summary().int_at("weight.counted_lb") == 100
+  })
+}
+
+// Returns the two pages of a list of two papers.
+fn two_pages(client: TestClient, path: Str) -> (Reply, Reply) {
+  first = client.get(path)
+  second = client.get("{path}&after={first.text_at("next")}")
+  expect first.int_at("items.size") == 1 and second.int_at("items.size") == 1
+  expect not second.body.contains(`"next"`)
+  (first, second)
+}
+
+test "receipts and deliveries come a page at a time" {
+  with_server(() => {
+    move = new_move("Ito", allowance_lb: 500)
+    packed = move.book("main", "Vault")
+    expect packed.list(["A-1", "A-2", "A-3"]).status() == 201
+    expect packed.sign(["A-1", "A-2"], "2026-11-01").status() == 201
+    expect packed.sign(["A-3"], "2026-11-01").status() == 201
+    load = move.hand_over(packed, "Atlas")
+    expect load.sign(["A-1"], "2026-11-02").status() == 201
+
+    (pickup, hand_over) = two_pages(move.family, "/moves/{move.id}/receipts?tag=a-01&limit=1")
+    expect pickup.json_at("items.0.tags") == `["A-1","A-2"]`
+    expect hand_over.int_at("items.0.mover_id") == load.mover_id
+
+    expect move.deliver(load, ["A-1"], "2026-12-01").status() == 201
+    expect move.void(move.deliver(load, ["A-2"], "2026-12-02").int_at("id")).status() == 204
+    (kept, voided) = two_pages(move.family, "/moves/{move.id}/deliveries?limit=1")
+    expect kept.json_at("items.0.tags") == `["A-1"]`
+    expect voided.json_at("items.0.tags") == `["A-2"]` and voided.int_at("items.0.voided_by") == 1
   })
 }
 
