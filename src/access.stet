@@ -13,7 +13,6 @@ import server/row_ids
 import server/tables
 import server/verbs
 import ./core/claiming { Claimant }
-import ./core/item { Item }
 import ./core/listing { Editor, Elsewhere }
 import ./core/tag { Tag }
 import ./records { ClaimDetail, ItemDetail, Move, Shipment }
@@ -264,32 +263,19 @@ fn item_details_in(some_moves: sql.Writable<Moves, sql.Everyone>) -> sql.Rows<It
     """
 }
 
-// A mover may correct an item until it's picked up or its shipment is delivered. After that, only
-// an officer may. A voided delivery or receipt counts, or a mover could erase what it lost or took.
-pub fn check_may_correct(
-  edit tx: Tx,
-  caller: MoverOrOfficer,
-  move: OpenMove,
-  tag: Tag,
-  item: Item,
-) {
-  if caller.user.role == :officer { return }
+// Returns what `listing.check_editor` needs to know of a caller who would edit this item.
+pub fn editor(edit tx: Tx, caller: MoverOrOfficer, move: OpenMove, detail: ItemDetail) -> Editor {
+  if caller.user.role == :officer { return :officer }
   delivery_id = tx.one<Int>("""
-    select id from {deliveries_of(move)} where shipment_id = {item.shipment_id} limit 1
+    select id from {deliveries_of(move)} where shipment_id = {detail.shipment_id} limit 1
     """)
 
   // The item may have been transferred since, so this looks at every shipment's receipts.
   receipt_id = tx.one<Int>("""
     select id from {Receipts.rows()}
-    where move_id = {move.id} and voided_by is not null and {tag} = any(tags) limit 1
+    where move_id = {move.id} and voided_by is not null and {detail.tag} = any(tags) limit 1
     """)
-  if item.status() != :awaiting_pickup or delivery_id is not none or receipt_id is not none {
-    fail error.forbidden("Only an officer can change this item now.", code: "officer_only")
-  }
-}
-
-pub fn editor(caller: MoverOrOfficer) -> Editor {
-  if caller.user.role == :officer { :officer } else { :mover }
+  :mover(is_on_paper: delivery_id is not none or receipt_id is not none)
 }
 
 // ## Claims

@@ -33,10 +33,10 @@ pub fn are_distinct(tags: [Tag]) -> Bool { Set.of(tags).size == tags.size }
 
 // The reply's `field` names the tag at fault.
 pub fn error_for(refusal: Refusal) -> error.Error {
-  failure = match refusal.reason {
-    :officer_only | :officer_corrected =>
-      error.new(403, "{refusal.reason.message}", code: "officer_only")
-    else => error.new(409, "{refusal.reason.message}", code: "{refusal.reason}")
+  reason = refusal.reason
+  failure = match reason.kind {
+    :conflict => error.conflict("{reason.message}", code: "{reason}")
+    :officer_only => error.forbidden("{reason.message}", code: "officer_only")
   }
 
   if refusal.tag is some(tag) { error.with_field(failure, "{tag}") } else { failure }

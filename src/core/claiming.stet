@@ -112,6 +112,6 @@ pub fn check_withdrawal(items: Items, standing: Claims, tags: [Tag], by: Claiman
   for tag in tags {
     item = items.get(tag) else fail Refusal { reason: :unknown_tag, tag }
     filed = standing.get(tag) else fail Refusal { reason: :no_claim, tag }
-    if by == :family and not filed.is_open(item) { fail Refusal { reason: :officer_only, tag } }
+    if by == :family and not filed.is_open(item) { fail Refusal { reason: :claim_not_open, tag } }
   }
 }

@@ -10,8 +10,9 @@ const max_items = 10_000
 pub data Entry { description: Text, weight_lb: Pounds, is_work_equipment: Bool }
 pub data Line { tag: Tag, entry: Entry }
 
-// Who is correcting or striking a line.
-pub type Editor = mover | officer
+// Who is correcting or striking a line. For a mover, it matters whether the line is on paper:
+// whether a voided receipt lists its tag, or its shipment has a delivery, voided or not.
+pub type Editor = officer | mover(is_on_paper: Bool)
 
 // Stands for the move's items that aren't loaded: how many there are, and which of the tags that
 // are being listed they already have.
@@ -52,6 +53,22 @@ spec fn are_new(items: Items, elsewhere: Elsewhere, lines: [Line]) -> Bool {
 spec fn unsigned(shipment_id: Int, entry: Entry) -> Item {
   Entry { description, weight_lb, is_work_equipment } = entry
   Item { shipment_id, description, weight_lb, is_work_equipment }
+}
+
+// The whole rule on who may correct or strike a line, in the order of its refusals. An officer
+// always may. Voided papers count against a mover, or it could erase what it lost or took.
+pub fn check_editor(item: Item, by: Editor) {
+  claim succeeds == may_edit(item, by)
+
+  :mover(is_on_paper) = by else return
+  if item.status() != :awaiting_pickup or is_on_paper { fail Refusal { reason: :past_pickup } }
+  if item.is_officer_corrected { fail Refusal { reason: :officer_corrected } }
+}
+
+spec fn may_edit(item: Item, by: Editor) -> Bool {
+  is_unsigned = item.last_receipt is none and item.due_with is none and item.came_with is none
+  by == :officer
+    or (by == :mover(is_on_paper: false) and is_unsigned and not item.is_officer_corrected)
 }
 
 // A new weight replaces the last one, so weighing stored goods again adds nothing.
@@ -103,10 +120,4 @@ pub fn strike(edit items: Items, tag: Tag, by: Editor) {
 
   if item.status() == :missing { fail Refusal { reason: :declared_missing, tag } }
   _ = items.swap_remove(tag)
-}
-
-spec fn may_edit(item: Item, by: Editor) -> Bool { by == :officer or not item.is_officer_corrected }
-
-pub fn check_editor(item: Item, by: Editor) {
-  if by == :mover and item.is_officer_corrected { fail Refusal { reason: :officer_corrected } }
 }

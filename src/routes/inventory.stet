@@ -9,7 +9,7 @@ import server/http { Created }
 import server/verbs { Verbs }
 import /src/access { AnyParty, FamilyOrOfficer, Mover, MoverOrOfficer, Officer, OpenMove }
 import /src/core/item { Pounds }
-import /src/core/listing
+import /src/core/listing { Editor }
 import /src/core/tag { Tag }
 import /src/item_store
 import /src/records { ItemDetail }
@@ -75,14 +75,27 @@ fn check_undelivered(edit tx: Tx, move: OpenMove, shipment_id: Int) {
   }
 }
 
+// Fails with 404 unless the shipment has this line, and then with 403 unless the caller may edit
+// it. Both come before any fault in the request's body.
+fn open_line(
+  edit tx: Tx,
+  caller: MoverOrOfficer,
+  shipment_id: Int,
+  tag: Tag,
+) -> (OpenMove, ItemDetail, Editor) {
+  (move, _) = access.open_shipment(edit tx, caller.user, shipment_id)
+  item = error.found(tx.one<ItemDetail>("""
+    select * from {access.item_details_of(move)} where shipment_id = {shipment_id} and tag = {tag}
+    """))
+  by = access.editor(edit tx, caller, move, item)
+  listing.check_editor(item.item(), by) catch refusal { fail wire.error_for(refusal) }
+  (move, item, by)
+}
+
 data Entry is Json { description: Name, weight_lb: Pounds, is_work_equipment: Bool }
 
 fn correct_item(caller: MoverOrOfficer, edit tx: Tx, id: Int, tag: Tag, patch: http.Patch<Entry>) {
-  (move, item) = find_correctable(edit tx, caller, id, tag)
-  by = access.editor(caller)
-
-  // The change would refuse this too, but only after a bad patch had got 400.
-  listing.check_editor(item.item(), by) catch refusal { fail wire.error_for(refusal) }
+  (move, item, by) = open_line(edit tx, caller, id, tag)
   Entry { description, weight_lb, is_work_equipment } = patch.applied_to(Entry {
     // allow(slow-guard): It checks one short description.
     description: item.description,
@@ -95,8 +108,8 @@ fn correct_item(caller: MoverOrOfficer, edit tx: Tx, id: Int, tag: Tag, patch: h
 }
 
 fn strike_item(caller: MoverOrOfficer, edit tx: Tx, id: Int, tag: Tag) {
-  (move, item) = find_correctable(edit tx, caller, id, tag)
-  item_store.update(edit tx, move, :strike(tag, access.editor(caller)))
+  (move, item, by) = open_line(edit tx, caller, id, tag)
+  item_store.update(edit tx, move, :strike(tag, by))
   tx.execute("""
     insert into {access.strikes_of(move)} (item_id, move_id, shipment_id, tag,
       description, weight_lb, is_work_equipment,
@@ -123,18 +136,4 @@ Strike is Json { skip id }
 fn list_strikes(caller: FamilyOrOfficer, edit tx: Tx, id: Int, paging: Paging) -> Page<Strike> {
   (move, _) = access.open_move(edit tx, caller.user, id)
   tx.page<Strike>(access.strikes_of(move), "id", paging.page())
-}
-
-fn find_correctable(
-  edit tx: Tx,
-  caller: MoverOrOfficer,
-  shipment_id: Int,
-  tag: Tag,
-) -> (OpenMove, ItemDetail) {
-  (move, _) = access.open_shipment(edit tx, caller.user, shipment_id)
-  item = error.found(tx.one<ItemDetail>("""
-    select * from {access.item_details_of(move)} where shipment_id = {shipment_id} and tag = {tag}
-    """))
-  access.check_may_correct(edit tx, caller, move, tag, item.item())
-  (move, item)
 }
