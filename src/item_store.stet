@@ -4,7 +4,9 @@ import sql { Row }
 import server/db { Tx }
 import ./access { OpenMove }
 import ./core/change { Change }
+import ./core/custody { Arrival, ReceiptVoiding, Signing, Transfer }
 import ./core/item { Item, Items, Pounds }
+import ./core/listing { Correction }
 import ./core/tag { Tag }
 import ./records { ItemDetail }
 import ./wire
@@ -25,12 +27,13 @@ pub fn update(edit tx: Tx, move: OpenMove, change: Change) {
 // would be slow, and would conflict with every other change to that move.
 fn concerned_by(change: Change) -> sql.Where<ItemDetail> {
   match change {
-    :add(_, _, _) => "false"  // Its `elsewhere` stands for all of them.
-    :correct(tag, _, _) | :strike(tag, _) => "tag = {tag}"
-    :sign_for(_, tags, _, _) | :void_receipt(_, tags, _) | :transfer(_, _, tags, _) =>
-      "tag = any({tags.keys()})"
+    :add(_) => "false"  // Its `elsewhere` stands for all of them.
+    :correct(Correction { tag, .. }) | :strike(tag, _) => "tag = {tag}"
+    :sign_for(Signing { tags, .. })
+      | :void_receipt(ReceiptVoiding { tags, .. })
+      | :transfer(Transfer { tags, .. }) => "tag = any({tags.keys()})"
     // Postgres hashes a subquery. With `any`, it may search all of the tags for each item.
-    :deliver(shipment_id, tags, _, _) => """
+    :deliver(Arrival { shipment_id, tags, .. }) => """
       tag in (select unnest({tags.keys()}::text[]))
       or (shipment_id = {shipment_id} and due_with_id is null)
       """

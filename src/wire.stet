@@ -49,7 +49,7 @@ pub data Signature is Json { signed_by: Name, signed_on: Date, tags: Tags }
 // How far ahead of UTC the earliest time zone is.
 const max_utc_offset = 14h
 
-pub fn Signature.check_date(self) {
+pub fn Signature.check_date_is_possible(self) {
   latest = time.date(Clock.now() + max_utc_offset)
   error.check(
     @signed_on <= latest,

@@ -1,36 +1,32 @@
 // The changes that can be made to a move's items, and the rules that every one of them keeps. A
 // route can only ask for one of these, and a new case has to be proved to keep the rules too.
-import ./custody
-import ./item { Delivery, Item, Items, Receipt, ShipmentKind }
-import ./listing { Editor, Elsewhere, Entry, Line }
+import ./custody { Arrival, ReceiptVoiding, Signing, Transfer }
+import ./item { Item, Items }
+import ./listing { Addition, Correction, Editor, Entry }
 import ./tag { Tag }
 import ./weight
 
 pub type Change =
-  | add(shipment_id: Int, lines: List<Line>, elsewhere: Elsewhere)
-  | correct(Tag, Entry, Editor)
+  | add(Addition)
+  | correct(Correction)
   | strike(Tag, Editor)
-  | sign_for(kind: ShipmentKind, tags: Set<Tag>, receipt: Receipt, claimed: Set<Tag>)
-  | void_receipt(receipt_id: Int, tags: Set<Tag>, previous: Map<Tag, Receipt>)
-  | transfer(shipment_id: Int, kind: ShipmentKind, tags: Set<Tag>, stored: Set<Tag>)
-  | deliver(shipment_id: Int, tags: Set<Tag>, delivery: Delivery, storage_ids: Set<Int>)
+  | sign_for(Signing)
+  | void_receipt(ReceiptVoiding)
+  | transfer(Transfer)
+  | deliver(Arrival)
   | void_delivery(delivery_id: Int)
 
 pub fn Change.apply(self, edit items: Items) {
   claim if succeeds { @keeps_rules(old items, items) }
 
   match self {
-    :add(shipment_id, lines, elsewhere) => listing.add(edit items, shipment_id, lines, elsewhere)
-    :correct(tag, entry, by) => listing.correct(edit items, tag, entry, by)
+    :add(addition) => listing.add(edit items, addition)
+    :correct(correction) => listing.correct(edit items, correction)
     :strike(tag, by) => listing.strike(edit items, tag, by)
-    :sign_for(kind, tags, receipt, claimed) =>
-      custody.sign_for(edit items, kind, tags, receipt, claimed)
-    :void_receipt(receipt_id, tags, previous) =>
-      custody.void_receipt(edit items, receipt_id, tags, previous)
-    :transfer(shipment_id, kind, tags, stored) =>
-      custody.transfer(edit items, shipment_id, kind, tags, stored)
-    :deliver(shipment_id, tags, delivery, storage_ids) =>
-      custody.deliver(edit items, shipment_id, tags, delivery, storage_ids)
+    :sign_for(signing) => custody.sign_for(edit items, signing)
+    :void_receipt(voiding) => custody.void_receipt(edit items, voiding)
+    :transfer(transfer) => custody.transfer(edit items, transfer)
+    :deliver(arrival) => custody.deliver(edit items, arrival)
     :void_delivery(delivery_id) => custody.void_delivery(edit items, delivery_id)
   }
 }
@@ -56,7 +52,7 @@ pub spec fn Change.keeps_rules(self, before: Items, after: Items) -> Bool {
 
   // Only listing adds a tag, and only a strike removes one.
   tags_are_kept = match self {
-    :add(_, lines, _) => (every line in lines { after.has(line.tag) })
+    :add(Addition { lines, .. }) => (every line in lines { after.has(line.tag) })
       and (every tag, _ in before { after.has(tag) })
       and every tag, _ in after { before.has(tag) or lines.any(line => line.tag == tag) }
     :strike(struck, _) => (every tag, _ in before { after.has(tag) == (tag != struck) })
@@ -74,8 +70,8 @@ pub spec fn Change.keeps_rules(self, before: Items, after: Items) -> Bool {
   rulings_are_kept = every tag, was in before { @keeps_ruling(tag, was, after.get(tag)) }
 
   // However often goods are moved, only a change to the inventory itself changes their weight.
-  weight_is_kept = self is :add(_, _, _) | :correct(_, _, _) | :strike(_, _)
-    or weight.counted(after) == weight.counted(before)
+  weight_is_kept =
+    self is :add(_) | :correct(_) | :strike(_, _) or weight.counted(after) == weight.counted(before)
 
   new_items_are_unsigned
     and only_unsigned_items_leave
@@ -89,7 +85,7 @@ pub spec fn Change.keeps_rules(self, before: Items, after: Items) -> Bool {
 // An item's description, weight and exemption change only by a correction of that item.
 spec fn Change.keeps_entry(self, tag: Tag, was: Item, now: Item) -> Bool {
   match self {
-    :correct(corrected, entry, _) if corrected == tag => entry_of(now) == entry
+    :correct(correction) if correction.tag == tag => entry_of(now) == correction.entry
     else => entry_of(now) == entry_of(was)
   }
 }
@@ -99,7 +95,8 @@ spec fn Change.keeps_entry(self, tag: Tag, was: Item, now: Item) -> Bool {
 spec fn Change.keeps_ruling(self, tag: Tag, was: Item, after: Item?) -> Bool {
   now = after else return not was.is_officer_corrected or self is :strike(_, :officer)
   match self {
-    :correct(corrected, _, :officer) if corrected == tag => now.is_officer_corrected
+    :correct(correction) if correction.tag == tag and correction.by == :officer =>
+      now.is_officer_corrected
     else => now.is_officer_corrected == was.is_officer_corrected
       and (not was.is_officer_corrected or entry_of(now) == entry_of(was))
   }
@@ -114,8 +111,9 @@ spec fn entry_of(item: Item) -> Entry {
 // Stored goods are never put on an urgent or a main one, wherever they are now.
 spec fn Change.keeps_shipment(self, tag: Tag, was: Item, now: Item) -> Bool {
   match self {
-    :transfer(shipment_id, kind, tags, stored) if tags.has(tag) =>
-      now.shipment_id == shipment_id and not (stored.has(tag) and kind is :urgent | :main)
+    :transfer(Transfer { shipment_id, shipment_kind, tags, stored_tags }) if tags.has(tag) =>
+      now.shipment_id == shipment_id
+        and not (stored_tags.has(tag) and shipment_kind is :urgent | :main)
     else => now.shipment_id == was.shipment_id
   }
 }
@@ -124,10 +122,10 @@ spec fn Change.keeps_shipment(self, tag: Tag, was: Item, now: Item) -> Bool {
 // Voiding its last puts the one before back. Nothing else changes who answers for it.
 spec fn Change.keeps_last_signer(self, tag: Tag, was: Item, now: Item) -> Bool {
   match self {
-    :sign_for(_, tags, receipt, _) if tags.has(tag) => now.last_receipt == receipt
+    :sign_for(Signing { receipt, tags, .. }) if tags.has(tag) => now.last_receipt == receipt
       and (was.last_receipt?.signed_on else receipt.signed_on) <= receipt.signed_on
-    :void_receipt(id, tags, previous) if tags.has(tag) =>
-      was.last_receipt?.id == id and now.last_receipt == previous.get(tag)
+    :void_receipt(ReceiptVoiding { receipt_id, tags, previous }) if tags.has(tag) =>
+      was.last_receipt?.id == receipt_id and now.last_receipt == previous.get(tag)
     else => now.last_receipt == was.last_receipt
   }
 }
@@ -136,7 +134,7 @@ spec fn Change.keeps_last_signer(self, tag: Tag, was: Item, now: Item) -> Bool {
 // None becomes delivered while it's on a storage shipment.
 spec fn Change.keeps_arrival(self, tag: Tag, was: Item, now: Item) -> Bool {
   match self {
-    :deliver(_, tags, delivery, storage_ids) if tags.has(tag) =>
+    :deliver(Arrival { delivery, tags, storage_ids, .. }) if tags.has(tag) =>
       was.came_with is none and now.came_with == delivery and not storage_ids.has(was.shipment_id)
     :void_delivery(id) if was.came_with?.id == id => now.came_with is none
     else => now.came_with == was.came_with
@@ -147,7 +145,7 @@ spec fn Change.keeps_arrival(self, tag: Tag, was: Item, now: Item) -> Bool {
 // delivery undoes it.
 spec fn Change.keeps_claim_period(self, was: Item, now: Item) -> Bool {
   match self {
-    :deliver(shipment_id, _, delivery, _)
+    :deliver(Arrival { delivery, shipment_id, .. })
       if was.shipment_id == shipment_id and was.due_with is none => now.due_with == delivery
     :void_delivery(id) if was.due_with?.id == id => now.due_with is none
     else => now.due_with == was.due_with
@@ -162,9 +160,10 @@ spec fn is_signed_too_late(item: Item) -> Bool {
 }
 
 // Once an item is missing or delivered, it can't be put on another shipment. Only a receipt can put
-// it on another mover, and not while a claim holds it to the last one.
+// it on another mover, and not while an unsettled claim holds it to the last one.
 spec fn Change.keeps_blame(self, tag: Tag, was: Item, now: Item) -> Bool {
-  may_shift = self is :sign_for(_, tags, _, claimed) and tags.has(tag) and not claimed.has(tag)
+  may_shift =
+    self is :sign_for(signing) and signing.tags.has(tag) and not signing.unsettled_tags.has(tag)
   if was.status() is :missing | :delivered {
     now.shipment_id == was.shipment_id and (may_shift or now.last_receipt == was.last_receipt)
   }

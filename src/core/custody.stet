@@ -5,18 +5,20 @@ import ./refusal { Refusal }
 import ./tag { Tag }
 import ./weight
 
-// A mover takes these items of a shipment into its care, from the family or from the last mover, or
-// into its own warehouse. The paper may be entered after their delivery. `kind` is the shipment's,
-// and `claimed` has those whose claim holds them to their last signer.
-pub fn sign_for(
-  edit items: Items,
-  kind: ShipmentKind,
-  tags: Set<Tag>,
+pub data Signing {
   receipt: Receipt,
-  claimed: Set<Tag>,
-) {
-  claim succeeds == every tag in tags {
-    (old items).get(tag) is some(was) and may_sign_for(was, kind, receipt) and not claimed.has(tag)
+  tags: Set<Tag>,
+  shipment_kind: ShipmentKind,
+  unsettled_tags: Set<Tag>,  // Each has an unsettled claim, which holds it to its last signer.
+}
+
+// A mover takes some items of a shipment into its care, from the family or from the last mover, or
+// into its own warehouse. The paper may be entered after their delivery.
+pub fn sign_for(edit items: Items, signing: Signing) {
+  claim succeeds == every tag in signing.tags {
+    (old items).get(tag) is some(was)
+      and may_sign_for(was, signing.shipment_kind, signing.receipt)
+      and not signing.unsettled_tags.has(tag)
   }
 
   claim weight.counted(items) == weight.counted(old items)
@@ -25,13 +27,16 @@ pub fn sign_for(
   // The mover answers for exactly the tags that it signed for, and nothing else about them changes.
   claim if succeeds {
     every tag, was in old items {
-      items.get(tag) == if tags.has(tag) { Item { ..was, last_receipt: receipt } } else { was }
+      items.get(tag)
+        == if signing.tags.has(tag) { Item { ..was, last_receipt: signing.receipt } } else { was }
     }
   }
 
   // No signature shifts the blame for a claimed loss, or touches another shipment.
   claim every tag, was in old items {
-    if claimed.has(tag) or was.shipment_id != receipt.shipment_id { items.get(tag) == was }
+    if signing.unsettled_tags.has(tag) or was.shipment_id != signing.receipt.shipment_id {
+      items.get(tag) == was
+    }
   }
 
   // However late the paper comes in, it hides no loss and undoes no delivery.
@@ -43,25 +48,28 @@ pub fn sign_for(
 
   // Nobody takes the blame for a thing that was already lost on the day that they signed.
   claim every tag, was in old items {
-    if was.due_with is some(due) and due.signed_on < receipt.signed_on { items.get(tag) == was }
+    if was.due_with is some(due) and due.signed_on < signing.receipt.signed_on {
+      items.get(tag) == was
+    }
   }
 
+  Signing { receipt, tags, shipment_kind, unsettled_tags } = signing
   for tag in tags {
     item = items.get(tag) else fail Refusal { reason: :unknown_tag, tag }
     if item.shipment_id != receipt.shipment_id { fail Refusal { reason: :unknown_tag, tag } }
     check_under_way_on(tag, item, receipt.signed_on)
 
     // Only a warehouse's receipt makes an item stored, so it can sign for what it already holds.
-    is_intake = kind == :storage and item.last_receipt?.shipment_id != receipt.shipment_id
+    is_intake = shipment_kind == :storage and item.last_receipt?.shipment_id != receipt.shipment_id
     if item.last_receipt?.mover_id == receipt.mover_id and not is_intake {
       fail Refusal { reason: :already_signed, tag }
     }
 
-    check_date(tag, item, receipt.signed_on)
+    check_not_before_last_receipt(tag, item, receipt.signed_on)
   }
 
   for tag in tags {
-    if claimed.has(tag) { fail Refusal { reason: :already_claimed, tag } }
+    if unsettled_tags.has(tag) { fail Refusal { reason: :already_claimed, tag } }
   }
 
   for tag in tags {
@@ -96,16 +104,18 @@ spec fn is_signed_after(item: Item, day: Date) -> Bool {
   item.last_receipt is some(last) and last.signed_on > day
 }
 
-// Undoes a receipt for these tags that was entered by mistake. `previous` has the receipt that each
-// goes back to, unless it had none.
-pub fn void_receipt(
-  edit items: Items,
+pub data ReceiptVoiding {
   receipt_id: Int,
   tags: Set<Tag>,
-  previous: Map<Tag, Receipt>,
-) {
-  claim succeeds == every tag in tags {
-    (old items).get(tag) is some(was) and was.last_receipt?.id == receipt_id and is_under_way(was)
+  previous: Map<Tag, Receipt>,  // The receipt that each tag goes back to, unless it had none.
+}
+
+// Undoes a receipt that was entered by mistake.
+pub fn void_receipt(edit items: Items, voiding: ReceiptVoiding) {
+  claim succeeds == every tag in voiding.tags {
+    (old items).get(tag) is some(was)
+      and was.last_receipt?.id == voiding.receipt_id
+      and is_under_way(was)
   }
 
   claim weight.counted(items) == weight.counted(old items)
@@ -113,14 +123,22 @@ pub fn void_receipt(
   claim if succeeds {
     every tag, was in old items {
       items.get(tag)
-        == if tags.has(tag) { Item { ..was, last_receipt: previous.get(tag) } } else { was }
+        == if voiding.tags.has(tag) {
+          Item { ..was, last_receipt: voiding.previous.get(tag) }
+        } else {
+          was
+        }
     }
   }
 
   // It never shifts the blame for a loss, or lets off a mover who signed another receipt.
   claim every tag, was in old items {
-    if was.status() == :missing or was.last_receipt?.id != receipt_id { items.get(tag) == was }
+    if was.status() == :missing or was.last_receipt?.id != voiding.receipt_id {
+      items.get(tag) == was
+    }
   }
+
+  ReceiptVoiding { receipt_id, tags, previous } = voiding
 
   // A receipt that's already voided is no item's last, and its items may have been struck since.
   for tag in tags {
@@ -133,19 +151,20 @@ pub fn void_receipt(
   }
 }
 
-// Puts items on another shipment, as when they leave storage. Whoever has them still answers for
-// them until the next mover signs. `stored` has those that were signed for on a storage shipment.
-pub fn transfer(
-  edit items: Items,
+pub data Transfer {
   shipment_id: Int,
-  kind: ShipmentKind,
+  shipment_kind: ShipmentKind,
   tags: Set<Tag>,
-  stored: Set<Tag>,
-) {
-  claim succeeds == every tag in tags {
+  stored_tags: Set<Tag>,  // Each has been signed for on a storage shipment.
+}
+
+// Puts items on another shipment, as when they leave storage. Whoever has them still answers for
+// them until the next mover signs.
+pub fn transfer(edit items: Items, request: Transfer) {
+  claim succeeds == every tag in request.tags {
     (old items).get(tag) is some(was)
       and is_under_way(was)
-      and (not stored.has(tag) or kind is :storage | :from_storage)
+      and (not request.stored_tags.has(tag) or request.shipment_kind is :storage | :from_storage)
   }
 
   // Goods moved out of storage never count against the allowance twice.
@@ -153,7 +172,12 @@ pub fn transfer(
   claim every tag, _ in items { (old items).has(tag) }
   claim if succeeds {
     every tag, was in old items {
-      items.get(tag) == if tags.has(tag) { Item { ..was, shipment_id } } else { was }
+      items.get(tag)
+        == if request.tags.has(tag) {
+          Item { ..was, shipment_id: request.shipment_id }
+        } else {
+          was
+        }
     }
   }
 
@@ -162,14 +186,15 @@ pub fn transfer(
     if was.status() is :missing | :delivered { items.get(tag) == was }
   }
 
+  Transfer { shipment_id, shipment_kind, tags, stored_tags } = request
   for tag in tags {
     check_under_way(tag, items.get(tag) else fail Refusal { reason: :unknown_tag, tag })
   }
 
   // Such a shipment's mover lists all that it loads, so stored goods would get a second tag.
-  if kind is :urgent | :main {
+  if shipment_kind is :urgent | :main {
     for tag in tags {
-      if stored.has(tag) { fail Refusal { reason: :stored_goods, tag } }
+      if stored_tags.has(tag) { fail Refusal { reason: :stored_goods, tag } }
     }
   }
 
@@ -178,45 +203,45 @@ pub fn transfer(
   }
 }
 
-// The family signs for the tags that came with a shipment. A carton may be put on the wrong truck,
-// so another shipment's tags will match too, unless it's one of `storage_ids`. The rest of the
-// shipment is then missing.
-pub fn deliver(
-  edit items: Items,
+pub data Arrival {
+  delivery: Delivery,
   shipment_id: Int,
   tags: Set<Tag>,
-  delivery: Delivery,
-  storage_ids: Set<Int>,
-) {
-  claim succeeds
-    == (may_deliver(old items, shipment_id, tags, delivery.signed_on)
-      and every tag in tags { not storage_ids.has((old items)[tag].shipment_id) })
+  storage_ids: Set<Int>,  // The move's storage shipments.
+}
+
+// The family signs for the tags that came with a shipment. A carton may be put on the wrong truck,
+// so another shipment's tags will match too, unless it's a storage one. The rest of the shipment is
+// then missing.
+pub fn deliver(edit items: Items, arrival: Arrival) {
+  claim succeeds == may_deliver(old items, arrival)
   claim weight.counted(items) == weight.counted(old items)
   claim every tag, _ in items { (old items).has(tag) }
   claim if succeeds {
     every tag, was in old items {
-      items.get(tag) == after_delivery(was, shipment_id, tags.has(tag), delivery)
+      items.get(tag)
+        == after_delivery(was, arrival.shipment_id, arrival.tags.has(tag), arrival.delivery)
     }
   }
 
   // A family that's still waiting for a shipment can report it lost, whatever its mover signed.
   spec is_awaited = any _, was in old items {
-    was.shipment_id == shipment_id and was.came_with is none
+    was.shipment_id == arrival.shipment_id and was.came_with is none
   }
 
   spec is_first_and_in_order = every _, was in old items {
-    if was.shipment_id == shipment_id {
-      was.due_with is none and not is_signed_after(was, delivery.signed_on)
+    if was.shipment_id == arrival.shipment_id {
+      was.due_with is none and not is_signed_after(was, arrival.delivery.signed_on)
     }
   }
 
-  claim if tags.is_empty() and is_awaited and is_first_and_in_order { succeeds }
+  claim if arrival.tags.is_empty() and is_awaited and is_first_and_in_order { succeeds }
 
   // Nothing on the shipment goes unaccounted for.
   claim if succeeds {
     every tag, was in old items {
-      if was.shipment_id == shipment_id and was.status() != :delivered {
-        items[tag].status() == if tags.has(tag) { Status.delivered } else { Status.missing }
+      if was.shipment_id == arrival.shipment_id and was.status() != :delivered {
+        items[tag].status() == if arrival.tags.has(tag) { Status.delivered } else { Status.missing }
       }
     }
   }
@@ -224,7 +249,7 @@ pub fn deliver(
   // It doesn't use up the claim period of goods that are elsewhere, or move one that has begun.
   claim if succeeds {
     every tag, was in old items {
-      if was.shipment_id != shipment_id or was.status() == :missing {
+      if was.shipment_id != arrival.shipment_id or was.status() == :missing {
         items[tag].due_with == was.due_with
       }
     }
@@ -233,15 +258,14 @@ pub fn deliver(
   // Nothing is delivered twice.
   claim if succeeds {
     every tag, was in old items {
-      if was.status() == :delivered { not tags.has(tag) and items[tag].came_with == was.came_with }
+      if was.status() == :delivered {
+        not arrival.tags.has(tag) and items[tag].came_with == was.came_with
+      }
     }
   }
 
-  check_delivery(items, shipment_id, tags, delivery.signed_on)
-  for tag in tags {
-    if storage_ids.has(items[tag].shipment_id) { fail Refusal { reason: :in_storage, tag } }
-  }
-
+  Arrival { delivery, shipment_id, tags, .. } = arrival
+  check_delivery(items, arrival)
   for tag, edit item in items {
     // The prover can do without this, but only by a long search.
     invariant every other, was in old items {
@@ -258,9 +282,14 @@ pub fn deliver(
   }
 }
 
-spec fn may_deliver(items: Items, shipment_id: Int, tags: Set<Tag>, day: Date) -> Bool {
+spec fn may_deliver(items: Items, arrival: Arrival) -> Bool {
+  Arrival { delivery, shipment_id, tags, storage_ids } = arrival
+  day = delivery.signed_on
   each_can_come = every tag in tags {
-    items.get(tag) is some(item) and item.came_with is none and not is_signed_after(item, day)
+    items.get(tag) is some(item)
+      and item.came_with is none
+      and not is_signed_after(item, day)
+      and not storage_ids.has(item.shipment_id)
   }
 
   is_in_order = every _, item in items {
@@ -289,20 +318,22 @@ spec fn after_delivery(was: Item, shipment_id: Int, has_come: Bool, delivery: De
   }
 }
 
-fn check_delivery(items: Items, shipment_id: Int, tags: Set<Tag>, signed_on: Date) {
-  claim succeeds == may_deliver(items, shipment_id, tags, signed_on)
+fn check_delivery(items: Items, arrival: Arrival) {
+  claim succeeds == may_deliver(items, arrival)
 
+  Arrival { delivery, shipment_id, tags, storage_ids } = arrival
+  signed_on = delivery.signed_on
   for tag in tags {
     item = items.get(tag) else fail Refusal { reason: :unknown_tag, tag }
     if item.status() == :delivered { fail Refusal { reason: :already_delivered, tag } }
-    check_date(tag, item, signed_on)
+    check_not_before_last_receipt(tag, item, signed_on)
   }
 
   // Without this test, signing under the wrong shipment would declare all of that one missing.
   var is_this_shipment = false
   for tag, item in items {
     if item.shipment_id != shipment_id { continue }
-    check_date(tag, item, signed_on)
+    check_not_before_last_receipt(tag, item, signed_on)
     if item.due_with is some(first) and signed_on < first.signed_on {
       fail Refusal { reason: :out_of_order, tag }
     }
@@ -312,6 +343,9 @@ fn check_delivery(items: Items, shipment_id: Int, tags: Set<Tag>, signed_on: Dat
   }
 
   if not is_this_shipment { fail Refusal { reason: :nothing_to_deliver } }
+  for tag in tags {
+    if storage_ids.has(items[tag].shipment_id) { fail Refusal { reason: :in_storage, tag } }
+  }
 }
 
 // Undoes a delivery that was entered by mistake.
@@ -353,7 +387,7 @@ fn check_under_way_on(tag: Tag, item: Item, day: Date) {
   if was_due or had_come { check_under_way(tag, item) }
 }
 
-fn check_date(tag: Tag, item: Item, signed_on: Date) {
+fn check_not_before_last_receipt(tag: Tag, item: Item, signed_on: Date) {
   if item.last_receipt is some(last) and signed_on < last.signed_on {
     fail Refusal { reason: :out_of_order, tag }
   }

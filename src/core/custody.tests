@@ -1,7 +1,10 @@
 fn tag(text: Str) -> Tag { Tag.read(text) else panic("not a tag") }
-fn tags(texts: [Str]) -> Set<Tag> { Set.of(texts.map(tag)) }
 fn june(day: Int) -> Date { Date.of(2026, 6, day) else panic("not a date") }
 fn on_june(day: Int) -> Delivery { Delivery { id: day, signed_on: june(day) } }
+
+fn arrival(shipment_id: Int, tags: [Str], delivery: Delivery) -> Arrival {
+  Arrival { delivery, shipment_id, tags: Set.of(tags.map(tag)), storage_ids: Set() }
+}
 
 const urgent = 1
 const main_load = 2
@@ -20,31 +23,31 @@ fn household() -> Items {
 
 test "what a delivery leaves out is missing, even if no mover signed for it" {
   var items = household()
-  deliver(edit items, main_load, tags(["RED-1"]), on_june(20), Set())
+  deliver(edit items, arrival(main_load, ["RED-1"], on_june(20)))
   expect items.map((_, item) => item.status())
     == [:in_care, :in_care, :delivered, :missing, :missing]
 }
 
 test "a missing item may turn up with another shipment" {
   var items = household()
-  deliver(edit items, urgent, tags(["AIR-1"]), on_june(10), Set())
-  deliver(edit items, main_load, tags(["RED-1", "AIR-2"]), on_june(20), Set())
+  deliver(edit items, arrival(urgent, ["AIR-1"], on_june(10)))
+  deliver(edit items, arrival(main_load, ["RED-1", "AIR-2"], on_june(20)))
   expect items[tag("AIR-2")].came_with == on_june(20)
 }
 
 test "an item that comes early starts no claim period for the rest of its shipment" {
   var items = household()
-  deliver(edit items, urgent, tags(["AIR-1", "RED-1"]), on_june(10), Set())
+  deliver(edit items, arrival(urgent, ["AIR-1", "RED-1"], on_june(10)))
   expect items[tag("RED-2")].status() == :in_care
-  deliver(edit items, main_load, tags(["RED-3"]), on_june(20), Set())
+  deliver(edit items, arrival(main_load, ["RED-3"], on_june(20)))
   expect items[tag("RED-1")].status() == :delivered and items[tag("RED-2")].due_with == on_june(20)
 }
 
 test "a delivery with no tags declares a whole shipment lost, once" {
   var items = household()
-  deliver(edit items, urgent, Set(), on_june(10), Set())
+  deliver(edit items, arrival(urgent, [], on_june(10)))
   expect items.count((_, item) => item.status() == :missing) == 2
-  expect deliver(edit items, urgent, Set(), on_june(11), Set()) fails Refusal {
+  expect deliver(edit items, arrival(urgent, [], on_june(11))) fails Refusal {
     reason: :nothing_to_deliver,
     ..,
   }
@@ -52,27 +55,24 @@ test "a delivery with no tags declares a whole shipment lost, once" {
 
 test "signing under the wrong shipment doesn't declare it lost" {
   var items = household()
-  expect deliver(
-    edit items,
-    main_load,
-    tags(["AIR-1", "AIR-2"]),
-    on_june(10),
-    Set(),
-  ) fails Refusal { reason: :nothing_to_deliver, .. }
+  expect deliver(edit items, arrival(main_load, ["AIR-1", "AIR-2"], on_june(10))) fails Refusal {
+    reason: :nothing_to_deliver,
+    ..,
+  }
 }
 
 test "a delivery isn't dated before the pickup, or before the shipment's first delivery" {
   var items = household()
-  expect deliver(edit items, urgent, Set(), on_june(4), Set()) fails Refusal {
+  expect deliver(edit items, arrival(urgent, [], on_june(4))) fails Refusal {
     reason: :out_of_order,
     ..,
   }
 
-  deliver(edit items, urgent, tags(["AIR-1"]), on_june(10), Set())
-  expect deliver(edit items, urgent, tags(["AIR-2"]), on_june(9), Set()) fails Refusal {
+  deliver(edit items, arrival(urgent, ["AIR-1"], on_june(10)))
+  expect deliver(edit items, arrival(urgent, ["AIR-2"], on_june(9))) fails Refusal {
     reason: :out_of_order,
     ..,
   }
 
-  deliver(edit items, urgent, tags(["AIR-2"]), on_june(10), Set())
+  deliver(edit items, arrival(urgent, ["AIR-2"], on_june(10)))
 }

@@ -18,17 +18,25 @@ pub type Editor = officer | mover(is_on_paper: Bool)
 // are being listed they already have.
 pub data Elsewhere { item_count: Size, taken_tags: Set<Tag> }
 
-pub fn add(edit items: Items, shipment_id: Int, lines: [Line], elsewhere: Elsewhere) {
-  spec has_room = lines.is_empty() or (old items).size + elsewhere.item_count + lines.size <= 10_000
-  claim succeeds == (has_room and are_new(old items, elsewhere, lines))
+pub data Addition { shipment_id: Int, lines: List<Line>, elsewhere: Elsewhere }
+
+pub fn add(edit items: Items, addition: Addition) {
+  spec has_room = addition.lines.is_empty()
+    or (old items).size + addition.elsewhere.item_count + addition.lines.size <= 10_000
+  claim succeeds == (has_room and are_new(old items, addition.elsewhere, addition.lines))
   claim if succeeds {
-    every line in lines { items.get(line.tag) == unsigned(shipment_id, line.entry) }
+    every line in addition.lines {
+      items.get(line.tag) == unsigned(addition.shipment_id, line.entry)
+    }
   }
 
   // A tag can't be listed again, so it can't be weighed again or lose its signatures.
   claim every tag, was in old items { items.get(tag) == was }
-  claim every tag, _ in items { (old items).has(tag) or lines.any(line => line.tag == tag) }
+  claim every tag, _ in items {
+    (old items).has(tag) or addition.lines.any(line => line.tag == tag)
+  }
 
+  Addition { shipment_id, lines, elsewhere } = addition
   for at, Line { tag, entry } in lines {
     invariant are_new(old items, elsewhere, lines[..at]) and items.size == (old items).size + at
     invariant every other, _ in items {
@@ -71,25 +79,28 @@ spec fn may_edit(item: Item, by: Editor) -> Bool {
     or (by == :mover(is_on_paper: false) and is_unsigned and not item.is_officer_corrected)
 }
 
+pub data Correction { tag: Tag, entry: Entry, by: Editor }
+
 // A new weight replaces the last one, so weighing stored goods again adds nothing.
-pub fn correct(edit items: Items, tag: Tag, entry: Entry, by: Editor) {
-  claim succeeds == ((old items).get(tag) is some(was) and may_edit(was, by))
-  claim every other, _ in items { (old items).has(other) }
-  claim every other, was in old items {
-    items.get(other)
-      == if succeeds and other == tag {
+pub fn correct(edit items: Items, correction: Correction) {
+  claim succeeds == ((old items).get(correction.tag) is some(was) and may_edit(was, correction.by))
+  claim every tag, _ in items { (old items).has(tag) }
+  claim every tag, was in old items {
+    items.get(tag)
+      == if succeeds and tag == correction.tag {
         Item {
           ..was,
-          description: entry.description,
-          weight_lb: entry.weight_lb,
-          is_work_equipment: entry.is_work_equipment,
-          is_officer_corrected: was.is_officer_corrected or by == :officer,
+          description: correction.entry.description,
+          weight_lb: correction.entry.weight_lb,
+          is_work_equipment: correction.entry.is_work_equipment,
+          is_officer_corrected: was.is_officer_corrected or correction.by == :officer,
         }
       } else {
         was
       }
   }
 
+  Correction { tag, entry, by } = correction
   edit item = items.get(tag) else fail Refusal { reason: :unknown_tag, tag }
   check_editor(item, by)
   item.description = entry.description

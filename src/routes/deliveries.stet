@@ -9,6 +9,7 @@ import server/row
 import server/row_ids { Id }
 import server/verbs { Verbs }
 import /src/access { Deliveries, Family, FamilyOrOfficer, Officer, OpenMove }
+import /src/core/custody { Arrival }
 import /src/core/item { Delivery }
 import /src/core/refusal { Refusal }
 import /src/core/tag { Tag }
@@ -44,7 +45,7 @@ fn list_deliveries(
 
 fn sign(family: Family, edit tx: Tx, id: Int, new: Signature) -> Created<SignedDelivery> {
   (move, shipment) = access.open_shipment(edit tx, family.user, id)
-  new.check_date()
+  new.check_date_is_possible()
 
   // Otherwise taking a few things out would start the claim period of all that's left behind.
   if shipment.kind == :storage {
@@ -62,7 +63,8 @@ fn sign(family: Family, edit tx: Tx, id: Int, new: Signature) -> Created<SignedD
   storage_ids = Set.of(tx.all<Int>("""
     select id from {access.shipments(family.user)} where move_id = {move.id} and kind = 'storage'
     """))
-  item_store.update(edit tx, move, :deliver(id, Set.of(new.tags), delivery, storage_ids))
+  arrival = Arrival { delivery, shipment_id: id, tags: Set.of(new.tags), storage_ids }
+  item_store.update(edit tx, move, :deliver(arrival))
   Created(signed)
 }
 

@@ -8,8 +8,9 @@ import server/db { Page, Tx }
 import server/http { Created }
 import server/verbs { Verbs }
 import /src/access { AnyParty, FamilyOrOfficer, Mover, MoverOrOfficer, Officer, OpenMove }
+import /src/core/custody { Transfer }
 import /src/core/item { Pounds }
-import /src/core/listing { Editor }
+import /src/core/listing { Addition, Correction, Editor }
 import /src/core/tag { Tag }
 import /src/item_store
 import /src/records { ItemDetail }
@@ -55,17 +56,21 @@ fn add_items(mover: Mover, edit tx: Tx, id: Int, new: NewItems) -> Created<Added
   })
 
   elsewhere = access.look_elsewhere(edit tx, move, lines.map(line => line.tag))
-  item_store.update(edit tx, move, :add(id, lines, elsewhere))
+  item_store.update(edit tx, move, :add(Addition { shipment_id: id, lines, elsewhere }))
   Created(Added { added: new.items.size })
 }
 
-data Transfer is Json { tags: Tags }
+data NewTransfer is Json { tags: Tags }
 
-fn transfer_items(officer: Officer, edit tx: Tx, id: Int, transfer: Transfer) {
+fn transfer_items(officer: Officer, edit tx: Tx, id: Int, new: NewTransfer) {
   (move, shipment) = access.open_shipment(edit tx, officer.user, id)
   check_undelivered(edit tx, move, id)
-  stored = receipts.stored_among(edit tx, officer, move, transfer.tags)
-  item_store.update(edit tx, move, :transfer(id, shipment.kind, Set.of(transfer.tags), stored))
+  item_store.update(edit tx, move, :transfer(Transfer {
+    shipment_id: id,
+    shipment_kind: shipment.kind,
+    tags: Set.of(new.tags),
+    stored_tags: receipts.stored_among(edit tx, officer, move, new.tags),
+  }))
 }
 
 // An item that joined a shipment after its delivery would never be checked off.
@@ -104,7 +109,7 @@ fn correct_item(caller: MoverOrOfficer, edit tx: Tx, id: Int, tag: Tag, patch: h
   })
 
   entry = listing.Entry { description, weight_lb, is_work_equipment }
-  item_store.update(edit tx, move, :correct(tag, entry, by))
+  item_store.update(edit tx, move, :correct(Correction { tag, entry, by }))
 }
 
 fn strike_item(caller: MoverOrOfficer, edit tx: Tx, id: Int, tag: Tag) {

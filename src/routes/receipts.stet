@@ -10,6 +10,7 @@ import server/row
 import server/row_ids { Id }
 import server/verbs { Verbs }
 import /src/access { FamilyOrOfficer, Mover, Officer, OpenMove, Receipts }
+import /src/core/custody { ReceiptVoiding, Signing }
 import /src/core/item { Receipt }
 import /src/core/tag { Tag }
 import /src/item_store
@@ -50,7 +51,7 @@ fn list_receipts(
 
 fn sign(mover: Mover, edit tx: Tx, id: Int, new: Signature) -> Created<SignedReceipt> {
   (move, shipment) = access.open_shipment(edit tx, mover.user, id)
-  new.check_date()
+  new.check_date_is_possible()
   error.check(not new.tags.is_empty(), "A receipt needs at least one tag.", code: "no_tags")
 
   signed = row.required(tx.execute_one<SignedReceipt>("""
@@ -65,8 +66,13 @@ fn sign(mover: Mover, edit tx: Tx, id: Int, new: Signature) -> Created<SignedRec
     signed_on: signed.signed_on,
   }
 
-  claimed = unsettled_among(edit tx, move, new.tags)
-  item_store.update(edit tx, move, :sign_for(shipment.kind, Set.of(new.tags), receipt, claimed))
+  item_store.update(edit tx, move, :sign_for(Signing {
+    receipt,
+    tags: Set.of(new.tags),
+    shipment_kind: shipment.kind,
+    unsettled_tags: unsettled_among(edit tx, move, new.tags),
+  }))
+
   Created(signed)
 }
 
@@ -82,8 +88,12 @@ fn void(officer: Officer, edit tx: Tx, move_id: Int, id: Int) {
   (move, _) = access.open_move(edit tx, officer.user, move_id)
   receipts = access.receipts_of(move)
   receipt = error.found(tx.one<SignedReceipt>("select * from {receipts} where id = {id}"))
-  previous = receipts_before(edit tx, move, id)
-  item_store.update(edit tx, move, :void_receipt(id, Set.of(receipt.tags), previous))
+  item_store.update(edit tx, move, :void_receipt(ReceiptVoiding {
+    receipt_id: id,
+    tags: Set.of(receipt.tags),
+    previous: receipts_before(edit tx, move, id),
+  }))
+
   tx.must_change("update {receipts} set voided_by = {officer.user.id} where id = {id}")
 }
 
