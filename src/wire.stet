@@ -15,14 +15,6 @@ pub type Name = Text where not it.is_blank(), it.char_count() <= 200
 // Reads a list's `after` and `limit` from the query string.
 pub type Paging = owned.Wanted<200>
 
-const max_page_tags = 100_000
-
-// A paper may list a whole move, so a page has fewer papers if the longest has many tags.
-pub fn paper_page(paging: Paging, most_tags: Size) -> db.PageRequest {
-  wanted = paging.page()
-  db.PageRequest { ..wanted, limit: min(wanted.limit, max_page_tags / max(most_tags, 1)) }
-}
-
 // The limits for a route whose body may name every item of a move.
 pub const whole_inventory = http.Options { max_body: 4 << 20 }
 

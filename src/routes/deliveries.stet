@@ -14,6 +14,8 @@ import /src/core/item { Delivery }
 import /src/core/refusal { Refusal }
 import /src/core/tag { Tag }
 import /src/item_store
+import /src/papers
+import /src/storage
 import /src/wire { Paging, Signature }
 
 pub fn add_routes(edit router: http.Router<Text>) {
@@ -38,9 +40,7 @@ fn list_deliveries(
   paging: Paging,
 ) -> Page<SignedDelivery> {
   (move, _) = access.open_move(edit tx, caller.user, id)
-  rows = access.deliveries_of(move)
-  most_tags = row.required(tx.one<Size>("select coalesce(max(cardinality(tags)), 0) from {rows}"))
-  tx.page<SignedDelivery>(rows, "id", wire.paper_page(paging, most_tags))
+  papers.page(edit tx, access.deliveries_of(move), paging)
 }
 
 fn sign(family: Family, edit tx: Tx, id: Int, new: Signature) -> Created<SignedDelivery> {
@@ -59,12 +59,13 @@ fn sign(family: Family, edit tx: Tx, id: Int, new: Signature) -> Created<SignedD
     insert into {access.deliveries_of(move)} (move_id, shipment_id, signed_by, signed_on, tags)
     values ({move.id}, {id}, {new.signed_by}, {new.signed_on}, {new.tags}::text[]) returning *
     """))
-  delivery = Delivery { id: signed.id.value, signed_on: signed.signed_on }
-  storage_ids = Set.of(tx.all<Int>("""
-    select id from {access.shipments(family.user)} where move_id = {move.id} and kind = 'storage'
-    """))
-  arrival = Arrival { delivery, shipment_id: id, tags: Set.of(new.tags), storage_ids }
-  item_store.update(edit tx, move, :deliver(arrival))
+  item_store.update(edit tx, move, :deliver(Arrival {
+    delivery: Delivery { id: signed.id.value, signed_on: signed.signed_on },
+    shipment_id: id,
+    tags: Set.of(new.tags),
+    storage_ids: storage.shipment_ids(edit tx, family.user, move),
+  }))
+
   Created(signed)
 }
 
@@ -74,7 +75,7 @@ fn void(officer: Officer, edit tx: Tx, move_id: Int, id: Int) {
   (move, _) = access.open_move(edit tx, officer.user, move_id)
   deliveries = access.deliveries_of(move)
   shipment_id = error.found(tx.one<Int>("select shipment_id from {deliveries} where id = {id}"))
-  if latest_id(edit tx, move, shipment_id) != id {
+  if papers.latest_delivery_id(edit tx, move, shipment_id) != id {
     fail error.conflict("Only a shipment's latest delivery can be voided.", code: "not_latest")
   }
 
@@ -95,12 +96,4 @@ fn check_unclaimed(edit tx: Tx, move: OpenMove, delivery_id: Int) {
   if claimed is some(tag) {
     fail wire.error_for(Refusal { reason: :already_claimed, tag })
   }
-}
-
-// Returns the id of the shipment's latest delivery that hasn't been voided.
-pub fn latest_id(edit tx: Tx, move: OpenMove, shipment_id: Int) -> Int? {
-  tx.one<Int>("""
-    select id from {access.deliveries_of(move)}
-    where shipment_id = {shipment_id} and voided_by is null order by id desc limit 1
-    """)
 }

@@ -13,10 +13,10 @@ import /src/core/item { Pounds }
 import /src/core/listing { Addition, Correction, Editor }
 import /src/core/tag { Tag }
 import /src/item_store
+import /src/papers
 import /src/records { ItemDetail }
+import /src/storage
 import /src/wire { ItemView, Name, Paging, Tags }
-import ./deliveries
-import ./receipts
 
 pub fn add_routes(edit router: http.Router<Text>) {
   router.query("GET /shipments/:id/items", list_items)
@@ -69,13 +69,13 @@ fn transfer_items(officer: Officer, edit tx: Tx, id: Int, new: NewTransfer) {
     shipment_id: id,
     shipment_kind: shipment.kind,
     tags: Set.of(new.tags),
-    stored_tags: receipts.stored_among(edit tx, officer, move, new.tags),
+    stored_tags: storage.stored_among(edit tx, officer.user, move, new.tags),
   }))
 }
 
 // An item that joined a shipment after its delivery would never be checked off.
 fn check_undelivered(edit tx: Tx, move: OpenMove, shipment_id: Int) {
-  if deliveries.latest_id(edit tx, move, shipment_id) is not none {
+  if papers.latest_delivery_id(edit tx, move, shipment_id) is not none {
     fail error.conflict("This shipment has been delivered.", code: "shipment_delivered")
   }
 }

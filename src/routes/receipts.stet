@@ -14,6 +14,7 @@ import /src/core/custody { ReceiptVoiding, Signing }
 import /src/core/item { Receipt }
 import /src/core/tag { Tag }
 import /src/item_store
+import /src/papers
 import /src/wire { Paging, Signature }
 
 pub fn add_routes(edit router: http.Router<Text>) {
@@ -45,8 +46,7 @@ fn list_receipts(
   (move, _) = access.open_move(edit tx, caller.user, id)
   var rows = access.receipts_of(move)
   if filter.tag is some(tag) { rows = rows.where("{tag} = any(tags)") }
-  most_tags = row.required(tx.one<Size>("select coalesce(max(cardinality(tags)), 0) from {rows}"))
-  tx.page<SignedReceipt>(rows, "id", wire.paper_page(paging, most_tags))
+  papers.page(edit tx, rows, paging)
 }
 
 fn sign(mover: Mover, edit tx: Tx, id: Int, new: Signature) -> Created<SignedReceipt> {
@@ -101,7 +101,7 @@ data ReceiptLine is Row { tag: Tag, id: Int, shipment_id: Int, mover_id: Int, si
 
 // For each of a receipt's tags, returns the latest unvoided receipt before it that lists that tag.
 fn receipts_before(edit tx: Tx, move: OpenMove, receipt_id: Int) -> Map<Tag, Receipt> {
-  receipts = unvoided(move).where("id <= {receipt_id}")
+  receipts = papers.unvoided_receipts(move).where("id <= {receipt_id}")
   lines = tx.all<ReceiptLine>("""
     select previous.tag, receipt.id, receipt.shipment_id, receipt.mover_id, receipt.signed_on
     from (
@@ -113,19 +113,4 @@ fn receipts_before(edit tx: Tx, move: OpenMove, receipt_id: Int) -> Map<Tag, Rec
   Map.of(lines, ReceiptLine { tag, id, shipment_id, mover_id, signed_on } => {
     (tag, Receipt { id, shipment_id, mover_id, signed_on })
   })
-}
-
-// Returns those of `tags` that an unvoided receipt of a storage shipment lists.
-pub fn stored_among(edit tx: Tx, officer: Officer, move: OpenMove, tags: [Tag]) -> Set<Tag> {
-  storage = access.shipments(officer.user).where("move_id = {move.id} and kind = 'storage'")
-  Set.of(tx.all<Tag>("""
-    select unnest({tags}::text[])
-    intersect
-    select unnest(tags) from {unvoided(move)}
-    where shipment_id in (select shipment.id from {storage})
-    """))
-}
-
-fn unvoided(move: OpenMove) -> sql.Writable<Receipts, sql.Everyone> {
-  access.receipts_of(move).where("voided_by is null")
 }
