@@ -3,7 +3,7 @@ import server/request_search
 import server/scenarios
 import server/test_db
 import server/two_worlds
-import ./scene { TestShipment, new_move, with_server }
+import ./scene { TestShipment, new_move, outcome, with_server }
 
 with scenarios
 with Keys, keys.KeyChecks = scene.fake_keys()
@@ -78,7 +78,7 @@ test "a mover's request is handed only its own shipment's items and papers" {
       (move.ship("urgent", "Airlift", ["AIR-1"]), move.ship("main", "Atlas", ["RED-1"]))
     for shipment in [urgent, load] {
       expect shipment.list(["X-1"]).status() == 201
-      expect shipment.mover.delete("/shipments/{shipment.id}/items/X-1").status() == 204
+      expect shipment.mover.delete(shipment.line_path("X-1")).status() == 204
       expect move.deliver(shipment, [], "2027-01-01").status() == 201
     }
 
@@ -95,12 +95,11 @@ test "a mover's request is handed only its own shipment's items and papers" {
 // Has a mover try tags that are on other shipments, in each request that takes a tag.
 fn pry(own: TestShipment, other: TestShipment, tags: [Str]) {
   for shipment in [own, TestShipment { ..copy own, id: other.id }] {
-    path = "/shipments/{shipment.id}/items"
     for tag in tags {
       _ = shipment.sign([tag], "2020-01-01")
       _ = shipment.sign([tag], "2027-02-01")
-      _ = shipment.mover.patch("{path}/{tag}", `{"weight_lb":5}`)
-      _ = shipment.mover.delete("{path}/{tag}")
+      _ = shipment.mover.patch(shipment.line_path(tag), `{"weight_lb":5}`)
+      _ = shipment.mover.delete(shipment.line_path(tag))
     }
   }
 }
@@ -147,7 +146,7 @@ test "a mover can tell that a tag is taken, but not where that item is or what b
       },
     )
 
-    for tag in tags { expect own.list([tag]).text_at("code") == "tag_taken" }
+    for tag in tags { expect outcome(own.list([tag])) == "409 tag_taken {tag}" }
     for other in [urgent, stored] { pry(own, other, tags) }
     expect own.list(["RED-4"]).status() == 201 and own.sign(["RED-4"], "2026-01-01").status() == 201
     worlds.also_get(["/shipments/{own.id}/items?limit=1", "/shipments?move_id={move.id}"])
@@ -169,8 +168,8 @@ fn set_up(name: Str) -> Customer {
 
   stored = move.ship("storage", "{name} Vault", ["{name}-4", "{name}-5"])
   _ = stored.list(["{name}-6", "{name}-7"])
-  _ = stored.mover.patch("/shipments/{stored.id}/items/{name}-6", `{"weight_lb":5}`)
-  _ = stored.mover.delete("/shipments/{stored.id}/items/{name}-7")
+  _ = stored.mover.patch(stored.line_path("{name}-6"), `{"weight_lb":5}`)
+  _ = stored.mover.delete(stored.line_path("{name}-7"))
   release = move.hand_over(move.book("from_storage", "{name} Coastal"), "{name} Local")
   _ = move.transfer(release, ["{name}-4"])
   _ = move.void_receipt(release.sign(["{name}-4"], "2026-12-01").int_at("id"))
@@ -178,7 +177,7 @@ fn set_up(name: Str) -> Customer {
   _ = move.officer.get("/accounts?limit=1&after={next}")
 
   _ = move.deliver(load, ["{name}-1"], "2027-01-01")
-  _ = move.void(move.deliver(load, ["{name}-2"], "2027-01-02").int_at("id"))
+  _ = move.void_delivery(move.deliver(load, ["{name}-2"], "2027-01-02").int_at("id"))
   _ = move.deliver(load, ["{name}-2"], "2027-01-03")
   _ = move.file(move.family, [("{name}-3", 500)])
   _ = move.settle(move.officer, [("{name}-3", 400)])

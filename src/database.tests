@@ -3,7 +3,7 @@ import sql
 import server/scenarios
 import server/test_db
 import ./main
-import ./scene { new_move, with_server }
+import ./scene { new_move, outcome, with_server }
 
 with scenarios
 with keys.Keys, keys.KeyChecks = scene.fake_keys()
@@ -57,7 +57,8 @@ fn with_papers(check: fn()) {
     expect load.list(["RED-4"]).status() == 201
     expect load.sign(["RED-1"], "2026-12-30").status() == 201
     expect move.deliver(load, ["RED-2"], "2027-01-01").status() == 201
-    expect move.void(move.deliver(load, ["RED-3"], "2027-01-02").int_at("id")).status() == 204
+    expect move.void_delivery(move.deliver(load, ["RED-3"], "2027-01-02").int_at("id")).status()
+      == 204
     check()
   })
 }
@@ -210,7 +211,7 @@ test "the database lets no item go without its own strike, and keeps every strik
   with_server(() => {
     load = new_move("Ito").book("main", "Atlas")
     expect load.list(["RED-1"]).status() == 201
-    expect load.mover.delete("/shipments/{load.id}/items/RED-1").status() == 204
+    expect load.mover.delete(load.line_path("RED-1")).status() == 204
     expect load.list(["RED-1", "RED-2"]).status() == 201
 
     for tag in ["RED-1", "RED-2"] {
@@ -332,7 +333,7 @@ test "an older database's stored goods stay where they are, and its receipts can
   test_db.run(main.main, before_voiding, inserts: [older_move], () => {
     officer = scene.add_party("Reyes", "officer").client
     onward = officer.post("/shipments/3/transfers", `{"tags":["N-1"]}`)
-    expect scene.refusal(onward) == "409 stored_goods N-1"
+    expect outcome(onward) == "409 stored_goods N-1"
     expect officer.get("/shipments/2/items").text_at("items.0.last_mover_name") == "Vault"
     expect officer.post("/moves/1/receipts/1/void", "").status() == 204
     expect officer.get("/shipments/2/items").text_at("items.0.status") == "awaiting_pickup"

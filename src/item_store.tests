@@ -24,14 +24,15 @@ test "no change loads an item that it neither names nor alters" {
 
     statuses = [
       load.list(["RED-4"]).status(),
-      load.mover.patch("/shipments/{load.id}/items/RED-1", `{"weight_lb":5}`).status(),
-      move.officer.delete("/shipments/{load.id}/items/RED-2").status(),
+      load.mover.patch(load.line_path("RED-1"), `{"weight_lb":5}`).status(),
+      move.officer.delete(load.line_path("RED-2")).status(),
       load.sign(["RED-1"], "2027-01-02").status(),
       move.void_receipt(load.sign(["RED-4"], "2027-01-02").int_at("id")).status(),
       move.transfer(onward, ["RED-1", "RED-4"]).status(),
       move.deliver(onward, ["RED-1"], "2027-01-03").status(),
     ]
     expect statuses == [201, 204, 204, 201, 204, 204, 201]
-    expect move.void(move.deliver(urgent, ["AIR-2"], "2027-01-04").int_at("id")).status() == 204
+    expect move.void_delivery(move.deliver(urgent, ["AIR-2"], "2027-01-04").int_at("id")).status()
+      == 204
   })
 }

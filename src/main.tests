@@ -4,7 +4,7 @@ import json
 import keys
 import server/scenarios { Reply, TestClient, kill, start }
 import ./scene {
-  SeenClaim, SeenItem, TestMove, TestShipment, claims_in, items_in, new_move, refusal, set_clock,
+  SeenClaim, SeenItem, TestMove, TestShipment, claims_in, items_in, new_move, outcome, set_clock,
   with_server,
 }
 
@@ -359,7 +359,7 @@ fn World.sign(edit self, leg: Leg, things: [Thing], day: Int) -> Int {
   (mover_id, mover_name) = (@shipment(leg).mover_id, @carriers[leg].name)
   reply = @shipment(leg).sign(tags(things), date_of(day))
   status = reply.status()
-  expect refusal(reply) == @answer_to_signing(leg, things, day)
+  expect outcome(reply) == @answer_to_signing(leg, things, day)
   if status == 201 {
     @receipts.push(MoverPaper { id: reply.int_at("id"), leg, mover_id, mover_name, day, things })
   }
@@ -370,9 +370,10 @@ fn World.sign(edit self, leg: Leg, things: [Thing], day: Int) -> Int {
 fn World.deliver(edit self, leg: Leg, things: [Thing], day: Int) -> Int {
   reply = @move.deliver(@shipment(leg), tags(things), date_of(day))
   if not @may_deliver(leg, things, day) {
-    expect reply.status() == 409 and (reply.text_at("code") == "in_storage") == (leg == :storage)
+    expect reply.status() == 409
+    expect outcome(reply).starts_with("409 in_storage") == (leg == :storage)
   } else if things.first_where(thing => @leg_of(thing) == :storage) is some(stored) {
-    expect refusal(reply) == "409 in_storage {stored.tag}"
+    expect outcome(reply) == "409 in_storage {stored.tag}"
   } else {
     expect reply.status() == 201
     @deliveries.push(FamilyPaper { id: reply.int_at("id"), leg, day, things })
@@ -394,9 +395,9 @@ fn World.void_latest(edit self, leg: Leg) -> Int? {
   at = try @deliveries.find_last_where(paper => paper.leg == leg)
   is_first = @deliveries.count(paper => paper.leg == leg) == 1
   claimed = @on(leg).filter(thing => @standing(thing) is not none)
-  reply = @move.void(@deliveries[at].id)
+  reply = @move.void_delivery(@deliveries[at].id)
   if is_first and not claimed.is_empty() {
-    expect claimed.any(thing => refusal(reply) == "409 already_claimed {thing.tag}")
+    expect claimed.any(thing => outcome(reply) == "409 already_claimed {thing.tag}")
   } else {
     expect reply.status() == 204
     @voided_deliveries.push(@deliveries.remove(at))
@@ -408,7 +409,7 @@ fn World.void_latest(edit self, leg: Leg) -> Int? {
 fn World.void_receipt(edit self, receipts_ago: ReceiptsAgo) -> Int {
   paper = (@receipts + @voided_receipts).sorted_by(paper => -paper.id)[receipts_ago]
   reply = @move.void_receipt(paper.id)
-  expect refusal(reply) == @answer_to_voiding(paper)
+  expect outcome(reply) == @answer_to_voiding(paper)
   if reply.status() == 204 {
     @receipts.retain(other => other != paper)
     @voided_receipts.push(paper)
@@ -421,7 +422,7 @@ fn World.void_receipt(edit self, receipts_ago: ReceiptsAgo) -> Int {
 fn World.line_for(self, editor: Editor, thing: Thing) -> (TestClient, Text) {
   shipment = @shipment(@leg_of(thing) else thing.first_leg)
   client = if editor == :mover { shipment.mover } else { @move.officer }
-  (client, "/shipments/{shipment.id}/items/{thing.tag}")
+  (client, shipment.line_path(thing.tag))
 }
 
 // What an editor is told, given the status of the line that they edit.
@@ -495,7 +496,7 @@ fn World.is_accepted(self, reply: Reply, thing: Thing, faults: [(Bool, Str)]) ->
     "409 unknown_tag"
   }
 
-  expect refusal(reply) == "{first} {thing.tag}"
+  expect outcome(reply) == "{first} {thing.tag}"
   false
 }
 

@@ -83,6 +83,9 @@ pub fn TestShipment.list(
   @mover.post("/shipments/{@id}/items", json.object().put("items", lines).finish())
 }
 
+// The path by which an item is corrected or struck.
+pub fn TestShipment.line_path(self, tag: Str) -> Text { "/shipments/{@id}/items/{tag}" }
+
 fn signature(tags: [Str], signed_on: Str) -> Text {
   json.object().put("signed_by", "Sam").put("signed_on", signed_on).put("tags", tags).finish()
 }
@@ -99,7 +102,7 @@ pub fn TestMove.transfer(self, onto: TestShipment, tags: [Str]) -> Reply {
   @officer.post("/shipments/{onto.id}/transfers", json.object().put("tags", tags).finish())
 }
 
-pub fn TestMove.void(self, delivery_id: Int) -> Reply {
+pub fn TestMove.void_delivery(self, delivery_id: Int) -> Reply {
   @officer.post("/moves/{@id}/deliveries/{delivery_id}/void", "")
 }
 
@@ -133,10 +136,11 @@ pub fn TestMove.ship(self, kind: Str, mover_name: Str, tags: [Str]) -> TestShipm
   shipment
 }
 
-// Returns a refusal's status, its code and any field, as in "409 unknown_tag RED-1".
-pub fn refusal(reply: Reply) -> Text {
+// Returns a reply's status, and the code and the field of a refusal that has them, as in "201" or
+// "409 unknown_tag RED-1".
+pub fn outcome(reply: Reply) -> Text {
   refused = json.try_decode<Refused>(reply.body) else Refused {}
-  "{reply.status()} {refused.code} {refused.field}".trim()
+  "{reply.status()} {refused.code} {refused.field}".words().list().join(" ")
 }
 
 data Refused is json.Json { code: Text = "", field: Text = "" }

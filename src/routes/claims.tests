@@ -2,7 +2,7 @@ import keys
 import tasks
 import server/scenarios { TestClient }
 import /src/scene {
-  SeenClaim, TestMove, TestShipment, claims_in, items_in, new_move, refusal, set_clock, with_server,
+  SeenClaim, TestMove, TestShipment, claims_in, items_in, new_move, outcome, set_clock, with_server,
 }
 
 with scenarios
@@ -129,9 +129,9 @@ test "claims are narrowed by move, mover and status at once" {
 test "a filing is refused whole, for its first faulty tag" {
   with_server(() => {
     move = new_loss().move
-    expect refusal(move.file(move.family, [("A-2", 1), ("A-1", 1)])) == "409 not_missing A-1"
-    expect refusal(move.file(move.family, [("Z-9", 1), ("A-1", 1)])) == "409 unknown_tag Z-9"
-    expect refusal(move.file(move.family, [("A-1", 1), ("Z-9", 1)])) == "409 not_missing A-1"
+    expect outcome(move.file(move.family, [("A-2", 1), ("A-1", 1)])) == "409 not_missing A-1"
+    expect outcome(move.file(move.family, [("Z-9", 1), ("A-1", 1)])) == "409 unknown_tag Z-9"
+    expect outcome(move.file(move.family, [("A-1", 1), ("Z-9", 1)])) == "409 not_missing A-1"
     expect move.file(move.family, []).status() == 400
     expect move.file(move.family, [("A-2", 0)]).status() == 400
     expect move.file(move.family, [("A-2", 100_000_001)]).status() == 400
@@ -139,7 +139,7 @@ test "a filing is refused whole, for its first faulty tag" {
     expect move.claims().is_empty()
 
     expect move.file(move.family, [("A-2", 100_000_000)]).status() == 201
-    expect refusal(move.file(move.family, [("A-3", 1), ("A-2", 1)])) == "409 already_claimed A-2"
+    expect outcome(move.file(move.family, [("A-3", 1), ("A-2", 1)])) == "409 already_claimed A-2"
     expect missing_tags(move.family, "claimed=false") == "A-3 A-4"
     expect missing_tags(move.family, "claimed=true") == "A-2"
     expect missing_tags(move.family, "") == "A-2 A-3 A-4"
@@ -153,9 +153,9 @@ test "a family can file until noon UTC on the day after the deadline, and then o
     set_clock("2027-08-01T11:59:59Z")
     expect move.file(move.family, [("A-2", 100)]).status() == 201
     set_clock("2027-08-01T12:00:00Z")
-    expect refusal(move.file(move.family, [("A-3", 100)])) == "409 too_late A-3"
-    expect refusal(move.file(move.family, [("A-2", 100)])) == "409 already_claimed A-2"
-    expect refusal(move.file(move.family, [("A-1", 100)])) == "409 not_missing A-1"
+    expect outcome(move.file(move.family, [("A-3", 100)])) == "409 too_late A-3"
+    expect outcome(move.file(move.family, [("A-2", 100)])) == "409 already_claimed A-2"
+    expect outcome(move.file(move.family, [("A-1", 100)])) == "409 not_missing A-1"
     expect move.file(move.officer, [("A-3", 100)]).status() == 201
     expect move.item("A-3").claim_due_on == "2027-07-31"
     expect move.claims().map(seen => (seen.filed_by, seen.is_late))
@@ -173,15 +173,15 @@ test "a claim keeps the delivery that started its period from being voided, unti
     urgent_id = move.deliver(urgent, ["B-1", "A-4"], "2027-02-20").int_at("id")
     expect move.claims()[0].status == "recovered"
 
-    expect refusal(move.void(delivery_id)) == "409 already_claimed A-4"
-    expect move.void(urgent_id).status() == 204 and move.claims()[0].status == "open"
-    expect refusal(move.void(delivery_id)) == "409 already_claimed A-4"
+    expect outcome(move.void_delivery(delivery_id)) == "409 already_claimed A-4"
+    expect move.void_delivery(urgent_id).status() == 204 and move.claims()[0].status == "open"
+    expect outcome(move.void_delivery(delivery_id)) == "409 already_claimed A-4"
 
     expect move.withdraw(move.family, ["A-4"]).status() == 204
-    expect refusal(move.withdraw(move.family, ["A-4"])) == "409 no_claim A-4"
-    expect move.void(delivery_id).status() == 204
-    expect move.officer.delete("/shipments/{load.id}/items/A-4").status() == 204
-    expect refusal(move.withdraw(move.family, ["A-4"])) == "409 unknown_tag A-4"
+    expect outcome(move.withdraw(move.family, ["A-4"])) == "409 no_claim A-4"
+    expect move.void_delivery(delivery_id).status() == 204
+    expect move.officer.delete(load.line_path("A-4")).status() == 204
+    expect outcome(move.withdraw(move.family, ["A-4"])) == "409 unknown_tag A-4"
     [seen] = move.claims() else panic("there's one claim")
     expect seen.status == "withdrawn" and seen.withdrawn_by == family_id
     expect seen.description == "Carton A-4"
@@ -193,14 +193,14 @@ test "a claim keeps its line as it was filed, and a voiding's older refusals com
     Loss { move, load, delivery_id } = new_loss()
     claim_all(move)
     filed = move.claims()
-    path = "/shipments/{load.id}/items/A-2"
+    path = load.line_path("A-2")
     expect move.officer.patch(path, `{"description":"Rags"}`).status() == 204
     expect move.hand_over(load, "Local").sign(["A-2"], "2027-02-02").status() == 409
     expect move.void_receipt(2).status() == 409
     expect move.claims() == filed
 
     expect move.deliver(load, ["A-2"], "2027-02-20").status() == 201
-    expect refusal(move.void(delivery_id)) == "409 not_latest"
+    expect outcome(move.void_delivery(delivery_id)) == "409 not_latest"
   })
 }
 
@@ -210,9 +210,9 @@ test "an officer settles an open claim once, for no more than it asks" {
   with_server(() => {
     move = new_loss().move
     claim_all(move)
-    expect refusal(move.settle(move.officer, [("A-3", 0), ("A-2", 50_001)])) == "409 over_claim A-2"
-    expect refusal(move.settle(move.officer, [("A-3", 0), ("Z-9", 0)])) == "409 unknown_tag Z-9"
-    expect refusal(move.settle(move.officer, [("A-1", 0), ("Z-9", 0)])) == "409 no_open_claim A-1"
+    expect outcome(move.settle(move.officer, [("A-3", 0), ("A-2", 50_001)])) == "409 over_claim A-2"
+    expect outcome(move.settle(move.officer, [("A-3", 0), ("Z-9", 0)])) == "409 unknown_tag Z-9"
+    expect outcome(move.settle(move.officer, [("A-1", 0), ("Z-9", 0)])) == "409 no_open_claim A-1"
     expect move.settle(move.officer, []).status() == 400
     expect move.settle(move.officer, [("A-2", -1)]).status() == 400
     expect move.settle(move.officer, [("A-2", 100_000_001)]).status() == 400
@@ -223,9 +223,9 @@ test "an officer settles an open claim once, for no more than it asks" {
     amounts: List<(Str, Int)> = [("a-02", 35_000), ("A-3", 0)]
     expect move.settle(move.family, amounts).status() == 403
     expect move.settle(move.officer, amounts).status() == 204
-    expect refusal(move.settle(move.officer, amounts)) == "409 no_open_claim A-2"
-    expect refusal(move.settle(move.officer, [("A-3", 20_001)])) == "409 no_open_claim A-3"
-    expect refusal(move.file(move.family, [("A-3", 100)])) == "409 already_claimed A-3"
+    expect outcome(move.settle(move.officer, amounts)) == "409 no_open_claim A-2"
+    expect outcome(move.settle(move.officer, [("A-3", 20_001)])) == "409 no_open_claim A-3"
+    expect outcome(move.file(move.family, [("A-3", 100)])) == "409 already_claimed A-3"
 
     expect statuses(move) == "settled settled open" and totals(move) == (100, 35_000)
     expect move.claims().map(seen => seen.paid_cents) == [35_000, 0, none]
@@ -247,10 +247,10 @@ test "an item that turns up closes its open claim, and voiding that delivery reo
     expect statuses(move) == "recovered settled open"
     expect move.claims().map(seen => seen.recovered_on) == ["2027-09-01", "2027-09-01", none]
     expect totals(move) == (100, 20_000)
-    expect refusal(move.settle(move.officer, [("A-2", 1)])) == "409 no_open_claim A-2"
-    expect refusal(move.file(move.officer, [("A-2", 1)])) == "409 not_missing A-2"
+    expect outcome(move.settle(move.officer, [("A-2", 1)])) == "409 no_open_claim A-2"
+    expect outcome(move.file(move.officer, [("A-2", 1)])) == "409 not_missing A-2"
 
-    expect move.void(found_id).status() == 204
+    expect move.void_delivery(found_id).status() == 204
     expect statuses(move) == "open settled open" and move.claims() == before
     expect move.claims().all(seen => not seen.is_late and seen.recovered_on is none)
     expect totals(move) == (50_100, 20_000)
@@ -263,9 +263,9 @@ test "an officer withdraws a settled claim, which keeps its record and can be fi
     claim_all(move)
     expect move.settle(move.officer, [("A-2", 35_000), ("A-3", 0)]).status() == 204
     settled = move.claims()[0]
-    expect refusal(move.withdraw(move.family, ["A-2"])) == "403 officer_only A-2"
+    expect outcome(move.withdraw(move.family, ["A-2"])) == "403 officer_only A-2"
     expect move.withdraw(move.officer, ["A-2"]).status() == 204
-    expect refusal(move.settle(move.officer, [("A-2", 1)])) == "409 no_open_claim A-2"
+    expect outcome(move.settle(move.officer, [("A-2", 1)])) == "409 no_open_claim A-2"
     expect move.file(move.family, [("A-2", 40_000)]).status() == 201
 
     expect statuses(move) == "withdrawn settled open open"
@@ -284,9 +284,9 @@ test "a withdrawal is refused whole, and only an officer withdraws a recovered c
     Loss { move, load, .. } = new_loss()
     claim_all(move)
     expect move.deliver(load, ["A-3"], "2027-02-20").status() == 201
-    expect refusal(move.withdraw(move.family, ["A-2", "A-3", "A-1"])) == "403 officer_only A-3"
-    expect refusal(move.withdraw(move.family, ["A-2", "A-1", "A-3"])) == "409 no_claim A-1"
-    expect refusal(move.withdraw(move.family, ["A-2", "Z-9", "A-1"])) == "409 unknown_tag Z-9"
+    expect outcome(move.withdraw(move.family, ["A-2", "A-3", "A-1"])) == "403 officer_only A-3"
+    expect outcome(move.withdraw(move.family, ["A-2", "A-1", "A-3"])) == "409 no_claim A-1"
+    expect outcome(move.withdraw(move.family, ["A-2", "Z-9", "A-1"])) == "409 unknown_tag Z-9"
     expect move.withdraw(move.family, []).status() == 400
     expect move.withdraw(move.family, ["A-2", "a-02"]).status() == 400
     expect move.withdraw(new_move("Diaz").family, ["A-2"]).status() == 404
@@ -307,9 +307,9 @@ test "when two filings race a voiding, one of the three succeeds" {
       .map_index(3, i => {
         if (i + first) % 3 < 2 { _ = tasks.sleep(lag) }
         match (i + first) % 3 {
-          0 => refusal(move.file(move.family, [("A-2", 100)]))
-          1 => refusal(move.file(move.officer, [("A-2", 200)]))
-          else => refusal(move.void(delivery_id))
+          0 => outcome(move.file(move.family, [("A-2", 100)]))
+          1 => outcome(move.file(move.officer, [("A-2", 200)]))
+          else => outcome(move.void_delivery(delivery_id))
         }
       })
       .sorted()

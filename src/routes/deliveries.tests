@@ -1,7 +1,7 @@
 import keys
 import tasks
 import server/scenarios
-import /src/scene { TestMove, TestShipment, new_move, refusal, with_server }
+import /src/scene { TestMove, TestShipment, new_move, outcome, with_server }
 
 with scenarios
 with keys.Keys, keys.KeyChecks = scene.fake_keys()
@@ -27,9 +27,9 @@ test "a refused delivery declares nothing missing" {
     (load, stored) =
       (move.ship("main", "Atlas", ["RED-1", "RED-2"]), move.ship("storage", "Vault", ["NTS-1"]))
     mistyped = move.deliver(load, ["RED-1", "RED-22"], "2027-01-01")
-    expect mistyped.text_at("code") == "unknown_tag" and mistyped.text_at("field") == "RED-22"
-    expect move.deliver(load, ["RED-1"], "9999-12-31").text_at("code") == "future_date"
-    expect move.deliver(stored, [], "2027-01-01").text_at("code") == "in_storage"
+    expect outcome(mistyped) == "409 unknown_tag RED-22"
+    expect outcome(move.deliver(load, ["RED-1"], "9999-12-31")) == "400 future_date"
+    expect outcome(move.deliver(stored, [], "2027-01-01")) == "409 in_storage"
     expect move.summary().int_at("items.in_care") == 3
     expect move.family.get("/moves/{move.id}/deliveries").int_at("items.size") == 0
   })
@@ -41,9 +41,9 @@ test "a mover can't add to a delivered shipment, or sign a loss away" {
     load = move.ship("main", "Atlas", ["RED-1", "RED-2"])
     expect move.deliver(load, ["RED-1"], "2027-01-01").status() == 201
     onward = move.hand_over(load, "Local")
-    expect onward.list(["RED-3"]).text_at("code") == "shipment_delivered"
-    expect onward.sign(["RED-1"], "2027-01-02").text_at("code") == "already_delivered"
-    expect onward.sign(["RED-2"], "2027-01-02").text_at("code") == "declared_missing"
+    expect outcome(onward.list(["RED-3"])) == "409 shipment_delivered"
+    expect outcome(onward.sign(["RED-1"], "2027-01-02")) == "409 already_delivered RED-1"
+    expect outcome(onward.sign(["RED-2"], "2027-01-02")) == "409 declared_missing RED-2"
   })
 }
 
@@ -84,12 +84,12 @@ test "an officer voids a mistaken delivery, and the family signs again" {
     load = move.ship("main", "Atlas", ["RED-1", "RED-2"])
     wrong_id = move.deliver(load, ["RED-2"], "2026-01-01").int_at("id")
     expect move.family.post("/moves/{move.id}/deliveries/{wrong_id}/void", "").status() == 403
-    expect move.void(wrong_id).status() == 204
+    expect move.void_delivery(wrong_id).status() == 204
     expect move.summary().int_at("items.in_care") == 2
     expect load.list(["RED-3"]).status() == 201
 
     expect move.deliver(load, ["RED-1"], "2027-01-01").status() == 201
-    expect move.void(wrong_id).text_at("code") == "not_latest"
+    expect outcome(move.void_delivery(wrong_id)) == "409 not_latest"
     expect move.item("RED-2").claim_due_on == "2027-06-30"
     record = move.family.get("/moves/{move.id}/deliveries")
     expect record.int_at("items.size") == 2 and record.int_at("items.0.voided_by") == 1
@@ -102,8 +102,8 @@ test "voiding a later delivery leaves its items missing since the first" {
     load = move.ship("main", "Atlas", ["RED-1", "RED-2"])
     first_id = move.deliver(load, ["RED-1"], "2027-01-01").int_at("id")
     second_id = move.deliver(load, ["RED-2"], "2027-02-01").int_at("id")
-    expect move.void(first_id).text_at("code") == "not_latest"
-    expect move.void(second_id).status() == 204
+    expect outcome(move.void_delivery(first_id)) == "409 not_latest"
+    expect move.void_delivery(second_id).status() == 204
     expect move.item("RED-2").claim_due_on == "2027-06-30"
   })
 }
@@ -113,9 +113,10 @@ test "a mover can't strike a lost item while its delivery is being entered again
     move = new_move("Ito")
     load = move.ship("main", "Atlas", ["RED-1"])
     expect load.list(["RED-2"]).status() == 201
-    expect move.void(move.deliver(load, ["RED-1"], "2026-01-01").int_at("id")).status() == 204
+    expect move.void_delivery(move.deliver(load, ["RED-1"], "2026-01-01").int_at("id")).status()
+      == 204
 
-    expect load.mover.delete("/shipments/{load.id}/items/RED-2").status() == 403
+    expect load.mover.delete(load.line_path("RED-2")).status() == 403
     expect move.deliver(load, ["RED-1"], "2027-01-01").status() == 201
     expect move.item("RED-2").claim_due_on == "2027-06-30"
   })
@@ -130,10 +131,10 @@ test "voiding a delivery and signing it again gives the same losses, whatever a 
     delivery_id = move.deliver(load, came, "2027-01-01").int_at("id")
     reported = move.items()
 
-    expect move.void(delivery_id).status() == 204
+    expect move.void_delivery(delivery_id).status() == 204
     if each(false, true) { load = move.hand_over(load, "Local") }
     for item in reported {
-      path = "/shipments/{load.id}/items/{item.tag}"
+      path = load.line_path(item.tag)
       _ = load.mover.patch(path, `{"description":"Rags","weight_lb":1,"is_work_equipment":true}`)
       _ = load.mover.delete(path)
       _ = load.list([item.tag], weight_lb: 1)
@@ -148,7 +149,7 @@ test "a family reports the loss of a shipment whose mover signed for nothing" {
   with_server(() => {
     move = new_move("Ito", allowance_lb: 150)
     urgent = move.book("urgent", "Atlas")
-    expect refusal(move.deliver(urgent, [], "2026-02-01")) == "409 nothing_to_deliver"
+    expect outcome(move.deliver(urgent, [], "2026-02-01")) == "409 nothing_to_deliver"
     expect urgent.list(["A-1", "A-2"]).status() == 201
 
     report = move.deliver(urgent, [], "2026-02-01")
@@ -158,8 +159,8 @@ test "a family reports the loss of a shipment whose mover signed for nothing" {
       expect item.last_mover_id is none and item.last_mover_name is none
     }
 
-    expect refusal(move.deliver(urgent, [], "2026-02-01")) == "409 nothing_to_deliver"
-    expect move.void(report.int_at("id")).status() == 204
+    expect outcome(move.deliver(urgent, [], "2026-02-01")) == "409 nothing_to_deliver"
+    expect move.void_delivery(report.int_at("id")).status() == 204
     expect move.items().map(item => item.status) == ["awaiting_pickup", "awaiting_pickup"]
   })
 }
@@ -173,7 +174,8 @@ test "an item that joined a shipment after it arrived is freed from that deliver
     delivery_id = move.deliver(urgent, ["AIR-1"], "2025-01-01").int_at("id")
     expect move.item("RED-1").claim_due_on == "2025-06-30"
 
-    expect move.void(delivery_id).status() == 204 and move.transfer(load, ["RED-1"]).status() == 204
+    expect move.void_delivery(delivery_id).status() == 204
+      and move.transfer(load, ["RED-1"]).status() == 204
     expect move.deliver(urgent, ["AIR-1"], "2025-01-01").status() == 201
     expect move.items().map(item => item.status) == ["delivered", "in_care"]
   })
@@ -192,7 +194,7 @@ test "no paper is dated before 1980" {
         load.sign(["A-1"], day),
         load.sign([], day),
       ] {
-        expect refusal(reply) == "400 ancient_date"
+        expect outcome(reply) == "400 ancient_date"
       }
 
       expect TestShipment { ..copy load, id: stored.id }.sign(["A-1"], day).status() == 404
@@ -223,9 +225,9 @@ test "whichever digit of the year slips, a paper is taken only if it's from 1980
           else => "400 future_date"
         }
 
-        expect refusal(receipt) == answer and refusal(delivery) == answer
+        expect outcome(receipt) == answer and outcome(delivery) == answer
         if answer != "201" { continue }
-        expect move.void(delivery.int_at("id")).status() == 204
+        expect move.void_delivery(delivery.int_at("id")).status() == 204
         expect move.void_receipt(receipt.int_at("id")).status() == 204
       }
     }
@@ -252,10 +254,10 @@ test "a delivery that lists something in storage is refused whole, after its oth
       ("N-1 N-3 Z-9", "409 unknown_tag Z-9"),
       ("N-3", "409 nothing_to_deliver"),
     ] {
-      expect refusal(move.deliver(release, tags.words().list(), "2026-12-01")) == answer
+      expect outcome(move.deliver(release, tags.words().list(), "2026-12-01")) == answer
     }
 
-    expect refusal(move.deliver(release, ["N-4", "N-1"], "2023-05-31")) == "409 out_of_order N-1"
+    expect outcome(move.deliver(release, ["N-4", "N-1"], "2023-05-31")) == "409 out_of_order N-1"
     expect move.family.get("/moves/{move.id}/deliveries").int_at("items.size") == 0
     expect move.summary().int_at("items.missing") == 0
 
@@ -273,9 +275,9 @@ test "when a delivery races a transfer into storage, only one of them stands" {
     _ = move.ship("urgent", "Airlift", ["B-1"])
     first = each(0..2)
     replies = tasks.map_index(2, i => if i == first {
-      refusal(move.deliver(load, ["A-1", "B-1"], "2026-12-01"))
+      outcome(move.deliver(load, ["A-1", "B-1"], "2026-12-01"))
     } else {
-      refusal(move.transfer(stored, ["B-1"]))
+      outcome(move.transfer(stored, ["B-1"]))
     })
 
     item = move.item("B-1")

@@ -2,7 +2,7 @@ import keys
 import tasks
 import server/scenarios { Reply, move_clock }
 import /src/core/item { ShipmentKind }
-import /src/scene { Party, TestMove, TestShipment, add_party, new_move, refusal, with_server }
+import /src/scene { Party, TestMove, TestShipment, add_party, new_move, outcome, with_server }
 
 with scenarios
 with keys.Keys, keys.KeyChecks = scene.fake_keys()
@@ -16,7 +16,7 @@ test "three shipments share one allowance, and work equipment is left out" {
     expect load.list(["RED-1", "RED-2"], weight_lb: 250).status() == 201
     expect move.summary().int_at("weight.excess_lb") == 400
 
-    marked = load.mover.patch("/shipments/{load.id}/items/red-02", `{"is_work_equipment":true}`)
+    marked = load.mover.patch(load.line_path("red-02"), `{"is_work_equipment":true}`)
     expect marked.status() == 204
     expect move.summary().json_at("weight")
       == `{"total_lb":1400,"exempt_lb":250,"counted_lb":1150,"excess_lb":150}`
@@ -29,9 +29,8 @@ test "a tag is listed once in a move, however it's spelled, and a refused list s
     move = new_move("Ito")
     (stored, load) = (move.book("storage", "Vault"), move.book("main", "Atlas"))
     expect stored.list(["NTS-1"]).status() == 201
-    again = load.list(["RED-1", "nts-001"])
-    expect again.text_at("code") == "tag_taken" and again.text_at("field") == "NTS-1"
-    expect load.list(["RED-1", "RED-1"]).text_at("code") == "tag_taken"
+    expect outcome(load.list(["RED-1", "nts-001"])) == "409 tag_taken NTS-1"
+    expect outcome(load.list(["RED-1", "RED-1"])) == "409 tag_taken RED-1"
     expect move.summary().int_at("weight.total_lb") == 100
     expect new_move("Diaz").book("storage", "Vault").list(["NTS-1"]).status() == 201
   })
@@ -40,7 +39,7 @@ test "a tag is listed once in a move, however it's spelled, and a refused list s
 test "a shipment from storage takes no new inventory" {
   with_server(() => {
     release = new_move("Ito").book("from_storage", "Local")
-    expect release.list(["NEW-1"]).text_at("code") == "already_weighed"
+    expect outcome(release.list(["NEW-1"])) == "409 already_weighed"
   })
 }
 
@@ -52,25 +51,21 @@ test "an inventory needs real tags and weights" {
   })
 }
 
-fn expect_bad_field(reply: Reply, field: Str) {
-  expect reply.status() == 400 and reply.text_at("field") == field
-}
-
 test "a description has up to 200 characters and isn't blank, as it's listed or corrected" {
   with_server(() => {
     move = new_move("Ito", allowance_lb: 500)
     load = move.book("main", "Atlas")
     (longest, unfit) = ("é".repeat(200), [" ", "é".repeat(201)])
     for description in unfit {
-      expect_bad_field(list_described(load, description), "items[0].description")
+      expect outcome(list_described(load, description)) == "400 items[0].description"
     }
 
     expect list_described(load, longest).status() == 201
 
-    path = line_path(load, "A-1")
+    path = load.line_path("A-1")
     for description in unfit {
       patch = json.object().put("description", description).finish()
-      expect_bad_field(load.mover.patch(path, patch), "description")
+      expect outcome(load.mover.patch(path, patch)) == "400 description"
     }
 
     expect load.mover.patch(path, `{"weight_lb":120}`).status() == 204
@@ -88,12 +83,12 @@ test "a mover strikes its own lines, and can't reach another mover's" {
     move = new_move("Ito")
     (stored, load) = (move.book("storage", "Vault"), move.book("main", "Atlas"))
     expect stored.list(["NTS-1"]).status() == 201 and load.list(["RED-1", "RED-2"]).status() == 201
-    for id in [stored.id, load.id] {
-      expect load.mover.delete("/shipments/{id}/items/NTS-1").status() == 404
-      expect load.mover.patch("/shipments/{id}/items/NTS-1", `{"weight_lb":1}`).status() == 404
+    for path in [stored.line_path("NTS-1"), load.line_path("NTS-1")] {
+      expect load.mover.delete(path).status() == 404
+      expect load.mover.patch(path, `{"weight_lb":1}`).status() == 404
     }
 
-    expect load.mover.delete("/shipments/{load.id}/items/RED-1").status() == 204
+    expect load.mover.delete(load.line_path("RED-1")).status() == 204
     listed = load.mover.get("/shipments/{load.id}/items")
     expect listed.int_at("items.size") == 1 and listed.text_at("items.0.tag") == "RED-2"
   })
@@ -132,10 +127,10 @@ test "a transfer can't restart a claim period, or join a shipment that has been 
     load = move.ship("main", "Atlas", ["RED-1", "RED-2"])
     stored = move.ship("storage", "Vault", ["NTS-1"])
     expect move.deliver(load, ["RED-1"], "2027-01-01").status() == 201
-    expect move.transfer(stored, ["RED-1"]).text_at("code") == "already_delivered"
-    expect move.transfer(stored, ["RED-2"]).text_at("code") == "declared_missing"
-    expect move.transfer(stored, ["RED-3"]).text_at("code") == "unknown_tag"
-    expect move.transfer(load, ["NTS-1"]).text_at("code") == "shipment_delivered"
+    expect outcome(move.transfer(stored, ["RED-1"])) == "409 already_delivered RED-1"
+    expect outcome(move.transfer(stored, ["RED-2"])) == "409 declared_missing RED-2"
+    expect outcome(move.transfer(stored, ["RED-3"])) == "409 unknown_tag RED-3"
+    expect outcome(move.transfer(load, ["NTS-1"])) == "409 shipment_delivered"
   })
 }
 
@@ -146,10 +141,9 @@ test "a missing item can't be struck, even if no mover signed for it" {
     expect load.list(["RED-2"]).status() == 201
     expect move.deliver(load, ["RED-1"], "2027-01-01").status() == 201
 
-    path = "/shipments/{load.id}/items/RED-2"
+    path = load.line_path("RED-2")
     expect load.mover.delete(path).status() == 403
-    struck = move.officer.delete(path)
-    expect struck.status() == 409 and struck.text_at("code") == "declared_missing"
+    expect outcome(move.officer.delete(path)) == "409 declared_missing RED-2"
     expect move.officer.get("/missing-items").text_at("items.0.tag") == "RED-2"
   })
 }
@@ -178,7 +172,7 @@ test "a strike that races a delivery comes before it, or leaves the item missing
     statuses = tasks.map_index(2, i => if i == first {
       move.deliver(load, ["RED-1"], "2027-01-01").status()
     } else {
-      move.officer.delete("/shipments/{load.id}/items/RED-2").status()
+      move.officer.delete(load.line_path("RED-2")).status()
     })
 
     expect statuses.sorted() is [201, 204] | [201, 409]
@@ -195,13 +189,13 @@ test "stored goods can't join an urgent or main shipment, where they could be li
     expect stored.sign(["N-1"], "2022-01-01").status() == 201
     weight = `{"total_lb":200,"exempt_lb":0,"counted_lb":200,"excess_lb":50}`
 
-    expect refusal(move.transfer(load, ["N-1", "N-2"])) == "409 stored_goods N-1"
+    expect outcome(move.transfer(load, ["N-1", "N-2"])) == "409 stored_goods N-1"
     expect move.items().map(item => item.shipment_id) == [stored.id, stored.id]
     expect move.summary().json_at("weight") == weight
 
     expect move.transfer(load, ["N-2"]).status() == 204
     expect move.transfer(release, ["N-1"]).status() == 204
-    expect refusal(move.transfer(urgent, ["N-1"])) == "409 stored_goods N-1"
+    expect outcome(move.transfer(urgent, ["N-1"])) == "409 stored_goods N-1"
     expect move.items().map(item => item.shipment_id) == [release.id, load.id]
     expect move.summary().json_at("weight") == weight
   })
@@ -223,7 +217,7 @@ fn travel(move: TestMove, tag: Str, journey: [Stop]) {
   for Stop { kind, signs, shipment } in journey {
     reply = move.transfer(shipment, [tag])
     if is_stored and kind is :urgent | :main {
-      expect refusal(reply) == "409 stored_goods {tag}"
+      expect outcome(reply) == "409 stored_goods {tag}"
       continue
     }
 
@@ -232,7 +226,7 @@ fn travel(move: TestMove, tag: Str, journey: [Stop]) {
 
     // A warehouse can take in whatever it's sent. Elsewhere, only a change of hands is signed for.
     is_taken = kind == :storage or holder_id != shipment.mover_id
-    expect refusal(shipment.sign([tag], "2026-01-01"))
+    expect outcome(shipment.sign([tag], "2026-01-01"))
       == if is_taken { "201" } else { "409 already_signed {tag}" }
     holder_id = shipment.mover_id
     if kind == :storage { is_stored = true }
@@ -265,11 +259,11 @@ test "a transfer's other faults come before stored goods, whichever tag has them
     expect move.transfer(release, ["N-2", "N-3"]).status() == 204
     expect move.deliver(release, ["N-2"], "2027-01-01").status() == 201
 
-    expect refusal(move.transfer(load, ["N-1", "N-2"])) == "409 already_delivered N-2"
-    expect refusal(move.transfer(load, ["N-1", "N-3"])) == "409 declared_missing N-3"
-    expect refusal(move.transfer(load, ["N-1", "N-4"])) == "409 unknown_tag N-4"
+    expect outcome(move.transfer(load, ["N-1", "N-2"])) == "409 already_delivered N-2"
+    expect outcome(move.transfer(load, ["N-1", "N-3"])) == "409 declared_missing N-3"
+    expect outcome(move.transfer(load, ["N-1", "N-4"])) == "409 unknown_tag N-4"
     expect move.deliver(load, ["A-1"], "2027-01-01").status() == 201
-    expect refusal(move.transfer(load, ["N-1"])) == "409 shipment_delivered"
+    expect outcome(move.transfer(load, ["N-1"])) == "409 shipment_delivered"
   })
 }
 
@@ -282,11 +276,11 @@ test "each strike stays on record as the line stood, with who struck it" {
     radio =
       `{"items":[{"tag":"A-2","description":"Radio","weight_lb":30,"is_work_equipment":true}]}`
     expect load.list(["A-1"]).status() == 201 and load.mover.post(items, bicycle).status() == 201
-    expect load.mover.delete("{items}/A-2").status() == 204
+    expect load.mover.delete(load.line_path("A-2")).status() == 204
     expect load.mover.post(items, radio).status() == 201
-    expect move.officer.delete("{items}/A-2").status() == 204
+    expect move.officer.delete(load.line_path("A-2")).status() == 204
     expect load.sign(["A-1"], "2026-01-01").status() == 201
-    expect refusal(move.officer.delete("{items}/A-1")) == "409 signed_for A-1"
+    expect outcome(move.officer.delete(load.line_path("A-1"))) == "409 signed_for A-1"
 
     by_atlas = `{"tag":"A-2","shipment_id":1,"description":"Bicycle","weight_lb":100,`
       + `"is_work_equipment":false,"struck_by":3,"struck_on":"2027-03-01"}`
@@ -314,7 +308,7 @@ test "a strike is dated in UTC" {
     expect load.list(["A-1", "A-2"]).status() == 201
     for (tag, delay) in [("A-1", 14h + 55m), ("A-2", 5m)] {
       move_clock(delay)
-      expect load.mover.delete("/shipments/{load.id}/items/{tag}").status() == 204
+      expect load.mover.delete(load.line_path(tag)).status() == 204
     }
 
     strikes = move.family.get("/moves/{move.id}/strikes")
@@ -335,7 +329,7 @@ test "when a mover and an officer strike an item at once, the record names the o
     first = each(0..2)
     replies = tasks.map_index(2, i => {
       party = parties[(i + first) % 2]
-      (party.client.delete("/shipments/{load.id}/items/A-1").status(), party.id)
+      (party.client.delete(load.line_path("A-1")).status(), party.id)
     })
 
     [(204, winner_id), (404, _)] = replies.sorted() else panic("exactly one has to be refused")
@@ -346,15 +340,13 @@ test "when a mover and an officer strike an item at once, the record names the o
 
 // ## An officer's corrections
 
-fn line_path(shipment: TestShipment, tag: Str) -> Text { "/shipments/{shipment.id}/items/{tag}" }
-
 fn expect_left_to_officer(shipment: TestShipment, tag: Str) {
-  path = line_path(shipment, tag)
+  path = shipment.line_path(tag)
   for patch in [`{"is_work_equipment":true}`, `{"weight_lb":1}`, `{"weight_lb":0}`] {
-    expect refusal(shipment.mover.patch(path, patch)) == "403 officer_only"
+    expect outcome(shipment.mover.patch(path, patch)) == "403 officer_only"
   }
 
-  expect refusal(shipment.mover.delete(path)) == "403 officer_only"
+  expect outcome(shipment.mover.delete(path)) == "403 officer_only"
 }
 
 test "a mover can't undo an officer's correction, but may sign for the item" {
@@ -363,23 +355,23 @@ test "a mover can't undo an officer's correction, but may sign for the item" {
     (load, urgent) = (move.book_with("main", atlas), move.book_with("urgent", atlas))
     expect load.list(["A-1"], weight_lb: 900, is_work_equipment: true).status() == 201
     expect load.list(["A-2"]).status() == 201
-    expect move.officer.patch(line_path(load, "A-1"), `{"is_work_equipment":false}`).status() == 204
+    expect move.officer.patch(load.line_path("A-1"), `{"is_work_equipment":false}`).status() == 204
     expect move.summary().int_at("weight.excess_lb") == 500
     expect_left_to_officer(load, "A-1")
     expect move.transfer(urgent, ["A-1"]).status() == 204
     expect_left_to_officer(urgent, "A-1")
 
     for client in [atlas.client, move.officer] {
-      expect client.patch(line_path(load, "A-2"), `{"weight_lb":150}`).status() == 204
+      expect client.patch(load.line_path("A-2"), `{"weight_lb":150}`).status() == 204
     }
 
     expect_left_to_officer(load, "A-2")
     expect load.sign(["A-2"], "2026-11-28").status() == 201
     expect move.summary().int_at("weight.excess_lb") == 550
 
-    expect move.officer.delete(line_path(urgent, "A-1")).status() == 204
+    expect move.officer.delete(urgent.line_path("A-1")).status() == 204
     expect load.list(["A-1"], weight_lb: 200).status() == 201
-    expect atlas.client.patch(line_path(load, "A-1"), `{"weight_lb":300}`).status() == 204
+    expect atlas.client.patch(load.line_path("A-1"), `{"weight_lb":300}`).status() == 204
     expect move.summary().int_at("weight.counted_lb") == 450
   })
 }
@@ -389,7 +381,7 @@ test "an officer's correction counts if it's accepted, even if it's empty" {
     move = new_move("Ito")
     load = move.book("main", "Atlas")
     expect load.list(["A-1"]).status() == 201
-    path = line_path(load, "A-1")
+    path = load.line_path("A-1")
     expect move.officer.patch(path, `{"weight_lb":0}`).status() == 400
     expect load.mover.patch(path, `{"weight_lb":5}`).status() == 204
     expect move.officer.patch(path, `{}`).status() == 204
@@ -405,15 +397,15 @@ test "when a mover's edit races an officer's correction, it comes first or is re
     move = new_move("Ito")
     load = move.book("main", "Atlas")
     expect load.list(["A-1"]).status() == 201
-    path = line_path(load, "A-1")
+    path = load.line_path("A-1")
     first = each(0..2)
     is_strike = each(false, true)
     replies = tasks.map_index(2, i => if i == first {
-      refusal(move.officer.patch(path, `{"weight_lb":900}`))
+      outcome(move.officer.patch(path, `{"weight_lb":900}`))
     } else if is_strike {
-      refusal(load.mover.delete(path))
+      outcome(load.mover.delete(path))
     } else {
-      refusal(load.mover.patch(path, `{"weight_lb":1}`))
+      outcome(load.mover.patch(path, `{"weight_lb":1}`))
     })
 
     expect replies[1 - first] is "204" | "403 officer_only"
@@ -429,7 +421,7 @@ test "a mover's edit is refused for a pickup, then for an officer's correction, 
     load = move.book("main", "Atlas")
     expect load.list(["A-1", "A-2", "A-3"]).status() == 201
     for tag in ["A-1", "A-2"] {
-      expect move.officer.patch(line_path(load, tag), `{"weight_lb":150}`).status() == 204
+      expect move.officer.patch(load.line_path(tag), `{"weight_lb":150}`).status() == 204
     }
 
     expect load.sign(["A-2", "A-3"], "2026-11-01").status() == 201
@@ -440,16 +432,16 @@ test "a mover's edit is refused for a pickup, then for an officer's correction, 
       ("A-2", "Only an officer can change this item now."),
       ("A-3", "Only an officer can change this item now."),
     ] {
-      path = line_path(load, tag)
+      path = load.line_path(tag)
       for reply in [load.mover.patch(path, weightless), load.mover.delete(path)] {
-        expect refusal(reply) == "403 officer_only" and reply.text_at("error") == message
+        expect outcome(reply) == "403 officer_only" and reply.text_at("error") == message
       }
     }
 
-    unlisted = line_path(load, "Z-9")
+    unlisted = load.line_path("Z-9")
     expect load.mover.patch(unlisted, weightless).status() == 404
     expect load.mover.delete(unlisted).status() == 404
-    expect_bad_field(move.officer.patch(line_path(load, "A-3"), weightless), "weight_lb")
+    expect outcome(move.officer.patch(load.line_path("A-3"), weightless)) == "400 weight_lb"
     expect move.summary().int_at("weight.counted_lb") == 400
   })
 }

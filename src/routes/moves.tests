@@ -1,6 +1,6 @@
 import keys
 import server/scenarios
-import /src/scene { TestMove, admin, new_move, with_server }
+import /src/scene { TestMove, admin, new_move, outcome, with_server }
 
 with scenarios
 with keys.Keys, keys.KeyChecks = scene.fake_keys()
@@ -32,7 +32,7 @@ test "a move has to be a family's" {
     officer = scene.add_party("Reyes", "officer")
     for id in [officer.id, 99] {
       body = json.object().put("family_id", id).put("allowance_lb", 1000).finish()
-      expect officer.client.post("/moves", body).text_at("code") == "unknown_family"
+      expect outcome(officer.client.post("/moves", body)) == "400 unknown_family"
     }
   })
 }
@@ -53,7 +53,7 @@ test "a claim period is 1 to 3,650 days, and can't change while a delivery stand
     expect move.item("A-2").claim_due_on == "2036-11-28"
     expect set_claim_days(move, 3650) == 200 and set_claim_days(move, 1) == 409
 
-    expect move.void(delivery_id).status() == 204 and set_claim_days(move, 1) == 200
+    expect move.void_delivery(delivery_id).status() == 204 and set_claim_days(move, 1) == 200
     expect move.deliver(load, ["A-1"], "2026-12-01").status() == 201
     expect move.item("A-2").claim_due_on == "2026-12-02"
   })

@@ -1,7 +1,7 @@
 import keys
 import tasks
 import server/scenarios { Reply, TestClient, wait }
-import /src/scene { TestMove, TestShipment, add_party, items_in, new_move, refusal, with_server }
+import /src/scene { TestMove, TestShipment, add_party, items_in, new_move, outcome, with_server }
 
 with scenarios
 with keys.Keys, keys.KeyChecks = scene.fake_keys()
@@ -28,11 +28,11 @@ test "a mover signs once, and only for its own shipment's tags" {
     move = new_move("Ito")
     _ = move.ship("storage", "Vault", ["NTS-1"])
     load = move.ship("main", "Atlas", ["RED-1"])
-    expect load.sign(["NTS-1"], "2027-01-05").text_at("code") == "unknown_tag"
-    expect load.sign(["RED-9"], "2027-01-05").text_at("code") == "unknown_tag"
-    expect load.sign(["RED-1"], "2027-01-05").text_at("code") == "already_signed"
+    expect outcome(load.sign(["NTS-1"], "2027-01-05")) == "409 unknown_tag NTS-1"
+    expect outcome(load.sign(["RED-9"], "2027-01-05")) == "409 unknown_tag RED-9"
+    expect outcome(load.sign(["RED-1"], "2027-01-05")) == "409 already_signed RED-1"
     expect load.sign(["RED-1", "red-01"], "2027-01-05").status() == 400
-    expect load.sign([], "2027-01-05").text_at("code") == "no_tags"
+    expect outcome(load.sign([], "2027-01-05")) == "400 no_tags"
     expect move.officer.get("/moves/{move.id}/receipts").int_at("items.size") == 2
   })
 }
@@ -41,8 +41,8 @@ test "a signature is no earlier than the last, and no later than today is anywhe
   with_server(() => {
     move = new_move("Ito")
     onward = move.hand_over(move.ship("main", "Atlas", ["RED-1"]), "Local")
-    expect onward.sign(["RED-1"], "2023-05-31").text_at("code") == "out_of_order"
-    expect onward.sign(["RED-1"], "2027-03-02").text_at("code") == "future_date"
+    expect outcome(onward.sign(["RED-1"], "2023-05-31")) == "409 out_of_order RED-1"
+    expect outcome(onward.sign(["RED-1"], "2027-03-02")) == "400 future_date"
     wait(1h)
     expect onward.sign(["RED-1"], "2027-03-02").status() == 201
   })
@@ -52,10 +52,10 @@ test "after pickup only an officer corrects an item, and nobody strikes it" {
   with_server(() => {
     move = new_move("Ito")
     load = move.ship("main", "Atlas", ["RED-1"])
-    path = "/shipments/{load.id}/items/RED-1"
+    path = load.line_path("RED-1")
     expect load.mover.patch(path, `{"weight_lb":900}`).status() == 403
     expect load.mover.delete(path).status() == 403
-    expect move.officer.delete(path).text_at("code") == "signed_for"
+    expect outcome(move.officer.delete(path)) == "409 signed_for RED-1"
     expect move.officer.patch(path, `{"weight_lb":80}`).status() == 204
     expect move.summary().int_at("weight.counted_lb") == 80
     expect move.item("RED-1").last_mover_name == "Atlas"
@@ -68,7 +68,7 @@ test "an officer voids a receipt with a wrong date, and the true delivery sets t
     load = move.book("main", "Atlas")
     expect load.list(["A-1", "A-2"]).status() == 201
     wrong_id = load.sign(["A-1", "A-2"], "2026-11-01").int_at("id")
-    expect move.deliver(load, ["A-1"], "2026-03-01").text_at("code") == "out_of_order"
+    expect outcome(move.deliver(load, ["A-1"], "2026-03-01")) == "409 out_of_order A-1"
 
     for client in [load.mover, move.family] {
       expect client.post("/moves/{move.id}/receipts/{wrong_id}/void", "").status() == 403
@@ -76,12 +76,12 @@ test "an officer voids a receipt with a wrong date, and the true delivery sets t
 
     expect other.void_receipt(wrong_id).status() == 404 and move.void_receipt(99).status() == 404
     expect move.void_receipt(wrong_id).status() == 204
-    expect refusal(move.void_receipt(wrong_id)) == "409 not_latest"
+    expect outcome(move.void_receipt(wrong_id)) == "409 not_latest"
     expect move.items().map(item => item.status) == ["awaiting_pickup", "awaiting_pickup"]
 
-    path = "/shipments/{load.id}/items/A-2"
-    expect refusal(load.mover.patch(path, `{"weight_lb":1}`)) == "403 officer_only"
-    expect refusal(load.mover.delete(path)) == "403 officer_only"
+    path = load.line_path("A-2")
+    expect outcome(load.mover.patch(path, `{"weight_lb":1}`)) == "403 officer_only"
+    expect outcome(load.mover.delete(path)) == "403 officer_only"
 
     expect load.sign(["A-1", "A-2"], "2026-01-11").status() == 201
     expect move.deliver(load, ["A-1"], "2026-03-01").status() == 201
@@ -102,20 +102,20 @@ test "voiding a hand-over that never happened puts a loss back on the mover befo
     expect load.list(["A-1", "A-2"]).status() == 201
     pickup_id = load.sign(["A-1", "A-2"], "2026-01-01").int_at("id")
     hand_over_id = move.hand_over(load, "Atlas").sign(["A-2"], "2026-01-20").int_at("id")
-    expect refusal(move.void_receipt(pickup_id)) == "409 not_latest"
+    expect outcome(move.void_receipt(pickup_id)) == "409 not_latest"
 
     delivery_id = move.deliver(load, ["A-1"], "2026-02-01").int_at("id")
     expect move.item("A-2").status == "missing" and move.item("A-2").last_mover_name == "Atlas"
-    expect refusal(move.void_receipt(hand_over_id)) == "409 declared_missing A-2"
-    expect refusal(move.void_receipt(pickup_id)) == "409 not_latest"
+    expect outcome(move.void_receipt(hand_over_id)) == "409 declared_missing A-2"
+    expect outcome(move.void_receipt(pickup_id)) == "409 not_latest"
 
-    expect move.void(delivery_id).status() == 204
+    expect move.void_delivery(delivery_id).status() == 204
     expect move.void_receipt(hand_over_id).status() == 204
     expect move.deliver(load, ["A-1"], "2026-02-01").status() == 201
     lost = move.item("A-2")
     expect lost.status == "missing" and lost.claim_due_on == "2026-07-31"
     expect lost.last_mover_name == "Vault" and lost.last_signed_on == "2026-01-01"
-    expect refusal(move.void_receipt(pickup_id)) == "409 already_delivered A-1"
+    expect outcome(move.void_receipt(pickup_id)) == "409 already_delivered A-1"
   })
 }
 
@@ -127,7 +127,7 @@ test "goods that a storage mover signed for by mistake aren't stored once that's
     expect move.void_receipt(stored.sign(["N-1", "N-2"], "2022-01-01").int_at("id")).status() == 204
 
     expect move.transfer(load, ["N-1"]).status() == 204
-    expect move.officer.delete("/shipments/{stored.id}/items/N-2").status() == 204
+    expect move.officer.delete(stored.line_path("N-2")).status() == 204
     expect move.summary().json_at("weight")
       == `{"total_lb":100,"exempt_lb":0,"counted_lb":100,"excess_lb":0}`
     expect move.family.get("/moves/{move.id}/strikes").int_at("items.size") == 1
@@ -180,21 +180,21 @@ test "goods that a mover takes into its own warehouse are stored, until that rec
     pickup_id = load.sign(["A-1"], "2024-01-10").int_at("id")
     expect move.transfer(stored, ["A-1"]).status() == 204
 
-    expect refusal(stored.sign(["A-1"], "2024-01-09")) == "409 out_of_order A-1"
+    expect outcome(stored.sign(["A-1"], "2024-01-09")) == "409 out_of_order A-1"
     intake = stored.sign(["A-1"], "2024-01-12")
     expect intake.status() == 201
-    expect refusal(stored.sign(["A-1"], "2024-01-12")) == "409 already_signed A-1"
+    expect outcome(stored.sign(["A-1"], "2024-01-12")) == "409 already_signed A-1"
     expect move.item("A-1").status == "in_care" and move.item("A-1").last_signed_on == "2024-01-12"
     expect move.family.get("/moves/{move.id}/receipts?tag=A-1").int_at("items.size") == 2
     expect move.summary().int_at("weight.counted_lb") == 400
 
     (onward, release) = (move.book("main", "Coast"), move.book_with("from_storage", atlas))
-    expect refusal(move.transfer(onward, ["A-1"])) == "409 stored_goods A-1"
+    expect outcome(move.transfer(onward, ["A-1"])) == "409 stored_goods A-1"
     expect move.transfer(release, ["A-1"]).status() == 204
-    expect refusal(release.sign(["A-1"], "2026-11-28")) == "409 already_signed A-1"
+    expect outcome(release.sign(["A-1"], "2026-11-28")) == "409 already_signed A-1"
     expect move.summary().int_at("weight.counted_lb") == 400
 
-    expect refusal(move.void_receipt(pickup_id)) == "409 not_latest"
+    expect outcome(move.void_receipt(pickup_id)) == "409 not_latest"
     expect move.void_receipt(intake.int_at("id")).status() == 204
     expect move.item("A-1").last_mover_name == "Atlas"
     expect move.item("A-1").last_signed_on == "2024-01-10"
@@ -216,8 +216,8 @@ test "a mover signs each time that goods go from one of its warehouses to the ot
     expect move.void_receipt(back.int_at("id")).status() == 204
     expect move.item("N-1").last_signed_on == "2024-06-01"
     expect first.sign(["N-1"], "2025-06-02").status() == 201
-    expect refusal(first.sign(["N-1"], "2025-06-02")) == "409 already_signed N-1"
-    expect refusal(move.transfer(move.book("main", "Coast"), ["N-1"])) == "409 stored_goods N-1"
+    expect outcome(first.sign(["N-1"], "2025-06-02")) == "409 already_signed N-1"
+    expect outcome(move.transfer(move.book("main", "Coast"), ["N-1"])) == "409 stored_goods N-1"
     expect move.summary().int_at("weight.counted_lb") == 100
   })
 }
@@ -246,7 +246,8 @@ test "receipts and deliveries come a page at a time" {
     expect hand_over.int_at("items.0.mover_id") == load.mover_id
 
     expect move.deliver(load, ["A-1"], "2026-12-01").status() == 201
-    expect move.void(move.deliver(load, ["A-2"], "2026-12-02").int_at("id")).status() == 204
+    expect move.void_delivery(move.deliver(load, ["A-2"], "2026-12-02").int_at("id")).status()
+      == 204
     (kept, voided) = two_pages(move.family, "/moves/{move.id}/deliveries?limit=1")
     expect kept.json_at("items.0.tags") == `["A-1"]`
     expect voided.json_at("items.0.tags") == `["A-2"]` and voided.int_at("items.0.voided_by") == 1
@@ -299,13 +300,13 @@ test "a late receipt names its mover, and changes no status, deadline or weight"
 test "a late receipt is dated from the item's last one to the day of the delivery" {
   with_server(() => {
     load = new_release().load
-    expect refusal(load.sign(["N-2"], "2026-12-02")) == "409 declared_missing N-2"
-    expect refusal(load.sign(["N-1"], "2026-12-02")) == "409 already_delivered N-1"
-    expect refusal(load.sign(["N-2"], "2023-05-31")) == "409 out_of_order N-2"
+    expect outcome(load.sign(["N-2"], "2026-12-02")) == "409 declared_missing N-2"
+    expect outcome(load.sign(["N-1"], "2026-12-02")) == "409 already_delivered N-1"
+    expect outcome(load.sign(["N-2"], "2023-05-31")) == "409 out_of_order N-2"
     expect load.sign(["N-1", "N-2"], "2026-12-01").status() == 201
-    expect refusal(load.sign(["N-2"], "2026-12-01")) == "409 already_signed N-2"
-    expect refusal(load.sign(["N-2"], "2026-12-02")) == "409 declared_missing N-2"
-    expect refusal(load.sign(["N-2"], "2023-05-31")) == "409 already_signed N-2"
+    expect outcome(load.sign(["N-2"], "2026-12-01")) == "409 already_signed N-2"
+    expect outcome(load.sign(["N-2"], "2026-12-02")) == "409 declared_missing N-2"
+    expect outcome(load.sign(["N-2"], "2023-05-31")) == "409 already_signed N-2"
   })
 }
 
@@ -313,7 +314,7 @@ test "a receipt for an item that turned up is dated by the day that it should ha
   with_server(() => {
     Release { move, load, .. } = new_release()
     expect move.deliver(load, ["N-2"], "2026-12-20").status() == 201
-    expect refusal(load.sign(["N-2"], "2026-12-10")) == "409 already_delivered N-2"
+    expect outcome(load.sign(["N-2"], "2026-12-10")) == "409 already_delivered N-2"
     expect load.sign(["N-2"], "2026-11-28").status() == 201
     found = move.item("N-2")
     expect found.last_mover_name == "Atlas"
@@ -325,8 +326,8 @@ test "a late receipt comes from the assigned mover, and is refused whole" {
   with_server(() => {
     Release { move, stored, load, .. } = new_release()
     expect TestShipment { ..copy stored, id: load.id }.sign(["N-2"], "2026-11-28").status() == 404
-    expect refusal(stored.sign(["N-2"], "2026-11-28")) == "409 unknown_tag N-2"
-    expect refusal(load.sign(["N-2", "Z-9"], "2026-11-28")) == "409 unknown_tag Z-9"
+    expect outcome(stored.sign(["N-2"], "2026-11-28")) == "409 unknown_tag N-2"
+    expect outcome(load.sign(["N-2", "Z-9"], "2026-11-28")) == "409 unknown_tag Z-9"
     expect signers(move) == "Vault Vault Vault Vault"
     expect move.family.get("/moves/{move.id}/receipts").int_at("items.size") == 1
   })
@@ -336,8 +337,8 @@ test "a late receipt is voided only after the delivery is" {
   with_server(() => {
     Release { move, load, delivery_id, .. } = new_release()
     receipt_id = load.sign(["N-2", "N-3"], "2026-11-28").int_at("id")
-    expect refusal(move.void_receipt(receipt_id)) == "409 declared_missing N-2"
-    expect move.void(delivery_id).status() == 204
+    expect outcome(move.void_receipt(receipt_id)) == "409 declared_missing N-2"
+    expect move.void_delivery(delivery_id).status() == 204
     expect statuses_in(move) == "in_care in_care in_care in_care"
     expect signers(move) == "Vault Atlas Atlas Vault"
     expect move.void_receipt(receipt_id).status() == 204
@@ -351,7 +352,7 @@ test "one receipt may list an item that came with another shipment, and one that
     (load, urgent) = (move.book("main", "Coast"), move.book("urgent", "Atlas"))
     expect load.list(["A-1", "A-2"]).status() == 201 and urgent.list(["B-1"]).status() == 201
     expect move.deliver(urgent, ["B-1", "A-1"], "2026-03-01").status() == 201
-    expect refusal(load.sign(["A-1", "A-2"], "2026-03-02")) == "409 already_delivered A-1"
+    expect outcome(load.sign(["A-1", "A-2"], "2026-03-02")) == "409 already_delivered A-1"
     expect move.item("A-2").status == "awaiting_pickup"
     expect load.sign(["A-1", "A-2"], "2026-02-20").status() == 201
     expect statuses_in(move) == "delivered in_care delivered"
@@ -363,9 +364,9 @@ test "an open claim keeps a late receipt out, until it's withdrawn" {
   with_server(() => {
     Release { move, load, .. } = new_release()
     expect move.file(move.family, [("N-2", 100)]).status() == 201
-    expect refusal(load.sign(["N-3", "N-2"], "2026-11-28")) == "409 already_claimed N-2"
-    expect refusal(load.sign(["N-2"], "2026-12-02")) == "409 declared_missing N-2"
-    expect refusal(load.sign(["N-2", "Z-9"], "2026-11-28")) == "409 unknown_tag Z-9"
+    expect outcome(load.sign(["N-3", "N-2"], "2026-11-28")) == "409 already_claimed N-2"
+    expect outcome(load.sign(["N-2"], "2026-12-02")) == "409 declared_missing N-2"
+    expect outcome(load.sign(["N-2", "Z-9"], "2026-11-28")) == "409 unknown_tag Z-9"
     expect signers(move) == "Vault Vault Vault Vault"
     expect load.sign(["N-3"], "2026-11-28").status() == 201
 
@@ -382,8 +383,8 @@ test "a recovered claim keeps a late receipt out too, since it may reopen" {
     Release { move, load, .. } = new_release()
     expect move.file(move.family, [("N-2", 100)]).status() == 201
     found_id = move.deliver(load, ["N-2"], "2026-12-20").int_at("id")
-    expect refusal(load.sign(["N-2"], "2026-11-28")) == "409 already_claimed N-2"
-    expect move.void(found_id).status() == 204
+    expect outcome(load.sign(["N-2"], "2026-11-28")) == "409 already_claimed N-2"
+    expect move.void_delivery(found_id).status() == 204
     expect move.claims()[0].status == "open" and move.claims()[0].mover_name == "Vault"
     expect move.item("N-2").last_mover_name == "Vault"
   })
@@ -395,7 +396,7 @@ test "a settled claim lets a late receipt in, and stays as it was" {
     expect move.file(move.family, [("N-2", 100), ("N-3", 100), ("N-4", 100)]).status() == 201
     expect move.settle(move.officer, [("N-2", 100), ("N-3", 0)]).status() == 204
     claims = move.claims()
-    expect refusal(load.sign(["N-2", "N-3", "N-4"], "2026-11-28")) == "409 already_claimed N-4"
+    expect outcome(load.sign(["N-2", "N-3", "N-4"], "2026-11-28")) == "409 already_claimed N-4"
     expect load.sign(["N-2", "N-3"], "2026-11-28").status() == 201
     expect signers(move) == "Vault Atlas Atlas Vault" and move.claims() == claims
   })
@@ -406,9 +407,9 @@ test "when a late receipt races a filing, the claim names whoever has last signe
     Release { move, load, .. } = new_release()
     first = each(0..2)
     replies = tasks.map_index(2, i => if i == first {
-      refusal(load.sign(["N-2"], "2026-11-28"))
+      outcome(load.sign(["N-2"], "2026-11-28"))
     } else {
-      refusal(move.file(move.family, [("N-2", 100)]))
+      outcome(move.file(move.family, [("N-2", 100)]))
     })
 
     signer = move.item("N-2").last_mover_name

@@ -1,6 +1,6 @@
 import keys
 import server/scenarios
-import /src/scene { new_move, with_server }
+import /src/scene { new_move, outcome, with_server }
 
 with scenarios
 with keys.Keys, keys.KeyChecks = scene.fake_keys()
@@ -25,6 +25,6 @@ test "a shipment can only be given to a mover" {
     load = move.book("main", "Atlas")
     booked = move.officer.post("/moves/{move.id}/shipments", `{"kind":"main","mover_id":1}`)
     assigned = move.officer.put("/shipments/{load.id}/mover", `{"mover_id":1}`)
-    expect booked.text_at("code") == "unknown_mover" and assigned.text_at("code") == "unknown_mover"
+    expect outcome(booked) == "400 unknown_mover" and outcome(assigned) == "400 unknown_mover"
   })
 }
