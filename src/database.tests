@@ -1,6 +1,6 @@
 import keys
 import sql
-import server/scenarios
+import server/scenarios { TestClient }
 import server/test_db
 import ./main
 import ./scene { new_move, outcome, with_server }
@@ -315,8 +315,21 @@ test "the database pays no more than is claimed, and lets a claim be settled and
   })
 }
 
+// ## Databases from earlier builds
+
+// The steps before "void_receipts", which are all that the builds before it ran.
+const steps_before_voiding_receipts = 21
+
+// Has today's server upgrade such a build's database, and passes `check` an officer's client.
+fn with_older_database(rows: Sql, check: fn(TestClient)) {
+  steps = Migrations.steps[..steps_before_voiding_receipts]
+  test_db.run(main.main, steps, inserts: [rows], () => {
+    check(scene.add_party("Reyes", "officer").client)
+  })
+}
+
 // N-1 was stored, and then put on main shipment 2, as earlier builds allowed.
-const older_move: Sql = """
+const stored_then_on_main: Sql = """
   insert into account (name, role) values ('Ito', 'family'), ('Vault', 'mover');
   insert into move (family_id, allowance_lb, claim_days) values (1, 150, 180);
   insert into shipment (move_id, kind, mover_id)
@@ -329,9 +342,7 @@ const older_move: Sql = """
   """
 
 test "an older database's stored goods stay where they are, and its receipts can be voided" {
-  before_voiding = Migrations.steps[..21]
-  test_db.run(main.main, before_voiding, inserts: [older_move], () => {
-    officer = scene.add_party("Reyes", "officer").client
+  with_older_database(stored_then_on_main, officer => {
     onward = officer.post("/shipments/3/transfers", `{"tags":["N-1"]}`)
     expect outcome(onward) == "409 stored_goods N-1"
     expect officer.get("/shipments/2/items").text_at("items.0.last_mover_name") == "Vault"
@@ -354,8 +365,7 @@ const delivered_from_storage: Sql = """
   """
 
 test "an older database's delivery of an item in storage stands, until it's voided" {
-  test_db.run(main.main, Migrations.steps[..21], inserts: [delivered_from_storage], () => {
-    officer = scene.add_party("Reyes", "officer").client
+  with_older_database(delivered_from_storage, officer => {
     expect officer.get("/shipments/1/items").text_at("items.0.status") == "delivered"
     expect officer.post("/moves/1/deliveries/1/void", "").status() == 204
     expect officer.get("/shipments/1/items").text_at("items.0.status") == "awaiting_pickup"
@@ -378,8 +388,7 @@ const ancient_papers: Sql = """
   """
 
 test "an older database's papers from before 1980 can be read and voided" {
-  test_db.run(main.main, Migrations.steps[..21], inserts: [ancient_papers], () => {
-    officer = scene.add_party("Reyes", "officer").client
+  with_older_database(ancient_papers, officer => {
     expect officer.get("/missing-items").text_at("items.0.claim_due_on") == "0027-05-30"
     for (papers, day) in [("deliveries", "0026-12-01"), ("receipts", "0026-11-28")] {
       expect officer.get("/moves/1/{papers}").text_at("items.0.signed_on") == day

@@ -12,6 +12,8 @@ from client import (
 PORTS = [PORT, PORT + 1]
 MAX_CENTS = 100_000_000
 MAX_PAGE_BYTES = 4 << 20
+TAGS = [f"{'L' * 20}-{999_999_999 - n}" for n in range(MAX_ITEMS)]  # As many as a move holds, and as long.
+LINES_PER_BODY = 4500  # About as many of the longest as fit.
 
 
 def all_pages(token, path, query=""):
@@ -20,6 +22,12 @@ def all_pages(token, path, query=""):
         page = call(token, "GET", f"{path}?after={page['next']}&{query}")
         assert (size := len(json.dumps(page))) <= MAX_PAGE_BYTES, (path, size)
         yield from page["items"]
+
+
+def list_longest(mover, shipment, tags, weight_lb=40):
+    """Lists these tags, each with the longest description."""
+    for start in range(0, len(tags), LINES_PER_BODY):
+        call(mover, "POST", f"{shipment}/items", inventory(tags[start:start + LINES_PER_BODY], "📦" * 200, weight_lb))
 
 
 def correct_at_once(mover, shipment, tags):
@@ -47,34 +55,32 @@ def copy_papers(copies):
 def largest_move(officer):
     move, family = open_move(officer)
     stored, vault = book(officer, move, "storage")
-    tags = [f"{'L' * 20}-{999_999_999 - n}" for n in range(MAX_ITEMS)]
-    for start in range(0, MAX_ITEMS, 4500):  # About as many as fit in one body.
-        call(vault, "POST", f"{stored}/items", inventory(tags[start:start + 4500], "📦" * 200, 1_000_000))
+    list_longest(vault, stored, TAGS, weight_lb=1_000_000)
     assert send(vault, "POST", f"{stored}/items", inventory(["X-1"]))[1]["code"] == "too_many_items"
     load, atlas = book(officer, move, "main")
     assert send(atlas, "POST", f"{load}/items", inventory(["X-1"]))[1]["code"] == "too_many_items"
-    call(vault, "DELETE", f"{stored}/items/{tags[-1]}")  # A struck line uses none of the quota.
-    call(vault, "POST", f"{stored}/items", inventory(tags[-1:], "📦" * 200, 1_000_000))
-    assert [strike["tag"] for strike in all_pages(family, f"{move}/strikes")] == tags[-1:]
-    correct_at_once(vault, stored, tags[:256])
-    call(vault, "POST", f"{stored}/receipts", signature(tags, "2020-01-01"))
-    assert send(officer, "POST", f"{load}/transfers", {"tags": tags})[1]["code"] == "stored_goods"
+    call(vault, "DELETE", f"{stored}/items/{TAGS[-1]}")  # A struck line uses none of the quota.
+    list_longest(vault, stored, TAGS[-1:], weight_lb=1_000_000)
+    assert [strike["tag"] for strike in all_pages(family, f"{move}/strikes")] == TAGS[-1:]
+    correct_at_once(vault, stored, TAGS[:256])
+    call(vault, "POST", f"{stored}/receipts", signature(TAGS, "2020-01-01"))
+    assert send(officer, "POST", f"{load}/transfers", {"tags": TAGS})[1]["code"] == "stored_goods"
 
     release, local = book(officer, move, "from_storage")
-    call(officer, "POST", f"{release}/transfers", {"tags": tags[:1]})
-    status, refusal = send(family, "POST", f"{release}/deliveries", signature(tags, "2023-01-01"))
-    assert (status, refusal["code"], refusal["field"]) == (409, "in_storage", tags[1]), refusal
-    call(officer, "POST", f"{release}/transfers", {"tags": tags})
-    call(local, "POST", f"{release}/receipts", signature(tags, "2023-01-01"))
-    delivery = call(family, "POST", f"{release}/deliveries", signature(tags, "2023-01-01"))
+    call(officer, "POST", f"{release}/transfers", {"tags": TAGS[:1]})
+    status, refusal = send(family, "POST", f"{release}/deliveries", signature(TAGS, "2023-01-01"))
+    assert (status, refusal["code"], refusal["field"]) == (409, "in_storage", TAGS[1]), refusal
+    call(officer, "POST", f"{release}/transfers", {"tags": TAGS})
+    call(local, "POST", f"{release}/receipts", signature(TAGS, "2023-01-01"))
+    delivery = call(family, "POST", f"{release}/deliveries", signature(TAGS, "2023-01-01"))
     call(officer, "POST", f"{move}/deliveries/{delivery['id']}/void")
     loss = call(family, "POST", f"{release}/deliveries", signature([], "2023-01-01"))
-    call(officer, "PATCH", f"{release}/items/{tags[0]}", {"is_work_equipment": True})
+    call(officer, "PATCH", f"{release}/items/{TAGS[0]}", {"is_work_equipment": True})
 
     assert call(family, "GET", move)["weight"]["excess_lb"] == (MAX_ITEMS - 1) * 1_000_000 - 8000
     for path in ["/missing-items", f"{move}/items", f"{release}/items"]:
         listed = [(item["tag"], item["claim_due_on"]) for item in all_pages(officer, path)]
-        assert listed == [(tag, "2023-06-30") for tag in tags], path
+        assert listed == [(tag, "2023-06-30") for tag in TAGS], path
     for path in [f"{move}/receipts", f"{move}/deliveries"]:
         assert len(list(all_pages(officer, path))) == 2, path
 
@@ -91,30 +97,28 @@ def largest_move(officer):
 def largest_claim(officer):
     move, family = open_move(officer)
     load, atlas = book(officer, move, "main")
-    tags = [f"{'L' * 20}-{999_999_999 - n}" for n in range(MAX_ITEMS)]
-    for start in range(0, MAX_ITEMS, 4500):
-        call(atlas, "POST", f"{load}/items", inventory(tags[start:start + 4500], "📦" * 200))
-    call(atlas, "POST", f"{load}/receipts", signature(tags, "2023-01-01"))
+    list_longest(atlas, load, TAGS)
+    call(atlas, "POST", f"{load}/receipts", signature(TAGS, "2023-01-01"))
     loss = call(family, "POST", f"{load}/deliveries", signature([], time.strftime("%Y-%m-%d", time.gmtime())))
     void = f"{move}/deliveries/{loss['id']}/void"
 
-    too_many = tags + ["X-1"]
+    too_many = TAGS + ["X-1"]
     assert send(family, "POST", f"{move}/claims", amounts(too_many, claimed_cents=1))[0] == 400
     assert send(officer, "POST", f"{move}/settlements", amounts(too_many, paid_cents=1))[0] == 400
     assert send(family, "POST", f"{move}/withdrawals", {"tags": too_many})[0] == 400
 
-    assert call(family, "POST", f"{move}/claims", amounts(tags, claimed_cents=MAX_CENTS)) == {"filed": MAX_ITEMS}
+    assert call(family, "POST", f"{move}/claims", amounts(TAGS, claimed_cents=MAX_CENTS)) == {"filed": MAX_ITEMS}
     assert call(family, "GET", move)["claims"] == {"open_cents": 10**12, "paid_cents": 0}
-    assert [item["tag"] for item in all_pages(family, "/missing-items", "claimed=true")] == tags
+    assert [item["tag"] for item in all_pages(family, "/missing-items", "claimed=true")] == TAGS
     assert list(all_pages(family, "/missing-items", "claimed=false")) == []
     assert list(all_pages(family, "/claims", "status=recovered")) == []
 
-    call(officer, "POST", f"{move}/settlements", amounts(tags, paid_cents=MAX_CENTS))
+    call(officer, "POST", f"{move}/settlements", amounts(TAGS, paid_cents=MAX_CENTS))
     assert call(family, "GET", move)["claims"] == {"open_cents": 0, "paid_cents": 10**12}
-    assert [claim["tag"] for claim in all_pages(family, "/claims", "status=settled")] == tags
+    assert [claim["tag"] for claim in all_pages(family, "/claims", "status=settled")] == TAGS
     assert send(officer, "POST", void)[1]["code"] == "already_claimed"
 
-    call(officer, "POST", f"{move}/withdrawals", {"tags": tags})
+    call(officer, "POST", f"{move}/withdrawals", {"tags": TAGS})
     assert call(family, "GET", move)["claims"] == {"open_cents": 0, "paid_cents": 0}
     call(officer, "POST", void)
 
@@ -122,28 +126,26 @@ def largest_claim(officer):
 def largest_late_receipt(officer):
     move, family = open_move(officer)
     load, atlas = book(officer, move, "main")
-    tags = [f"{'L' * 20}-{999_999_999 - n}" for n in range(MAX_ITEMS)]
-    for start in range(0, MAX_ITEMS, 4500):
-        call(atlas, "POST", f"{load}/items", inventory(tags[start:start + 4500], "📦" * 200))
+    list_longest(atlas, load, TAGS)
     call(family, "POST", f"{load}/deliveries", signature([], "2026-12-01"))
 
     def check_all_name(mover_id):
         missing = all_pages(family, "/missing-items")
         listed = [(item["tag"], item["last_mover_id"], item["claim_due_on"]) for item in missing]
-        assert listed == [(tag, mover_id, "2027-05-30") for tag in tags]
+        assert listed == [(tag, mover_id, "2027-05-30") for tag in TAGS]
 
     check_all_name(None)
-    check_all_name(call(atlas, "POST", f"{load}/receipts", signature(tags, "2026-11-01"))["mover_id"])
+    check_all_name(call(atlas, "POST", f"{load}/receipts", signature(TAGS, "2026-11-01"))["mover_id"])
 
     # The next mover's paper waits for the last of the claims to be settled.
     local_id, local = add_party("mover")
     call(officer, "PUT", f"{load}/mover", {"mover_id": local_id})
-    call(officer, "POST", f"{move}/claims", amounts(tags, claimed_cents=1))
-    for settled in [tags[:-1], tags[-1:]]:
-        status, refusal = send(local, "POST", f"{load}/receipts", signature(tags, "2026-11-02"))
+    call(officer, "POST", f"{move}/claims", amounts(TAGS, claimed_cents=1))
+    for settled in [TAGS[:-1], TAGS[-1:]]:
+        status, refusal = send(local, "POST", f"{load}/receipts", signature(TAGS, "2026-11-02"))
         assert (status, refusal["code"], refusal["field"]) == (409, "already_claimed", settled[0]), refusal
         call(officer, "POST", f"{move}/settlements", amounts(settled, paid_cents=1))
-    call(local, "POST", f"{load}/receipts", signature(tags, "2026-11-02"))
+    call(local, "POST", f"{load}/receipts", signature(TAGS, "2026-11-02"))
     check_all_name(local_id)
 
 
