@@ -12,7 +12,7 @@ import ./records { ItemDetail }
 import ./wire
 
 pub fn load(edit tx: Tx, rows: sql.Rows<ItemDetail>) -> Items {
-  Map.of(tx.all<ItemDetail>("select * from {rows} order by id"), row => (row.tag, row.item()))
+  records.items_in(tx.all<ItemDetail>("select * from {rows} order by id"))
 }
 
 // Applies `change` to the move's items. If it's refused, this fails and saves nothing.

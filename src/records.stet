@@ -3,7 +3,7 @@ import json { Json }
 import sql { Row }
 import time { Date }
 import ./core/claiming { ClaimStatus, ClaimedCents, PaidCents }
-import ./core/item { ClaimDays, Delivery, Item, Pounds, Receipt, ShipmentKind }
+import ./core/item { ClaimDays, Delivery, Item, Items, Pounds, Receipt, ShipmentKind }
 import ./core/tag { Tag }
 
 pub data Move is Json, Row { id: Int, family_id: Int, allowance_lb: Pounds, claim_days: ClaimDays }
@@ -48,6 +48,10 @@ pub fn ItemDetail.item(self) -> Item {
     due_with: @due_with_id.map(id => Delivery { id, signed_on: joined(@expected_on) }),
     came_with: @came_with_id.map(id => Delivery { id, signed_on: joined(@delivered_on) }),
   }
+}
+
+pub fn items_in(details: [ItemDetail]) -> Items {
+  Map.of(details, detail => (detail.tag, detail.item()))
 }
 
 fn joined<T>(take column: T?) -> T { column else panic("a foreign key keeps the joined row") }

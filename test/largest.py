@@ -102,10 +102,16 @@ def largest_claim(officer):
     loss = call(family, "POST", f"{load}/deliveries", signature([], time.strftime("%Y-%m-%d", time.gmtime())))
     void = f"{move}/deliveries/{loss['id']}/void"
 
-    too_many = TAGS + ["X-1"]
-    assert send(family, "POST", f"{move}/claims", amounts(too_many, claimed_cents=1))[0] == 400
-    assert send(officer, "POST", f"{move}/settlements", amounts(too_many, paid_cents=1))[0] == 400
-    assert send(family, "POST", f"{move}/withdrawals", {"tags": too_many})[0] == 400
+    too_long, repeated = "must have 1 to 10000 items", "can't repeat a tag"
+    for extra_tag, withdrawal_fault in [("X-1", too_long), (TAGS[0], repeated)]:
+        too_many = TAGS + [extra_tag]
+        for route, token, body, error in [
+            ("claims", family, amounts(too_many, claimed_cents=1), f"items: {too_long}"),
+            ("settlements", officer, amounts(too_many, paid_cents=1), f"items: {too_long}"),
+            ("withdrawals", family, {"tags": too_many}, f"tags: {withdrawal_fault}"),
+        ]:
+            status, refusal = send(token, "POST", f"{move}/{route}", body)
+            assert (status, refusal["error"]) == (400, error), (route, refusal)
 
     assert call(family, "POST", f"{move}/claims", amounts(TAGS, claimed_cents=MAX_CENTS)) == {"filed": MAX_ITEMS}
     assert call(family, "GET", move)["claims"] == {"open_cents": 10**12, "paid_cents": 0}

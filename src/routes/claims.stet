@@ -8,8 +8,9 @@ import server/http { Created }
 import server/verbs { Verbs }
 import /src/access { FamilyOrOfficer, Officer, OpenMove }
 import /src/core/claiming { Claim, ClaimStatus, ClaimedCents, Claims, PaidCents, Payment }
+import /src/core/item { Items }
+import /src/core/refusal { Refusal }
 import /src/core/tag { Tag }
-import /src/item_store
 import /src/records { ClaimDetail, ItemDetail }
 import /src/wire { Paging, Tags }
 
@@ -36,14 +37,52 @@ fn list_claims(caller: FamilyOrOfficer, filter: Filter, paging: Paging) -> Page<
   db.page<ClaimDetail>(rows, "id", paging.page())
 }
 
+// ## What the three writes share
+
 const max_tags = 10_000
+
+// What one request asks, with no tag named twice.
+type Batch<T: Tagged> = List<T>
+  where 1 <= it.size <= max_tags, wire.are_distinct(tags_of(it)), "can't repeat a tag"
+
+trait Tagged { tagged(self) -> Tag uses nothing }
+
+fn tags_of<T: Tagged>(lines: [T]) -> List<Tag> { lines.map(line => line.tagged()) }
+
+data Amounts is Row { tag: Tag, claimed_cents: ClaimedCents, paid_cents: PaidCents? }
+
+// Loads the items that have these tags and their standing claims, and passes both to `rule`. Fails
+// if that refuses the request, and otherwise returns the items' rows.
+fn load_and_check(
+  edit tx: Tx,
+  move: OpenMove,
+  tags: [Tag],
+  rule: fn(Items, Claims) fails Refusal,
+) -> List<ItemDetail> {
+  details = tx.all<ItemDetail>("""
+    select * from {access.item_details_of(move)} where tag = any({tags})
+    """)
+  amounts = tx.all<Amounts>("""
+    select tag, claimed_cents, paid_cents from {access.standing_claims_of(move)}
+    where tag = any({tags})
+    """)
+  standing = Map.of(amounts, Amounts { tag, claimed_cents, paid_cents } => {
+    (tag, Claim { claimed_cents, paid_cents })
+  })
+
+  rule(records.items_in(details), standing) catch refusal { fail wire.error_for(refusal) }
+  details
+}
+
+// ## Filing, settling and withdrawing
 
 data Demand { tag: Tag, claimed_cents: ClaimedCents }
 
-type Demands = List<Demand>
-  where 1 <= it.size <= max_tags, wire.are_distinct(it.map(line => line.tag)), "can't repeat a tag"
+Demand is Tagged {
+  fn tagged(self) -> Tag { @tag }
+}
 
-data Filing is Json { items: Demands }
+data Filing is Json { items: Batch<Demand> }
 data Filed is Json { filed: Int }
 
 data NewClaim is Row {
@@ -63,17 +102,14 @@ data NewClaim is Row {
 fn file(caller: FamilyOrOfficer, edit tx: Tx, id: Int, filing: Filing) -> Created<Filed> {
   (move, terms) = access.open_move(edit tx, caller.user, id)
   (by, now) = (access.claimant(caller), Clock.now())
-  tags = filing.items.map(line => line.tag)
-  rows = tx.all<ItemDetail>("select * from {items_among(move, tags)}")
-  items = Map.of(rows, row => (row.tag, row.item()))
-  standing = standing_among(edit tx, move, tags)
-  claiming.check_filing(items, standing, tags, by, terms.claim_days, now) catch refusal {
-    fail wire.error_for(refusal)
-  }
+  tags = tags_of(filing.items)
+  details = load_and_check(edit tx, move, tags, (items, standing) => {
+    claiming.check_filing(items, standing, tags, by, terms.claim_days, now)
+  })
 
-  details = Map.of(rows, row => (row.tag, row))
+  detail_by_tag = Map.of(details, detail => (detail.tag, detail))
   claims = filing.items.map(Demand { tag, claimed_cents } => {
-    detail = details[tag]
+    detail = detail_by_tag[tag]
     NewClaim {
       item_id: detail.id,
       move_id: move.id,
@@ -85,7 +121,7 @@ fn file(caller: FamilyOrOfficer, edit tx: Tx, id: Int, filing: Filing) -> Create
       claimed_cents,
       filed_by: caller.user.id,
       filed_on: time.date(now),
-      is_late: claiming.is_late(items[tag], terms.claim_days, now),
+      is_late: claiming.is_late(detail.item(), terms.claim_days, now),
     }
   })
 
@@ -97,19 +133,18 @@ fn file(caller: FamilyOrOfficer, edit tx: Tx, id: Int, filing: Filing) -> Create
   Created(Filed { filed })
 }
 
-type Payments = List<Payment>
-  where 1 <= it.size <= max_tags, wire.are_distinct(it.map(line => line.tag)), "can't repeat a tag"
+Payment is Tagged {
+  fn tagged(self) -> Tag { @tag }
+}
 
-data Settlement is Json { items: Payments }
+data Settlement is Json { items: Batch<Payment> }
 
 fn settle(officer: Officer, edit tx: Tx, id: Int, settlement: Settlement) {
   (move, _) = access.open_move(edit tx, officer.user, id)
-  tags = settlement.items.map(line => line.tag)
-  items = item_store.load(edit tx, items_among(move, tags))
-  standing = standing_among(edit tx, move, tags)
-  claiming.check_settlement(items, standing, settlement.items) catch refusal {
-    fail wire.error_for(refusal)
-  }
+  tags = tags_of(settlement.items)
+  _ = load_and_check(edit tx, move, tags, (items, standing) => {
+    claiming.check_settlement(items, standing, settlement.items)
+  })
 
   // Postgres finds a key in a jsonb at once, where it would search an array for each claim.
   cents_by_tag = json.AsText(Map.of(settlement.items, line => (line.tag, line.paid_cents)))
@@ -121,37 +156,19 @@ fn settle(officer: Officer, edit tx: Tx, id: Int, settlement: Settlement) {
     """)
 }
 
+// This isn't a `Batch`, since a withdrawal that's too long is told of a repeated tag first.
 type WithdrawnTags = Tags where 1 <= it.size <= max_tags
 data Withdrawal is Json { tags: WithdrawnTags }
 
 fn withdraw(caller: FamilyOrOfficer, edit tx: Tx, id: Int, withdrawal: Withdrawal) {
   (move, _) = access.open_move(edit tx, caller.user, id)
   tags = withdrawal.tags
-  items = item_store.load(edit tx, items_among(move, tags))
-  standing = standing_among(edit tx, move, tags)
-  claiming.check_withdrawal(items, standing, tags, access.claimant(caller)) catch refusal {
-    fail wire.error_for(refusal)
-  }
+  _ = load_and_check(edit tx, move, tags, (items, standing) => {
+    claiming.check_withdrawal(items, standing, tags, access.claimant(caller))
+  })
 
   tx.execute("""
     update {access.standing_claims_of(move)} set withdrawn_by = {caller.user.id}
     where tag = any({tags})
     """)
-}
-
-fn items_among(move: OpenMove, tags: [Tag]) -> sql.Rows<ItemDetail> {
-  access.item_details_of(move).where("tag = any({tags})")
-}
-
-data Amounts is Row { tag: Tag, claimed_cents: ClaimedCents, paid_cents: PaidCents? }
-
-fn standing_among(edit tx: Tx, move: OpenMove, tags: [Tag]) -> Claims {
-  rows = tx.all<Amounts>("""
-    select tag, claimed_cents, paid_cents from {access.standing_claims_of(move)}
-    where tag = any({tags})
-    """)
-  Map.of(
-    rows,
-    Amounts { tag, claimed_cents, paid_cents } => (tag, Claim { claimed_cents, paid_cents }),
-  )
 }
