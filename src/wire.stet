@@ -6,11 +6,10 @@ import server/db { Page }
 import server/http
 import server/owned
 import ./core/item { Status }
+import ./core/name { Name }
 import ./core/refusal { Refusal }
 import ./core/tag { Tag }
 import ./records { ItemDetail }
-
-pub type Name = Text where not it.is_blank(), it.char_count() <= 200
 
 // Reads a list's `after` and `limit` from the query string.
 pub type Paging = owned.Wanted<200>

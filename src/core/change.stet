@@ -85,7 +85,10 @@ pub spec fn Change.keeps_rules(self, before: Items, after: Items) -> Bool {
 // An item's description, weight and exemption change only by a correction of that item.
 spec fn Change.keeps_entry(self, tag: Tag, was: Item, now: Item) -> Bool {
   match self {
-    :correct(correction) if correction.tag == tag => entry_of(now) == correction.entry
+    :correct(correction) if correction.tag == tag => {
+      Entry { description, weight_lb, is_work_equipment } = correction.entry
+      entry_of(now) == (description, weight_lb, is_work_equipment)
+    }
     else => entry_of(now) == entry_of(was)
   }
 }
@@ -102,9 +105,8 @@ spec fn Change.keeps_ruling(self, tag: Tag, was: Item, after: Item?) -> Bool {
   }
 }
 
-spec fn entry_of(item: Item) -> Entry {
-  Item { description, weight_lb, is_work_equipment, .. } = item
-  Entry { description, weight_lb, is_work_equipment }
+spec fn entry_of(item: Item) -> (Text, Int, Bool) {
+  (item.description, item.weight_lb, item.is_work_equipment)
 }
 
 // An item's shipment decides which delivery should include it, and only its transfer changes that.

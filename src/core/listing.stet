@@ -1,14 +1,18 @@
 // Puts items on a move's inventory, corrects them and takes them off.
+import json { Json }
 import ./item { Item, Items, Pounds }
+import ./name { Name }
 import ./refusal { Refusal }
 import ./tag { Tag }
 
 // A quota, since a summary reads all of a move's items. A large household has about a thousand.
 const max_items = 10_000
 
-// What the inventory says of an item.
-pub data Entry { description: Text, weight_lb: Pounds, is_work_equipment: Bool }
-pub data Line { tag: Tag, entry: Entry }
+// A line of an inventory, as a mover lists it.
+pub data Line { tag: Tag, description: Name, weight_lb: Pounds, is_work_equipment: Bool = false }
+
+// The part of a line that can be corrected.
+pub data Entry is Json { description: Name, weight_lb: Pounds, is_work_equipment: Bool }
 
 // Who is correcting or striking a line. For a mover, it matters whether the line is on paper:
 // whether a voided receipt lists its tag, or its shipment has a delivery, voided or not.
@@ -25,9 +29,7 @@ pub fn add(edit items: Items, addition: Addition) {
     or (old items).size + addition.elsewhere.item_count + addition.lines.size <= 10_000
   claim succeeds == (has_room and are_new(old items, addition.elsewhere, addition.lines))
   claim if succeeds {
-    every line in addition.lines {
-      items.get(line.tag) == unsigned(addition.shipment_id, line.entry)
-    }
+    every line in addition.lines { items.get(line.tag) == unsigned(addition.shipment_id, line) }
   }
 
   // A tag can't be listed again, so it can't be weighed again or lose its signatures.
@@ -37,7 +39,7 @@ pub fn add(edit items: Items, addition: Addition) {
   }
 
   Addition { shipment_id, lines, elsewhere } = addition
-  for at, Line { tag, entry } in lines {
+  for at, Line { tag, description, weight_lb, is_work_equipment } in lines {
     invariant are_new(old items, elsewhere, lines[..at]) and items.size == (old items).size + at
     invariant every other, _ in items {
       (old items).has(other) or lines[..at].any(line => line.tag == other)
@@ -45,7 +47,6 @@ pub fn add(edit items: Items, addition: Addition) {
 
     if items.has(tag) or elsewhere.taken_tags.has(tag) { fail Refusal { reason: :tag_taken, tag } }
     if items.size + elsewhere.item_count >= max_items { fail Refusal { reason: :too_many_items } }
-    Entry { description, weight_lb, is_work_equipment } = entry
     items[tag] = Item { shipment_id, description, weight_lb, is_work_equipment }
   }
 }
@@ -58,8 +59,8 @@ spec fn are_new(items: Items, elsewhere: Elsewhere, lines: [Line]) -> Bool {
   }
 }
 
-spec fn unsigned(shipment_id: Int, entry: Entry) -> Item {
-  Entry { description, weight_lb, is_work_equipment } = entry
+spec fn unsigned(shipment_id: Int, line: Line) -> Item {
+  Line { description, weight_lb, is_work_equipment, .. } = line
   Item { shipment_id, description, weight_lb, is_work_equipment }
 }
 

@@ -7,7 +7,8 @@ import server/http { Created }
 import server/row
 import server/verbs { Verbs }
 import /src/access { Account, Admin, OfficerOrAdmin, Role }
-import /src/wire { Name, Paging }
+import /src/core/name { Name }
+import /src/wire { Paging }
 
 pub fn add_routes(edit router: http.Router<Text>) {
   router.read("GET /accounts", list_accounts)

@@ -10,13 +10,13 @@ import server/verbs { Verbs }
 import /src/access { AnyParty, FamilyOrOfficer, Mover, MoverOrOfficer, Officer, OpenMove }
 import /src/core/custody { Transfer }
 import /src/core/item { Pounds }
-import /src/core/listing { Addition, Correction, Editor }
+import /src/core/listing { Addition, Correction, Editor, Entry, Line }
 import /src/core/tag { Tag }
 import /src/item_store
 import /src/papers
 import /src/records { ItemDetail }
 import /src/storage
-import /src/wire { ItemView, Name, Paging, Tags }
+import /src/wire { ItemView, Paging, Tags }
 
 pub fn add_routes(edit router: http.Router<Text>) {
   router.query("GET /shipments/:id/items", list_items)
@@ -36,7 +36,6 @@ fn list_items(caller: AnyParty, edit tx: Tx, id: Int, paging: Paging) -> Page<It
   wire.item_page(tx.page<ItemDetail>(rows, "id", paging.page()))
 }
 
-data Line { tag: Tag, description: Name, weight_lb: Pounds, is_work_equipment: Bool = false }
 type Lines = List<Line> where not it.is_empty()
 data NewItems is Json { items: Lines }
 data Added is Json { added: Int }
@@ -50,13 +49,8 @@ fn add_items(mover: Mover, edit tx: Tx, id: Int, new: NewItems) -> Created<Added
     fail error.conflict("Goods from storage keep the tags that they have.", code: "already_weighed")
   }
 
-  lines = new.items.map(Line { tag, description, weight_lb, is_work_equipment } => listing.Line {
-    tag,
-    entry: listing.Entry { description, weight_lb, is_work_equipment },
-  })
-
-  elsewhere = access.look_elsewhere(edit tx, move, lines.map(line => line.tag))
-  item_store.update(edit tx, move, :add(Addition { shipment_id: id, lines, elsewhere }))
+  elsewhere = access.look_elsewhere(edit tx, move, new.items.map(line => line.tag))
+  item_store.update(edit tx, move, :add(Addition { shipment_id: id, lines: new.items, elsewhere }))
   Created(Added { added: new.items.size })
 }
 
@@ -89,38 +83,35 @@ fn open_line(
   tag: Tag,
 ) -> (OpenMove, ItemDetail, Editor) {
   (move, _) = access.open_shipment(edit tx, caller.user, shipment_id)
-  item = error.found(tx.one<ItemDetail>("""
+  detail = error.found(tx.one<ItemDetail>("""
     select * from {access.item_details_of(move)} where shipment_id = {shipment_id} and tag = {tag}
     """))
-  by = access.editor(edit tx, caller, move, item)
-  listing.check_editor(item.item(), by) catch refusal { fail wire.error_for(refusal) }
-  (move, item, by)
+  by = access.editor(edit tx, caller, move, detail)
+  listing.check_editor(detail.item(), by) catch refusal { fail wire.error_for(refusal) }
+  (move, detail, by)
 }
 
-data Entry is Json { description: Name, weight_lb: Pounds, is_work_equipment: Bool }
-
 fn correct_item(caller: MoverOrOfficer, edit tx: Tx, id: Int, tag: Tag, patch: http.Patch<Entry>) {
-  (move, item, by) = open_line(edit tx, caller, id, tag)
-  Entry { description, weight_lb, is_work_equipment } = patch.applied_to(Entry {
+  (move, detail, by) = open_line(edit tx, caller, id, tag)
+  entry = patch.applied_to(Entry {
     // allow(slow-guard): It checks one short description.
-    description: item.description,
-    weight_lb: item.weight_lb,
-    is_work_equipment: item.is_work_equipment,
+    description: detail.description,
+    weight_lb: detail.weight_lb,
+    is_work_equipment: detail.is_work_equipment,
   })
 
-  entry = listing.Entry { description, weight_lb, is_work_equipment }
   item_store.update(edit tx, move, :correct(Correction { tag, entry, by }))
 }
 
 fn strike_item(caller: MoverOrOfficer, edit tx: Tx, id: Int, tag: Tag) {
-  (move, item, by) = open_line(edit tx, caller, id, tag)
+  (move, detail, by) = open_line(edit tx, caller, id, tag)
   item_store.update(edit tx, move, :strike(tag, by))
   tx.execute("""
     insert into {access.strikes_of(move)} (item_id, move_id, shipment_id, tag,
       description, weight_lb, is_work_equipment,
       struck_by, struck_on)
-    values ({item.id}, {move.id}, {id}, {tag},
-      {item.description}, {item.weight_lb}, {item.is_work_equipment},
+    values ({detail.id}, {move.id}, {id}, {tag},
+      {detail.description}, {detail.weight_lb}, {detail.is_work_equipment},
       {caller.user.id}, {time.date(Clock.now())})
     """)
 }
